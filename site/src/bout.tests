@@ -1,0 +1,65 @@
+import ./helpers { away_left, away_right, due, home_left, home_right }
+
+// It's home's move on beat 11, and both jugglers may throw a 2, a 3 or a 9.
+fn position(first: Place, second: Place, third: Place, away_drops: Int = 0) -> Bout {
+  rack = Rack([2, 3, 9, 4, 5, 6, 7, 8])
+  places: Places = [
+    first,
+    second,
+    third,
+    due(home_left, 17, 8),
+    due(home_right, 19, 9),
+    due(home_right, 17, 9),
+  ]
+  Bout { beat: 11, places, home: Juggler { rack }, away: Juggler { rack, drops: away_drops } }
+}
+
+test "an even height comes back to the thrower, and an odd one goes to the rival" {
+  bout = position(:held(home_left), :held(home_right), :held(away_left))
+  expect bout.after(:throw(0, 2, :right)).places[0].is_due(home_right, 13)
+  expect bout.after(:throw(0, 9, :left)).places[0].is_due(away_left, 20)
+  expect bout.after(:throw(0, 9, :left)).home.rack.choices() == [2, 3, 4]
+}
+
+test "a juggler throws only a club in their own hand, at a height that's on offer" {
+  bout = position(:held(home_left), :floor(home_right), :held(away_left))
+  expect clubs.all.filter(club => bout.allows(:throw(club, 3, :left))) == [0]
+  expect not bout.allows(:throw(0, 4, :left))
+}
+
+test "only a juggler with nothing to throw may wait" {
+  expect not position(:held(home_left), :held(away_left), :held(away_right)).allows(:wait)
+  expect position(due(home_left, 13, 4), :held(away_left), :held(away_right)).allows(:wait)
+}
+
+test "a club that's stolen from the rival lands on time, and earns a height" {
+  bout = position(due(away_left, 12, 5), :held(home_left), :held(away_right))
+  after = bout.after(:steal(0, :right))
+  expect after.beat == 12 and after.places[0] == :held(home_right)
+  expect after.home.rack.choices() == [2, 3, 9, 4]
+  expect after.away.rack.choices() == [2, 3, 9]
+}
+
+test "a steal from one's own other hand saves a double booking" {
+  bout = position(due(home_left, 13, 5), due(home_left, 13, 3), due(away_left, 16, 7))
+  expect bout.after(:wait).after(:wait).home.drops == 1
+  expect bout.after(:steal(0, :right)).after(:wait).home.drops == 0
+}
+
+test "a hand that's full or booked can't steal" {
+  bout = position(due(away_left, 12, 5), :held(home_left), due(home_right, 13, 4))
+  expect not bout.allows(:steal(0, :left)) and not bout.allows(:steal(0, :right))
+}
+
+test "a club that's still rising, or more than two beats away, can't be stolen" {
+  bout = position(due(home_left, 13, 3), due(away_left, 14, 9), due(home_left, 13, 4))
+  expect clubs.all.filter(club => bout.allows(:steal(club, :right))) == [2]
+}
+
+test "the third drop loses, and then nobody moves" {
+  (held, falling) = (Place.held(away_left), due(away_left, 12, 5))
+  expect position(held, falling, :held(away_right), away_drops: 1).after(:wait).loser() is none
+  lost = position(held, falling, :held(away_right), away_drops: 2).after(:wait)
+  expect lost.loser() == :away and lost.places[1] == :floor(away_left)
+  expect not lost.allows(:throw(0, 2, :left))
+}
