@@ -102,21 +102,36 @@ pub fn Bout.flight_of(self, move: Move) -> (Club, Flight)? {
   }
 }
 
+// Where the clubs are just after a move, before the next beat comes.
+pub fn Bout.booked(self, move: Move) -> Places {
+  var places = @places
+  if @flight_of(move) is some((club, flight)) { places[club] = :flying(flight) }
+  places
+}
+
 // Makes a move, and goes on to the next beat.
 pub fn Bout.after(self, move: Move) -> Bout {
   require @allows(move)
+  claim result.beat == @beat + 1
 
-  var sent = @places
-  if @flight_of(move) is some((club, flight)) { sent[club] = :flying(flight) }
+  // The catcher is charged for each club that falls on this beat, and the mover for none.
+  claim result.juggler(@mover()).drops == @juggler(@mover()).drops
+  claim result.juggler(result.mover()).drops
+    == @juggler(result.mover()).drops
+      + clubs.all.count(club => @places[club] is :flying(_) and result.places[club] is :floor(_))
 
   var mover = copy @juggler(@mover()), catcher = copy @juggler(@mover().other())
   if move is :throw(_, height, _) { mover.rack.spend(height) }
   if move is :steal(_, _) { mover.rack.widen() }
 
   beat = @beat + 1
+  sent = @booked(move)
   catcher.drops += clubs.miss_count(sent, beat)
   var places = clubs.landed(sent, beat)
   clubs.kick_up(edit places, side_on(beat))
+  prove every club in clubs.all {
+    clubs.is_missed(sent, club, beat) == (@places[club] is :flying(_) and places[club] is :floor(_))
+  }
 
   (home, away) = if @mover() == :home { (mover, catcher) } else { (catcher, mover) }
   Bout { beat, places, home, away }

@@ -58,13 +58,21 @@ pub fn miss_count(places: Places, beat: Int) -> Int {
 pub fn landed(places: Places, beat: Int) -> Places {
   claim every club in 0..club_count {
     if places[club] is :flying(flight) and flight.thrown_on + flight.height == beat {
-      result[club] == :held(flight.to) or result[club] == :floor(flight.to)
+      result[club]
+        == (if is_missed(places, club, beat) { :floor(flight.to) } else { :held(flight.to) })
     } else {
       result[club] == places[club]
     }
   }
 
   claim if is_one_to_a_hand(places) { is_one_to_a_hand(result) }
+
+  // No club is dropped by a hand that's left empty.
+  claim every club in 0..club_count {
+    if places[club] is :flying(flight) and flight.thrown_on + flight.height == beat {
+      any other in 0..club_count { result[other] == :held(flight.to) }
+    }
+  }
 
   var after = places
   for club in 0..club_count { after[club] = place_on(places, club, beat) }
@@ -83,6 +91,10 @@ pub fn kick_up(edit places: Places, side: Side) {
   claim every club in 0..club_count {
     places[club] == (old places)[club]
       or ((old places)[club] is :floor(hand) and hand.side == side and places[club] == :held(hand))
+  }
+
+  claim every club in 0..club_count {
+    if (old places)[club] is :held(hand) and hand.side == side { places == old places }
   }
 
   claim if is_one_to_a_hand(old places) { is_one_to_a_hand(places) }
