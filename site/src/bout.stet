@@ -9,6 +9,13 @@ pub const drops_to_lose = 3
 // `arm` is the one that the club is sent to. A throw's height decides whose arm that is.
 pub type Move = throw(club: Club, height: Height, arm: Arm) | steal(club: Club, arm: Arm) | wait
 
+pub fn Move.club(self) -> Club? {
+  match self {
+    :throw(club, _, _) | :steal(club, _) => club
+    :wait => none
+  }
+}
+
 pub data Juggler { rack: Rack, drops: Int = 0 }
 
 // The clubs that were due on `beat` have come down, and the juggler whose beat it is has to move.
@@ -71,7 +78,7 @@ fn Bout.is_in_reach(self, club: Club) -> Bool {
     and flight.lands_on() <= @beat + 2
 }
 
-fn Bout.is_in_movers_hand(self, club: Club) -> Bool {
+pub fn Bout.is_in_movers_hand(self, club: Club) -> Bool {
   @places[club] is :held(hand) and hand.side == @mover()
 }
 
@@ -116,9 +123,10 @@ pub fn Bout.after(self, move: Move) -> Bout {
 
   // The catcher is charged for each club that falls on this beat, and the mover for none.
   claim result.juggler(@mover()).drops == @juggler(@mover()).drops
-  claim result.juggler(result.mover()).drops
-    == @juggler(result.mover()).drops
-      + clubs.all.count(club => @places[club] is :flying(_) and result.places[club] is :floor(_))
+  spec charged = result.juggler(@mover().other()).drops - @juggler(@mover().other()).drops
+  claim charged == clubs.miss_count(@booked(move), result.beat)
+  claim charged
+    == clubs.all.count(club => @places[club] is :flying(_) and result.places[club] is :floor(_))
 
   var mover = copy @juggler(@mover()), catcher = copy @juggler(@mover().other())
   if move is :throw(_, height, _) { mover.rack.spend(height) }

@@ -7,7 +7,10 @@ pub const club_count = 6
 pub type Club = Int where 0 <= it < club_count
 pub const all: [Club; 6] = [0, 1, 2, 3, 4, 5]
 
-pub data Flight { from: Hand, to: Hand, thrown_on: Int, height: Height }
+// The beat on which a throw lands has to fit in an Int too.
+pub type ThrowingBeat = Int where it <= Int.max_value() - rack.highest
+
+pub data Flight { from: Hand, to: Hand, thrown_on: ThrowingBeat, height: Height }
 
 pub fn Flight.lands_on(self) -> Int { @thrown_on + @height }
 

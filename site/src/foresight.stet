@@ -1,0 +1,61 @@
+// The proof that `drops_risked` tells the truth about the mover's next beat.
+import ./bout { Bout, Move }
+import ./clubs { is_missed, miss_count }
+import ./outlook { drops_risked }
+
+// This only rules out a beat so late that the numbers of the coming beats wouldn't fit in an Int.
+spec fn has_beats_left(bout: Bout, count: Int) -> Bool { bout.beat + count <= Int.max_value() }
+
+// What the mover really drops by the end of their next beat.
+pub spec fn drops_suffered(bout: Bout, move: Move, reply: Move) -> Int {
+  require bout.allows(move) and bout.after(move).allows(reply)
+
+  bout.after(move).after(reply).juggler(bout.mover()).drops - bout.juggler(bout.mover()).drops
+}
+
+// No reply can make the forecast worse, and only a steal can make it better.
+pub proof fn the_forecast_comes_true(bout: Bout, move: Move, reply: Move) {
+  require has_beats_left(bout, 11) and bout.allows(move) and bout.after(move).allows(reply)
+  claim drops_suffered(bout, move, reply) <= drops_risked(bout, move)
+  claim reply is :steal(_, _) or drops_suffered(bout, move, reply) == drops_risked(bout, move)
+
+  next = bout.after(move)
+  last = next.after(reply)
+  the_beat_between_adds_no_drops(bout, move)
+  a_reply_adds_no_drops(next, reply)
+  prove next.mover().other() == bout.mover()
+  prove drops_suffered(bout, move, reply) == miss_count(next.booked(reply), last.beat)
+  prove drops_risked(bout, move) == miss_count(next.places, last.beat)
+}
+
+proof fn the_beat_between_adds_no_drops(bout: Bout, move: Move) {
+  require has_beats_left(bout, 11) and bout.allows(move)
+
+  spec beat = bout.beat + 2
+  claim miss_count(bout.after(move).places, beat) == miss_count(bout.booked(move), beat)
+
+  (before, after) = (bout.booked(move), bout.after(move).places)
+  prove every club in clubs.all {
+    is_missed(after, club, beat) == is_missed(before, club, beat)
+  }
+}
+
+proof fn a_reply_adds_no_drops(bout: Bout, reply: Move) {
+  require has_beats_left(bout, 10) and bout.allows(reply)
+
+  spec beat = bout.beat + 1
+  claim miss_count(bout.booked(reply), beat) <= miss_count(bout.places, beat)
+  claim reply is :steal(_, _)
+    or miss_count(bout.booked(reply), beat) == miss_count(bout.places, beat)
+
+  (before, after) = (bout.places, bout.booked(reply))
+  if reply is :steal(_, _) {
+    prove every club in clubs.all {
+      if is_missed(after, club, beat) { is_missed(before, club, beat) }
+    }
+  } else {
+    prove every club in clubs.all {
+      is_missed(after, club, beat) == is_missed(before, club, beat)
+    }
+  }
+}

@@ -1,0 +1,58 @@
+// What the mover could do, and what each move would cost on their next beat.
+import ./bout { Bout, Move }
+import ./clubs { Club }
+import ./hands { Arm }
+import ./rack { Height }
+
+pub fn legal_moves(bout: Bout) -> List<Move> {
+  claim every move: Move { result.has(move) == bout.allows(move) }
+
+  var moves: List<Move> = [:wait]
+  for club in 0..clubs.club_count {
+    invariant every move: Move {
+      if bout.allows(move) and (move.club() else -1) < club { moves.has(move) }
+    }
+
+    moves.append(moves_with(bout, club, :left))
+    moves.append(moves_with(bout, club, :right))
+  }
+
+  moves.filter(move => bout.allows(move))
+}
+
+// The moves that might send this club to this arm.
+fn moves_with(bout: Bout, club: Club, arm: Arm) -> List<Move> {
+  claim if bout.allows(:steal(club, arm)) { result.has(:steal(club, arm)) }
+  claim every height: Height {
+    if bout.allows(:throw(club, height, arm)) { result.has(:throw(club, height, arm)) }
+  }
+
+  if not bout.is_in_movers_hand(club) { return [:steal(club, arm)] }
+  bout.juggler(bout.mover()).rack.choices().map(height => Move.throw(club, height, arm))
+}
+
+// How many clubs the mover stands to drop on their next beat, if they make this move.
+pub fn drops_risked(bout: Bout, move: Move) -> Int {
+  clubs.miss_count(bout.booked(move), bout.beat + 2)
+}
+
+pub fn safest_moves(bout: Bout) -> List<Move> {
+  claim every move in result { is_safest(bout, move) }
+  claim result.is_empty() == bout.is_over()
+
+  moves = legal_moves(bout)
+
+  // Whoever can't wait has a club to throw.
+  spec height = bout.juggler(bout.mover()).rack.queue[0]
+  prove bout.is_over()
+    or bout.allows(:wait)
+    or any club in clubs.all { bout.allows(:throw(club, height, :left)) }
+  safest = moves.min_by(move => drops_risked(bout, move)) else return []
+  moves.filter(move => drops_risked(bout, move) == drops_risked(bout, safest))
+}
+
+pub spec fn is_safest(bout: Bout, move: Move) -> Bool {
+  bout.allows(move) and every other: Move {
+    if bout.allows(other) { drops_risked(bout, move) <= drops_risked(bout, other) }
+  }
+}
