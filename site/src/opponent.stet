@@ -1,0 +1,57 @@
+// The computer's play. The search only ranks moves that are already known to be safest, so no
+// mistake in it can make the computer accept a drop.
+import random
+import ./bout { Bout, Move }
+import ./outlook
+
+const win_value = 10_000
+const drop_value = 100
+const choice_value = 8
+const beyond_any_value = 2 * win_value
+
+// How many beats a search plays out.
+pub type Foresight = Int where 1 <= it <= 9
+
+// The seed settles the choice among moves that look equally good.
+pub fn choose(bout: Bout, foresight: Foresight, seed: Int) -> Move {
+  require not bout.is_over()
+  claim outlook.is_safest(bout, result)
+
+  moves = outlook.safest_moves(bout)
+  moves[best_index(bout, moves, foresight, seed)]
+}
+
+fn best_index(bout: Bout, moves: [Move], foresight: Foresight, seed: Int) -> Int {
+  var rng = random.stream(seed, bout.beat)
+  var order = List.filled_by(moves.size, index => index)
+  rng.shuffle(edit order)
+
+  var best = 0, best_value = -beyond_any_value
+  for index in order {
+    value = -search(bout.after(moves[index]), foresight - 1, -beyond_any_value, -best_value)
+    if value > best_value { (best, best_value) = (index, value) }
+  }
+
+  best
+}
+
+// Negamax with alpha-beta pruning: the bout's worth to its mover, kept between floor and ceiling.
+fn search(bout: Bout, depth: Int, floor: Int, ceiling: Int) -> Int {
+  // Only a catcher drops, so the loser is always the mover. An earlier loss is a worse one.
+  if bout.is_over() { return -win_value - depth }
+  if depth == 0 { return standing(bout) }
+
+  var best = floor
+  for move in outlook.legal_moves(bout) {
+    best = max(best, -search(bout.after(move), depth - 1, -ceiling, -best))
+    if best >= ceiling { break }
+  }
+
+  best
+}
+
+fn standing(bout: Bout) -> Int {
+  (mover, rival) = (bout.juggler(bout.mover()), bout.juggler(bout.mover().other()))
+  drop_value * (rival.drops - mover.drops)
+    + choice_value * (mover.rack.choice_count - rival.rack.choice_count)
+}
