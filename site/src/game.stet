@@ -1,0 +1,79 @@
+// A bout with all its history, which can be wound back, replayed and written down.
+import ./bout { Bout, Move }
+import ./hands { Side }
+import ./opponent { Foresight }
+import ./outlook
+
+pub table Rival | title: Str | manner: Str             | foresight: Foresight? {
+  pip           | "Pip"      | "Lives for the moment"  | 1
+  marlo         | "Marlo"    | "Sets a trap or two"    | 3
+  vesper        | "Vesper"   | "Sees five beats ahead" | 5
+  friend        | "A friend" | "Shares this screen"    | none
+}
+
+// `moves[i]` was made on beat i + 1, and led from `bouts[i]` to `bouts[i + 1]`.
+pub type Game {
+  pub readonly rival: Rival,
+  pub readonly seed: u32,
+  pub readonly moves: List<Move>,
+  pub readonly bouts: List<Bout>,
+}
+  claim @bouts.size == @moves.size + 1
+
+pub fn Game.new(rival: Rival, seed: u32) -> Game {
+  Game { rival, seed, moves: [], bouts: [Bout(seed)] }
+}
+
+pub fn Game.latest(self) -> read Bout { @bouts[@moves.size] }
+
+pub fn Game.is_computer(self, side: Side) -> Bool { side == :away and @rival != :friend }
+
+// Returns false, and changes nothing, if the rules don't allow the move.
+pub fn Game.play(edit self, move: Move) -> Bool {
+  if not @latest().allows(move) { return false }
+  @bouts.push(@latest().after(move))
+  @moves.push(move)
+  true
+}
+
+// This is none unless the computer is to move.
+pub fn Game.computer_move(self) -> Move? {
+  claim if result is some(move) { outlook.is_safest(@latest(), move) }
+
+  if @latest().is_over() or not @is_computer(@latest().mover()) { return none }
+  opponent.choose(@latest(), try @rival.foresight, @seed)
+}
+
+// Goes back to just before the last move that a person made.
+pub fn Game.take_back(edit self) {
+  while @moves.pop() is not none {
+    _ = @bouts.pop()
+    if not @is_computer(@latest().mover()) { return }
+  }
+}
+
+// A code such as "pip-7-05l-3sr-w" has the rival, the seed and each move.
+pub fn Game.code(self) -> Text {
+  (["{@rival.name}-{@seed}"] + @moves.map(move_code)).join("-")
+}
+
+// The moves are played again, so no code can lead to a bout that the rules couldn't reach.
+pub fn Game.from_code(code: Str) -> Game? {
+  parts = code.split('-').list()
+  [rival, seed, ..] = parts else return none
+  var game = Game(try Rival.from_name(rival), try u32.of(try seed.to_int()))
+  for part in parts[2..] {
+    move = try outlook.legal_moves(game.latest()).first_where(move => move_code(move) == part)
+    _ = game.play(move)
+  }
+
+  game
+}
+
+fn move_code(move: Move) -> Text {
+  match move {
+    :throw(club, height, arm) => "{club}{height}{arm.name.first_bytes(1)}"
+    :steal(club, arm) => "{club}s{arm.name.first_bytes(1)}"
+    :wait => "w"
+  }
+}

@@ -1,0 +1,39 @@
+fn played(rival: Rival, seed: u32, picks: [u8]) -> Game {
+  var game = Game(rival, seed)
+  for pick in picks {
+    moves = outlook.legal_moves(game.latest())
+    if not moves.is_empty() { _ = game.play(moves[pick % moves.size]) }
+  }
+
+  game
+}
+
+test "a game is read back from its code" (rival: Rival, seed: u32, picks: List<u8>) {
+  game = played(rival, seed, picks)
+  expect Game.from_code(game.code()) == game
+}
+
+test "a damaged code, or one with an illegal move, is refused" {
+  code = each("", "pip", "bob-7", "pip-x", "pip-99999999999", "pip-7-", "pip-7-w", "pip-7-25l")
+  expect Game.from_code(code) is none
+}
+
+test "an illegal move changes nothing" {
+  var game = Game(:pip, 7)
+  expect not game.play(:wait)
+  expect game == Game(:pip, 7)
+}
+
+test "taking back undoes the computer's reply too, but only one move between friends" {
+  (rival, made, left) =
+    each((Rival.pip, 4, 2), (Rival.pip, 3, 2), (Rival.friend, 4, 3), (Rival.pip, 0, 0))
+  var game = played(rival, 7, List.filled(made, u8(0)))
+  game.take_back()
+  expect game == played(rival, 7, List.filled(left, u8(0)))
+}
+
+test "the computer moves only on its own beat, and never for a friend" {
+  expect played(:pip, 7, []).computer_move() is none
+  expect played(:pip, 7, [0]).computer_move() is not none
+  expect played(:friend, 7, [0]).computer_move() is none
+}
