@@ -1,12 +1,4 @@
-fn played(rival: Rival, seed: u32, picks: [u8]) -> Game {
-  var game = Game(rival, seed)
-  for pick in picks {
-    moves = outlook.legal_moves(game.latest())
-    if not moves.is_empty() { _ = game.play(moves[pick % moves.size]) }
-  }
-
-  game
-}
+import ./helpers { played }
 
 test "a game is read back from its code" (rival: Rival, seed: u32, picks: List<u8>) {
   game = played(rival, seed, picks)

@@ -1,5 +1,7 @@
 import ./clubs { Flight, Place }
+import ./game { Game, Rival }
 import ./hands { Hand }
+import ./outlook
 import ./rack { Height }
 
 pub const home_left = Hand { side: :home, arm: :left }
@@ -9,4 +11,15 @@ pub const away_right = Hand { side: :away, arm: :right }
 
 pub fn due(hand: Hand, beat: Int, height: Height) -> Place {
   :flying(Flight { from: home_left, to: hand, thrown_on: beat - height, height })
+}
+
+// A game in which each pick chooses one of the legal moves.
+pub fn played(rival: Rival, seed: u32, picks: [u8]) -> Game {
+  var game = Game(rival, seed)
+  for pick in picks {
+    moves = outlook.legal_moves(game.latest())
+    if not moves.is_empty() { _ = game.play(moves[pick % moves.size]) }
+  }
+
+  game
 }
