@@ -1,5 +1,6 @@
 // A bout with all its history, which can be wound back, replayed and written down.
 import ./bout { Bout, Move }
+import ./clubs { Club }
 import ./hands { Side }
 import ./opponent { Foresight }
 import ./outlook
@@ -42,6 +43,22 @@ pub fn Game.computer_move(self) -> Move? {
 
   if @latest().is_over() or not @is_computer(@latest().mover()) { return none }
   opponent.choose(@latest(), try @rival.foresight, @seed)
+}
+
+// The clubs that hit the floor on this beat.
+pub fn Game.fallen_on(self, beat: Int) -> List<Club> {
+  before = @bouts.get(beat - 2) else return []
+  clubs.all.filter(
+    club => before.places[club] is :flying(_) and @bouts[beat - 1].places[club] is :floor(_)
+  )
+}
+
+// A whole game of the computer against itself, to show before anyone plays.
+pub fn exhibition() -> Game {
+  var game = Game(:vesper, 3)
+  while not game.latest().is_over() { _ = game.play(opponent.choose(game.latest(), 2, game.seed)) }
+
+  game
 }
 
 // Goes back to just before the last move that a person made.

@@ -1,7 +1,12 @@
 // The two jugglers, their four hands, and whose beat is whose.
 
 pub type Side = home | away
-pub type Arm = left | right
+
+pub table Arm | initial: Str {
+  left        | "L"
+  right       | "R"
+}
+
 pub data Hand { side: Side, arm: Arm }
 
 pub fn Side.other(self) -> Side {

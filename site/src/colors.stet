@@ -1,0 +1,21 @@
+// The colors that the canvases share. style.css repeats those of the two sides and of danger.
+import ./clubs { Club }
+import ./hands { Side }
+
+pub const night = "#170d24"
+pub const cream = "#fdf3df"
+pub const danger = "#ff5d5d"
+
+pub table of_side(side: Side) -> Literal {
+  :home => "#ffc247"
+  :away => "#45dcc8"
+}
+
+pub table of_club(club: Club) -> Literal {
+  0    => "#ff8f3f"
+  1    => "#ff7ac3"
+  2    => "#5ab4ff"
+  3    => "#a4e84f"
+  4    => "#f5f0ff"
+  else => "#b38bff"
+}

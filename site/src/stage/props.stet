@@ -1,0 +1,36 @@
+// A juggling club.
+import browser
+import ../clubs { Club }
+import ../colors
+import ../ink { Pen }
+import ../point { Point }
+import ./motion { Pose }
+
+pub fn draw_club(pen: Pen, club: Club, pose: Pose, scale: F64 = 1.0) {
+  pen.save()
+  pen.translate(pose.center.x, pose.center.y)
+  pen.rotate(pose.angle)
+  pen.scale(scale, scale)
+
+  ink.line(pen, [Point(0.0, 4.0), Point(0.0, 27.0)], 6.5, colors.night)
+  ink.line(pen, [Point(0.0, 4.0), Point(0.0, 27.0)], 4.0, colors.cream)
+  ink.disc(pen, Point(0.0, 28.0), 3.6, colors.of_club(club))
+  draw_belly(pen, colors.of_club(club))
+  ink.line(pen, [Point(-7.0, -10.0), Point(7.0, -10.0)], 3.0, "{colors.night}55")
+  ink.line(pen, [Point(-3.8, -15.0), Point(-1.8, -24.0)], 1.8, "#ffffffa0")
+  pen.restore()
+}
+
+fn draw_belly(pen: Pen, color: Str) {
+  pen.begin_path()
+  pen.move_to(-2.5, 8)
+  pen.bezier_curve_to(-5, -2, -12.5, -10, -4, -29)
+  pen.line_to(4, -29)
+  pen.bezier_curve_to(12.5, -10, 5, -2, 2.5, 8)
+  pen.close_path()
+  pen.line_width = 2.5
+  pen.stroke_style = colors.night
+  pen.stroke()
+  pen.fill_style = color
+  pen.fill()
+}
