@@ -37,6 +37,10 @@ pub spec fn is_one_to_a_hand(places: Places) -> Bool {
 
 pub fn is_holding(places: Places, hand: Hand) -> Bool { places.any(place => place == :held(hand)) }
 
+pub fn due_in(places: Places, hand: Hand, beat: Int) -> List<Club> {
+  all.filter(club => places[club].is_due(hand, beat))
+}
+
 // A hand catches one club on a beat, and only if it's empty. The catch that was booked first wins.
 pub fn is_missed(places: Places, club: Club, beat: Int) -> Bool {
   :flying(flight) = places[club] else return false

@@ -5,6 +5,13 @@ import ./hands { Side }
 pub const night = "#170d24"
 pub const cream = "#fdf3df"
 pub const danger = "#ff5d5d"
+pub const trouble = "#a3203a"
+pub const margin = "#2c1b40"
+
+pub table of_cell(side: Side) -> Str {
+  :home => "#42302f"
+  :away => "#233848"
+}
 
 pub table of_side(side: Side) -> Literal {
   :home => "#ffc247"

@@ -1,7 +1,7 @@
 // What the mover could do, and what each move would cost on their next beat.
 import ./bout { Bout, Move }
 import ./clubs { Club }
-import ./hands { Arm }
+import ./hands { Arm, Hand }
 import ./rack { Height }
 
 pub fn legal_moves(bout: Bout) -> List<Move> {
@@ -55,4 +55,10 @@ pub spec fn is_safest(bout: Bout, move: Move) -> Bool {
   bout.allows(move) and every other: Move {
     if bout.allows(other) { drops_risked(bout, move) <= drops_risked(bout, other) }
   }
+}
+
+// A landing is in trouble if it's double booked, or if it's a full hand's very next beat.
+pub fn is_in_trouble(bout: Bout, hand: Hand, beat: Int) -> Bool {
+  is_blocked = beat <= bout.beat + 2 and clubs.is_holding(bout.places, hand)
+  clubs.due_in(bout.places, hand, beat).size > (if is_blocked { 0 } else { 1 })
 }

@@ -1,3 +1,5 @@
+import ./helpers { home_left }
+
 test "the first move is one of two clubs, at one of three heights, to one of two hands" {
   expect legal_moves(Bout(7)).size == 12
 }
@@ -10,6 +12,7 @@ test "with a club due in a full hand, the safe moves empty that hand or steal th
   }
 
   // The opening pass is due in home's left hand on beat 5, and club 0 is still there.
+  expect is_in_trouble(bout, home_left, 5) and not is_in_trouble(Bout(7), home_left, 5)
   expect drops_risked(bout, :steal(4, :right)) == 1
   expect drops_risked(bout, :steal(5, :right)) == 0
   expect Set.of(safest_moves(bout).filter_map(move => move.club())) == Set.of([0, 5])
