@@ -1,7 +1,83 @@
 @import "stet/look";
 
-/* The build works out the page's colors from this one. `stet doc PAGE-PARTS.look` has the other settings, and the classes. */
-@palette { color: #2a5bd7 }
+@palette { color: #a06bff }
 
-#stage { display: block; width: 100%; height: 400px }
-#board { display: block; width: 100%; height: 230px }
+/* colors.stet repeats the colors of the two sides and of danger, for the canvases. */
+:root {
+  --gold: #ffc247;
+  --teal: #45dcc8;
+  --alarm: #ff5d5d;
+  --cream: #fdf3df;
+  --night: #170d24;
+  --panel: #221433;
+  --font-size: 15px;
+  --font-heading: "Iowan Old Style", Georgia, "Liberation Serif", serif;
+}
+
+body { background: var(--night); color: var(--cream) }
+h1, h2, p { margin-block: 0 }
+.home { --side: var(--gold) }
+.away { --side: var(--teal) }
+button.primary { background: var(--gold); border-color: var(--gold); color: var(--night) }
+
+main {
+  display: flex;
+  flex-direction: column;
+  max-width: 78rem;
+  min-height: min(100dvh, 62rem);
+  margin: auto;
+  padding: 0 1rem 0.75rem;
+  background: none;
+  color: inherit;
+}
+
+main > header { display: flex; align-items: center; gap: 0.25rem; min-height: 3.25rem }
+h1 { margin-inline-end: auto; font-size: 1.6rem; white-space: nowrap }
+h1 em { position: relative; top: -0.16em; color: var(--gold) }
+canvas { position: absolute; inset: 0; width: 100%; height: 100% }
+
+.arena { position: relative; flex: 1; min-height: 15rem; overflow: hidden; border-radius: 1rem 1rem 0 0 }
+.table { background: var(--panel); border-radius: 0 0 1rem 1rem; outline: none }
+
+.board { position: relative; height: clamp(12.5rem, 30dvh, 16rem) }
+.target, .ring { position: absolute; translate: -50% -50%; cursor: pointer }
+
+.target { --mark: var(--cream); min-height: 0; padding: 0; border-radius: 10px }
+.target::before { content: ""; position: absolute; inset: 2px; border: 2px solid var(--mark); border-radius: 8px }
+.target:hover, .target:focus-visible { background: #ffffff1c }
+.attack, .target.attack { --mark: #a4e84f }
+.crowds_self, .target.crowds_self { --mark: #ff9d4d }
+.drops_self, .target.drops_self { --mark: var(--alarm) }
+
+.target b {
+  position: absolute;
+  z-index: 1;
+  top: 2px;
+  left: 2px;
+  padding: 0 0.4em;
+  border-radius: 8px 0;
+  background: var(--mark);
+  color: var(--night);
+  font-size: 0.95rem;
+  line-height: 1.35;
+}
+
+.ring { width: min(4rem, 6.5%); height: 17%; border: 2px dotted #fdf3dfb0; border-radius: 2rem }
+.ring:hover { background: #ffffff1c }
+.ring.picked { border: 2px solid white; box-shadow: 0 0 12px #ffffff90 }
+
+.desk {
+  display: flex;
+  flex-wrap: wrap;
+  align-items: center;
+  gap: 0.5rem 1rem;
+  min-height: 4.25rem;
+  padding: 0.5rem 1rem;
+  border-top: 1px solid #ffffff18;
+}
+
+.prompt { flex: 1 1 16rem }
+.prompt strong { color: var(--mark, var(--side)) }
+.swatch { width: 0.75rem; height: 0.75rem; border-radius: 50% }
+.desk button:not(.primary, .ghost) { background: #ffffff12 }
+.desk .choices [aria-pressed="true"] { border-color: var(--cream); background: #ffffff24 }

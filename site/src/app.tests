@@ -1,13 +1,69 @@
-import test_tabs { css, open_tab, wait }
+import test_tabs { css, wait }
+import ./page_helpers { board_color, hex, open_bout, play, prompt }
 
 with test_tabs
 
+const orange = "#ff8f3f"
+const pink = "#ff7ac3"
+const white = "#f5f0ff"
+const violet = "#b38bff"
+
 test "the jugglers stand in the ring in their own colors" {
-  tab = open_tab("/")
-  wait(100ms)
+  tab = open_bout("pip-7")
   box = tab.bounding_box(css("#stage"))
   scale = box.height / 410.0
   chest = box.height - 145.0 * scale
-  expect tab.color_at(css("#stage"), box.width / 2.0 - 190.0 * scale, chest).r == 0xff
-  expect tab.color_at(css("#stage"), box.width / 2.0 + 190.0 * scale, chest).g == 0xdc
+  expect hex(tab.color_at(css("#stage"), box.width / 2.0 - 190.0 * scale, chest)) == "#ffc247"
+  expect hex(tab.color_at(css("#stage"), box.width / 2.0 + 190.0 * scale, chest)) == "#45dcc8"
+}
+
+test "the board shows each club in its hand's lane, at the beat when it lands" {
+  tab = open_bout("friend-7")
+  expect board_color(tab, 2, 0) == orange and board_color(tab, 3, 0) == pink
+  expect board_color(tab, 1, 3) == white and board_color(tab, 2, 4) == violet
+  expect tab.texts(css(".target")).sorted() == ["2", "2", "5", "5", "9", "9"]
+
+  tab.click("Throw pink")
+  play(tab, "Throw a 9 to Teal’s left hand")
+  expect board_color(tab, 0, 8) == pink and board_color(tab, 3, 0) != pink
+  expect board_color(tab, 1, 2) == white and board_color(tab, 2, 3) == violet
+}
+
+test "the computer answers a throw, and a double click throws only once" {
+  tab = open_bout("pip-7")
+  tab.double_click("Throw a 9 to Pip’s left hand")
+  tab.hover(css("h1"))
+  expect tab.count(css(".target")) == 0
+  wait(3s)
+  expect prompt(tab) == "It’s your beat. Pick a numbered slot for pink to land in."
+  expect tab.texts(css(".target")).sorted() == ["2", "2", "4", "4", "5", "5"]
+}
+
+test "a slot warns of a drop before it's pressed, and its cell is red afterward" {
+  tab = open_bout("friend-7")
+  tab.hover("Throw a 2 to Gold’s left hand")
+  expect prompt(tab) == "Throw a 2 to Gold’s left hand."
+  tab.hover("Throw a 2 to Gold’s right hand")
+  expect prompt(tab) == "Throw a 2 to Gold’s right hand. Careful: you’d drop on your next beat."
+  play(tab, "Throw a 2 to Gold’s right hand")
+  expect board_color(tab, 3, 1, across: 0.92) == "#a3203a"
+  expect board_color(tab, 2, 1, across: 0.92) == "#42302f"
+}
+
+test "a slot that would double book the rival says so, unless the thrower would drop first" {
+  tab = open_bout("friend-8-03r")
+  tab.hover("Throw a 3 to Gold’s left hand")
+  expect prompt(tab) == "Throw a 3 to Gold’s left hand. Careful: you’d drop on your next beat."
+  other = open_bout("friend-8-07r")
+  other.hover("Throw a 3 to Gold’s left hand")
+  expect prompt(other) == "Throw a 3 to Gold’s left hand. That makes two due in one hand!"
+}
+
+test "a descending club is picked on the board, and stolen by the free hand" {
+  tab = open_bout("friend-7-19l-28l")
+  expect tab.texts(css(".choices button")) == ["Throw orange", "Steal white", "Steal violet"]
+  tab.click(css("[data-club=white]"))
+  expect tab.texts(css(".target")) == ["steal"]
+  play(tab, "Steal white with Gold’s right hand")
+  expect board_color(tab, 3, 0) == white
 }

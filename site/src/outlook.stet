@@ -62,3 +62,27 @@ pub fn is_in_trouble(bout: Bout, hand: Hand, beat: Int) -> Bool {
   is_blocked = beat <= bout.beat + 2 and clubs.is_holding(bout.places, hand)
   clubs.due_in(bout.places, hand, beat).size > (if is_blocked { 0 } else { 1 })
 }
+
+// Of the clubs that the mover holds, the one whose hand is wanted soonest for a catch.
+pub fn most_urgent(bout: Bout) -> Club? {
+  held = clubs.all.filter(club => bout.is_in_movers_hand(club))
+  held.min_by(club => {
+    catches = bout.places.filter_map(
+      place => if place is :flying(flight) and bout.places[club] == :held(flight.to) {
+        some(flight.lands_on())
+      } else {
+        none
+      }
+    )
+    catches.min() else Int.max_value()
+  })
+}
+
+pub type Verdict = quiet | attack | crowds_self | drops_self
+
+pub fn verdict(bout: Bout, move: Move) -> Verdict {
+  if drops_risked(bout, move) > 0 { return :drops_self }
+  (_, flight) = bout.flight_of(move) else return :quiet
+  if clubs.due_in(bout.places, flight.to, flight.lands_on()).is_empty() { return :quiet }
+  if flight.to.side == bout.mover() { :crowds_self } else { :attack }
+}

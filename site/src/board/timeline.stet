@@ -1,5 +1,6 @@
 // The board: a lane for each hand, and a column for each of the next nine beats.
 import browser
+import ../bout { Bout, Move }
 import ../clubs { Club, Flight }
 import ../colors
 import ../game { Game }
@@ -10,6 +11,7 @@ import ../point { Point }
 import ../rack
 import ../stage/motion { Instant, Pose }
 import ../stage/props
+import ../words
 import ./grid
 
 pub fn draw(sheet: Sheet, game: Game, time: F64) {
@@ -22,18 +24,32 @@ pub fn draw(sheet: Sheet, game: Game, time: F64) {
     }
   }
 
-  draw_margin(sheet, instant)
+  draw_margin(sheet, game, instant)
   draw_ruler(sheet)
   for club in clubs.all {
     if token_at(instant, club) is some(center) { draw_token(sheet, club, center) }
   }
 }
 
+pub fn draw_preview(sheet: Sheet, bout: Bout, move: Move) {
+  (club, flight) = bout.flight_of(move) else return
+  start = grid.token(bout.places, club, bout.beat) else return
+  end = grid.token(bout.booked(move), club, bout.beat) else return
+  path: List<Point> = if move is :steal(_, _) {
+    [on(sheet, start), on(sheet, end)]
+  } else {
+    arc(sheet, flight, F64(bout.beat), end)
+  }
+
+  ink.dotted_line(sheet.pen, path, 3.5, colors.of_club(club))
+  sheet.pen.global_alpha = 0.65
+  draw_token(sheet, club, end)
+  sheet.pen.global_alpha = 1
+}
+
 fn on(sheet: Sheet, shares: Point) -> Point {
   Point(shares.x * sheet.width, shares.y * sheet.height)
 }
-
-fn is_narrow(sheet: Sheet) -> Bool { sheet.width < 700.0 }
 
 fn fill_cell(sheet: Sheet, center: Point, color: Str) {
   size = on(sheet, Point(grid.column_width, grid.lane_height)) - Point(4.0, 4.0)
@@ -61,7 +77,7 @@ fn draw_cells(sheet: Sheet, game: Game, instant: Instant) {
 }
 
 // The coming beats slide under the margin, which names the hands and shows what they hold now.
-fn draw_margin(sheet: Sheet, instant: Instant) {
+fn draw_margin(sheet: Sheet, game: Game, instant: Instant) {
   sheet.pen.fill_style = colors.margin
   sheet.pen.fill_rect(0, 0, 2.0 * grid.column_width * sheet.width, sheet.height)
   for side in Side.all {
@@ -69,8 +85,13 @@ fn draw_margin(sheet: Sheet, instant: Instant) {
       hand = Hand { side, arm }
       strength = if side == side_on(instant.beat) { "58" } else { "1c" }
       fill_cell(sheet, grid.cell(hand, 0.0), "{colors.of_side(side)}{strength}")
-      name = if is_narrow(sheet) { "{arm.initial}" } else { "{arm.name} hand" }
-      ink.label(sheet.pen, name, on(sheet, grid.cell(hand, -1.0)), 13.0, colors.of_side(side))
+      name = if sheet.width < 1100.0 {
+        "{arm.initial}"
+      } else {
+        "{words.whose(game.rival, side)} {arm.name}"
+      }
+
+      ink.label(sheet.pen, name, on(sheet, grid.cell(hand, -1.0)), 12.0, colors.of_side(side))
     }
   }
 }
@@ -95,7 +116,7 @@ fn token_at(instant: Instant, club: Club) -> Point? {
 }
 
 fn draw_token(sheet: Sheet, club: Club, center: Point) {
-  (angle, scale) = if is_narrow(sheet) { (0.25, 0.62) } else { (1.05, 0.9) }
+  (angle, scale) = if sheet.width < 700.0 { (0.25, 0.62) } else { (1.05, 0.9) }
   props.draw_club(sheet.pen, club, Pose { center: on(sheet, center), angle }, scale: scale)
 }
 

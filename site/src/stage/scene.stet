@@ -1,6 +1,7 @@
 // The ring, with both jugglers and every club, at any time in a game.
 import browser
 import math
+import ../bout { Bout, Move }
 import ../clubs
 import ../colors
 import ../game { Game }
@@ -17,7 +18,7 @@ const view_width = 620.0
 const view_height = 410.0
 const floor_depth = 42.0
 
-pub fn draw(sheet: Sheet, game: Game, time: F64) {
+pub fn draw(sheet: Sheet, game: Game, time: F64, preview: Move?) {
   pen = sheet.pen
   scale = min(sheet.width / view_width, sheet.height / view_height)
   pen.translate(sheet.width / 2.0, sheet.height - floor_depth * scale)
@@ -39,6 +40,7 @@ pub fn draw(sheet: Sheet, game: Game, time: F64) {
     )
   }
 
+  if preview is some(move) { draw_preview(pen, game.latest(), move) }
   draw_trails(pen, game, time)
   for club in clubs.all { props.draw_club(pen, club, instant.pose(club)) }
   for side in Side.all { figure.draw_gloves(pen, instant, side) }
@@ -51,6 +53,16 @@ fn mood(game: Game, beat: Int, side: Side) -> Mood {
   }
 
   :intent
+}
+
+fn draw_preview(pen: Pen, bout: Bout, move: Move) {
+  if move is not :throw(_, _, _) { return }
+  (club, flight) = bout.flight_of(move) else return
+  path = List.filled_by(
+    41,
+    step => motion.flight_pose(flight, F64(bout.beat) + F64(flight.height * step) / 40.0).center,
+  )
+  ink.dotted_line(pen, path, 4.5, colors.of_club(club))
 }
 
 // A trail follows where the club really was, so it bends when the club is stolen.

@@ -63,7 +63,7 @@ fn draw_ring(pen: Pen) {
   sawdust.add_color_stop(1, "#43263a")
   pen.fill_style = sawdust
   pen.begin_path()
-  pen.ellipse(0, 18, 494, 55, 0, 0, math.tau)
+  pen.ellipse(0, 14, 488, 51, 0, 0, math.tau)
   pen.fill()
 }
 

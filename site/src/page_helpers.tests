@@ -1,0 +1,29 @@
+import test_tabs { BrowserTab, TestColor, css, open_blank_tab, wait }
+
+// With the seed 7, home's heights are 9 2 5 4 3 6 7 8, and away's are 5 8 7 6 9 4 3 2.
+pub fn open_bout(code: Str) -> BrowserTab { open_slowly("/?bout={code}") }
+
+// A low frame rate keeps long waits cheap.
+pub fn open_slowly(address: Str) -> BrowserTab {
+  tab = open_blank_tab()
+  tab.set_frame_rate(5)
+  tab.visit(address)
+  wait(400ms)
+  tab
+}
+
+pub fn play(tab: BrowserTab, target: Str) {
+  tab.click(target)
+  wait(1200ms)
+}
+
+pub fn prompt(tab: BrowserTab) -> Text { tab.texts(css(".prompt")).join("") }
+
+// Lanes count from 0 at the top: the rival's left and right, and then home's left and right.
+pub fn board_color(tab: BrowserTab, lane: Int, ahead: Int, across: F64 = 0.53) -> Text {
+  box = tab.bounding_box(css("#board"))
+  y = [0.22, 0.43, 0.67, 0.88][lane] * box.height - 2.0
+  hex(tab.color_at(css("#board"), (F64(ahead) + 1.0 + across) * box.width / 11.0, y))
+}
+
+pub fn hex(color: TestColor) -> Text { "#{color.r.hex(2)}{color.g.hex(2)}{color.b.hex(2)}" }

@@ -1,0 +1,69 @@
+// The timeline's canvas, and the buttons that lie over it.
+import browser
+import page
+import ../aiming
+import ../board/grid
+import ../board/timeline
+import ../bout { Move }
+import ../ink
+import ../outlook
+import ../session
+import ../words
+
+pub view Board() {
+  var size: page.Rect? = none
+
+  task measure { await page.watch_rect("#board", rect => @size = rect) }
+
+  task paint {
+    restart on session.clock, session.game, aiming.preview, @size
+
+    if @size is none { return }
+    canvas = document.element("canvas#board")
+    sheet = ink.fresh_sheet(canvas) else return
+    timeline.draw(sheet, session.game, session.clock)
+    if aiming.preview is some(move) { timeline.draw_preview(sheet, session.bout, move) }
+  }
+
+  <div class="board">
+    <canvas id="board" role="img" aria-label="The next nine beats"></canvas>
+    for move in aiming.targets key move { <Target move={move}/> }
+    for club in aiming.usable_clubs {
+      center = grid.token(session.bout.places, club, session.beat) else continue
+
+      // This is a shortcut for the pointer. The keyboard has the buttons below the board.
+      <span
+        class="ring"
+        class.picked={aiming.club == club}
+        data-club={words.color(club)}
+        aria-hidden="true"
+        style.left="{100.0 * center.x}%"
+        style.top="{100.0 * center.y}%"
+        on.click={aiming.choose(club)}
+      ></span>
+    }
+  </div>
+}
+
+view Target(move: Move) {
+  (_, flight) = session.bout.flight_of(move) else return
+  center = grid.cell(flight.to, F64(flight.lands_on() - session.beat))
+
+  <button
+    class="plain target {outlook.verdict(session.bout, move).name}"
+    aria-label={words.order(session.game.rival, session.bout, move)}
+    style.left="{100.0 * center.x}%"
+    style.top="{100.0 * center.y}%"
+    style.width="{100.0 * grid.column_width}%"
+    style.height="{100.0 * grid.lane_height}%"
+    on.pointerenter={aiming.point_at(move)}
+    on.pointerleave={aiming.point_at(none)}
+    on.focus={aiming.point_at(move)}
+    on.blur={aiming.point_at(none)}
+    on.click={session.play(move)}
+  >
+    <b>
+      if move is :steal(_, _) { "steal" } else { "{flight.height}" }
+    </b>
+  </button>
+}

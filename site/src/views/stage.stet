@@ -1,0 +1,24 @@
+// The ring's canvas.
+import browser
+import page
+import ../aiming
+import ../ink
+import ../session
+import ../stage/scene
+
+pub view Stage() {
+  var size: page.Rect? = none
+
+  task measure { await page.watch_rect("#stage", rect => @size = rect) }
+
+  task paint {
+    restart on session.clock, session.game, aiming.preview, @size
+
+    if @size is none { return }
+    canvas = document.element("canvas#stage")
+    sheet = ink.fresh_sheet(canvas) else return
+    scene.draw(sheet, session.game, session.clock, aiming.preview)
+  }
+
+  <canvas id="stage" role="img" aria-label="Two jugglers passing clubs in a circus ring"></canvas>
+}

@@ -1,0 +1,57 @@
+// What a person can do on their beat, and what it would lead to.
+import ../aiming
+import ../colors
+import ../outlook
+import ../session
+import ../words
+
+pub view Turn() {
+  <div class="desk">
+    <p class="prompt"><Prompt/></p>
+    <div class="row choices">
+      for club in aiming.usable_clubs.sorted_by(club => not session.bout.is_in_movers_hand(club)) {
+        <button aria-pressed={aiming.club == club} on.click={aiming.choose(club)}>
+          <i class="swatch" style.background-color={colors.of_club(club)}></i>
+          if session.bout.is_in_movers_hand(club) {
+            "Throw {words.color(club)}"
+          } else {
+            "Steal {words.color(club)}"
+          }
+        </button>
+      }
+      if aiming.moves.has(:wait) {
+        <button
+          on.pointerenter={aiming.point_at(:wait)}
+          on.pointerleave={aiming.point_at(none)}
+          on.click={session.play(:wait)}
+        >
+          "Wait a beat"
+        </button>
+      }
+    </div>
+  </div>
+}
+
+view Prompt() {
+  (rival, bout) = (session.game.rival, session.bout)
+
+  if bout.loser() is some(loser) {
+    <strong>{words.winner_line(rival, loser.other())}</strong>
+  } else if aiming.preview is some(move) {
+    verdict = outlook.verdict(bout, move)
+    "{words.order(rival, bout, move)}. "
+    <strong class={verdict.name}>{words.warning(verdict)}</strong>
+  } else if session.awaits_person {
+    <strong class={bout.mover().name}>"It’s {words.whose(rival, bout.mover())} beat. "</strong>
+    match aiming.club {
+      none => "There’s nothing in hand to throw."
+      some(club)
+        if bout.is_in_movers_hand(
+          club
+        ) => "Pick a numbered slot for {words.color(club)} to land in."
+      some(club) => "Pick the slot of the hand that steals {words.color(club)}."
+    }
+  } else if session.game.is_computer(bout.mover()) {
+    <strong class="away">"It’s {words.whose(rival, :away)} beat."</strong>
+  }
+}

@@ -1,0 +1,56 @@
+// What the page says about a game.
+import ./bout { Bout, Move }
+import ./clubs { Club }
+import ./game { Rival }
+import ./hands { Hand, Side }
+import ./outlook { Verdict }
+
+pub table color(club: Club) -> Str {
+  0    => "orange"
+  1    => "pink"
+  2    => "blue"
+  3    => "green"
+  4    => "white"
+  else => "violet"
+}
+
+pub fn name(rival: Rival, side: Side) -> Text {
+  if rival == :friend {
+    return if side == :home { "Gold" } else { "Teal" }
+  }
+
+  if side == :home { "You" } else { rival.title }
+}
+
+pub fn whose(rival: Rival, side: Side) -> Text {
+  if rival != :friend and side == :home { "your" } else { "{name(rival, side)}’s" }
+}
+
+pub fn hand_name(rival: Rival, hand: Hand) -> Text {
+  "{whose(rival, hand.side)} {hand.arm.name} hand"
+}
+
+// A move as an order, such as "Throw a 5 to Pip’s left hand".
+pub fn order(rival: Rival, bout: Bout, move: Move) -> Text {
+  (club, flight) = bout.flight_of(move) else return "Wait a beat"
+  if move is :steal(_, _) {
+    return "Steal {color(club)} with {hand_name(rival, flight.to)}"
+  }
+
+  "Throw {with_article(flight.height)} to {hand_name(rival, flight.to)}"
+}
+
+fn with_article(height: Int) -> Text {
+  if height == 8 { "an 8" } else { "a {height}" }
+}
+
+pub table warning(verdict: Verdict) -> Str {
+  :quiet       => ""
+  :attack      => "That makes two due in one hand!"
+  :crowds_self => "Careful: that double books your own hand."
+  :drops_self  => "Careful: you’d drop on your next beat."
+}
+
+pub fn winner_line(rival: Rival, winner: Side) -> Text {
+  if rival != :friend and winner == :home { "You win!" } else { "{name(rival, winner)} wins!" }
+}
