@@ -36,7 +36,8 @@ h1 { margin-inline-end: auto; font-size: 1.6rem; white-space: nowrap }
 h1 em { position: relative; top: -0.16em; color: var(--gold) }
 canvas { position: absolute; inset: 0; width: 100%; height: 100% }
 
-.arena { position: relative; flex: 1; min-height: 15rem; overflow: hidden; border-radius: 1rem 1rem 0 0 }
+.arena { position: relative; display: flex; flex: 1 0 auto; flex-direction: column; overflow: hidden; border-radius: 1rem 1rem 0 0 }
+.stage { position: relative; flex: 1; min-height: 12rem }
 .table { background: var(--panel); border-radius: 0 0 1rem 1rem; outline: none }
 
 .board { position: relative; height: clamp(12.5rem, 30dvh, 16rem) }

@@ -5,6 +5,8 @@ import ../aiming
 import ../board/grid
 import ../board/timeline
 import ../bout { Move }
+import ../clubs
+import ../commentary
 import ../ink
 import ../outlook
 import ../session
@@ -27,6 +29,11 @@ pub view Board() {
 
   <div class="board">
     <canvas id="board" role="img" aria-label="The next nine beats"></canvas>
+    <ul class="sr-only">
+      for club in clubs.all {
+        <li>{commentary.whereabouts(session.game.rival, session.bout, club)}</li>
+      }
+    </ul>
     for move in aiming.targets key move { <Target move={move}/> }
     for club in aiming.usable_clubs {
       center = grid.token(session.bout.places, club, session.beat) else continue

@@ -20,5 +20,7 @@ pub view Stage() {
     scene.draw(sheet, session.game, session.clock, aiming.preview)
   }
 
-  <canvas id="stage" role="img" aria-label="Two jugglers passing clubs in a circus ring"></canvas>
+  <div class="stage">
+    <canvas id="stage" role="img" aria-label="Two jugglers passing clubs in a ring"></canvas>
+  </div>
 }

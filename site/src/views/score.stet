@@ -1,0 +1,40 @@
+// Each juggler's drops and heights, and the commentary between them.
+import ../bout { drops_to_lose }
+import ../commentary
+import ../hands { Side }
+import ../session
+import ../words
+
+pub view Score() {
+  <div class="score">
+    <Corner side={:home}/>
+    <p class="commentary" role="status">{commentary.report(session.game, session.beat)}</p>
+    <Corner side={:away}/>
+  </div>
+}
+
+view Corner(side: Side) {
+  juggler = session.bout.juggler(side)
+  drops = juggler.drops.with_noun("drop", "drops")
+
+  <section
+    class="corner {side.name}"
+    class.moving={
+      session.has_caught_up and not session.bout.is_over() and session.bout.mover() == side
+    }
+  >
+    <div class="billing">
+      <h2>{words.name(session.game.rival, side)}</h2>
+      <span class="drops" role="img" aria-label={drops} title={drops}>
+        for mark in 0..drops_to_lose { <i class.dropped={mark < juggler.drops}>"✕"</i> }
+      </span>
+    </div>
+    <ul class="heights" aria-label="Heights to choose from">
+      for height in juggler.rack.choices().sorted() { <li>"{height}"</li> }
+    </ul>
+    waiting = juggler.rack.queue[juggler.rack.choice_count..].map(height => "{height}").join(" · ")
+    <small>
+      if waiting.is_empty() { "Every height is open" } else { "Next up: {waiting}" }
+    </small>
+  </section>
+}

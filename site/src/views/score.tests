@@ -1,0 +1,33 @@
+import test_tabs { css }
+import ../page_helpers { open_bout, play }
+
+with test_tabs
+
+test "a throw replaces its height, and a steal adds one" {
+  tab = open_bout("friend-7-19l")
+  expect tab.texts(css(".commentary")) == ["Gold passed pink at height 9."]
+  play(tab, "Throw an 8 to Teal’s left hand")
+  expect tab.texts(css(".commentary")) == ["Teal threw green as a self at height 8."]
+  tab.click("Steal white")
+  play(tab, "Steal white with Gold’s right hand")
+  expect tab.texts(css(".commentary")) == ["Gold stole white, and earned the 3."]
+  expect tab.texts(css(".home .heights li")) == ["2", "3", "4", "5"]
+  expect tab.texts(css(".away .heights li")) == ["5", "6", "7"]
+  expect tab.texts(css(".corner small")) == ["Next up: 6 · 7 · 8 · 9", "Next up: 9 · 4 · 3 · 2 · 8"]
+}
+
+test "a drop is marked against the juggler who made it, and the board is told in words" {
+  tab = open_bout("friend-7-19l-28l")
+  play(tab, "Throw a 4 to Gold’s right hand")
+  expect tab.texts(css(".commentary"))
+    == ["Gold threw orange as a self at height 4. Teal dropped white!"]
+  expect tab.count(css(".away .dropped")) == 1 and tab.count(css(".home .dropped")) == 0
+  expect tab.texts(css(".board li")) == [
+    "The orange club is due in Gold’s right hand in 3 beats.",
+    "The pink club is due in Teal’s left hand in 6 beats.",
+    "The blue club is due in Teal’s left hand in 6 beats.",
+    "The green club is in Teal’s right hand.",
+    "The white club is on the floor below Teal’s right hand.",
+    "The violet club is due in Gold’s left hand in 1 beat.",
+  ]
+}
