@@ -82,3 +82,7 @@ canvas { position: absolute; inset: 0; width: 100%; height: 100% }
 .swatch { width: 0.75rem; height: 0.75rem; border-radius: 50% }
 .desk button:not(.primary, .ghost) { background: #ffffff12 }
 .desk .choices [aria-pressed="true"] { border-color: var(--cream); background: #ffffff24 }
+
+.banner { position: absolute; bottom: 22%; left: 50%; translate: -50%; padding: 0.6em 1.4em; border-radius: 1rem; background: #170d24e0; font-size: clamp(0.7rem, 1.4vw, 1rem); text-align: center }
+.banner strong { display: block; color: var(--side); font: bold 2.2em var(--font-heading) }
+.stamp { position: absolute; bottom: 0.5rem; left: 1rem; font-size: 0.8rem; font-weight: bold; letter-spacing: 0.2em; text-transform: uppercase }

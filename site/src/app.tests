@@ -1,5 +1,5 @@
 import test_tabs { css, wait }
-import ./page_helpers { board_color, hex, open_bout, play, prompt }
+import ./page_helpers { board_color, open_bout, play, prompt, stage_color }
 
 with test_tabs
 
@@ -10,11 +10,8 @@ const violet = "#b38bff"
 
 test "the jugglers stand in the ring in their own colors" {
   tab = open_bout("pip-7")
-  box = tab.bounding_box(css("#stage"))
-  scale = box.height / 410.0
-  chest = box.height - 145.0 * scale
-  expect hex(tab.color_at(css("#stage"), box.width / 2.0 - 190.0 * scale, chest)) == "#ffc247"
-  expect hex(tab.color_at(css("#stage"), box.width / 2.0 + 190.0 * scale, chest)) == "#45dcc8"
+  expect stage_color(tab, -190.0, -103.0) == "#ffc247"
+  expect stage_color(tab, 190.0, -103.0) == "#45dcc8"
 }
 
 test "the board shows each club in its hand's lane, at the beat when it lands" {

@@ -1,5 +1,9 @@
 import test_tabs { BrowserTab, TestColor, css, open_blank_tab, wait }
 
+// After these moves, away has two drops and two clubs due in one hand, and home only has to wait.
+pub const nearly_over = "8-13r-22l-07r-24r-55r-37l-w-29l"
+pub const finished = "{nearly_over}-w"
+
 // With the seed 7, home's heights are 9 2 5 4 3 6 7 8, and away's are 5 8 7 6 9 4 3 2.
 pub fn open_bout(code: Str) -> BrowserTab { open_slowly("/?bout={code}") }
 
@@ -26,4 +30,11 @@ pub fn board_color(tab: BrowserTab, lane: Int, ahead: Int, across: F64 = 0.53) -
   hex(tab.color_at(css("#board"), (F64(ahead) + 1.0 + across) * box.width / 11.0, y))
 }
 
-pub fn hex(color: TestColor) -> Text { "#{color.r.hex(2)}{color.g.hex(2)}{color.b.hex(2)}" }
+// This takes the ring's own coordinates, in which the middle of the floor is (0, 0).
+pub fn stage_color(tab: BrowserTab, x: F64, y: F64) -> Text {
+  box = tab.bounding_box(css("#stage"))
+  scale = box.height / 410.0
+  hex(tab.color_at(css("#stage"), box.width / 2.0 + x * scale, box.height + (y - 42.0) * scale))
+}
+
+fn hex(color: TestColor) -> Text { "#{color.r.hex(2)}{color.g.hex(2)}{color.b.hex(2)}" }

@@ -1,10 +1,23 @@
 // The game on the page, and the clock that plays it out.
 import router
 import ./bout { Move }
-import ./game { Game }
+import ./game { Game, Rival }
 
 const duel_beat_seconds = 0.7
 const thinking_time = 450ms
+const applause_time = 2500ms
+
+pub type Mode = duel | replay
+
+pub table Tempo | label: Str    | beat_seconds: F64 {
+  slow          | "Slow motion" | 0.8
+  steady        | "Steady"      | 0.36
+  showtime      | "Showtime"    | 0.22
+}
+
+pub var mode = Mode.duel
+pub var tempo = Tempo.steady
+var is_paused = false
 
 pub var game = Game.from_code(router.query("bout") else "") else Game(:pip, new_seed())
 
@@ -15,17 +28,41 @@ pub live beat = @clock.floor().to_int_clamped(1, @game.bouts.size)
 pub live bout = @game.bouts[@beat - 1]
 pub live has_caught_up = @beat == @game.bouts.size
 
+pub live is_running = not @has_caught_up and not @is_paused
+
 pub live awaits_person =
   @has_caught_up and not @bout.is_over() and not @game.is_computer(@bout.mover())
 
 fn new_seed() -> u32 { u32(Random.below(1_000_000)) }
 
+pub fn start(rival: Rival) {
+  @game = Game(rival, new_seed())
+  show(:duel, 1)
+}
+
+fn show(new_mode: Mode, new_beat: Int) {
+  @mode = new_mode
+  @clock = F64(new_beat)
+  @is_paused = false
+}
+
 pub fn play(move: Move) {
   if @awaits_person { _ = @game.play(move) }
 }
 
+pub fn play_or_pause() {
+  if @has_caught_up { show(:replay, 1) } else { @is_paused = not @is_paused }
+}
+
+pub fn seek(new_beat: Int) {
+  show(:replay, new_beat)
+  @is_paused = true
+}
+
+pub fn set_tempo(choice: Tempo) { @tempo = choice }
+
 task run_clock {
-  run while not @has_caught_up
+  run while @is_running
 
   var last_frame = await Window.next_frame()
   loop {
@@ -34,7 +71,8 @@ task run_clock {
     // A hidden tab gets no frames, so a long gap counts as a short one.
     seconds = min(now - last_frame, 250.0) / 1000.0
     last_frame = now
-    @clock = min(@clock + seconds / duel_beat_seconds, F64(@game.bouts.size))
+    beat_seconds = if @mode == :duel { duel_beat_seconds } else { @tempo.beat_seconds }
+    @clock = min(@clock + seconds / beat_seconds, F64(@game.bouts.size))
   }
 }
 
@@ -43,4 +81,11 @@ task answer {
 
   await sleep(thinking_time)
   if @game.computer_move() is some(move) { _ = @game.play(move) }
+}
+
+task replay_when_over {
+  run while @mode == :duel and @bout.is_over()
+
+  await sleep(applause_time)
+  show(:replay, 1)
 }

@@ -6,7 +6,7 @@ import ../ink
 import ../session
 import ../stage/scene
 
-pub view Stage() {
+pub view Stage(children: view()) {
   var size: page.Rect? = none
 
   task measure { await page.watch_rect("#stage", rect => @size = rect) }
@@ -22,5 +22,6 @@ pub view Stage() {
 
   <div class="stage">
     <canvas id="stage" role="img" aria-label="Two jugglers passing clubs in a ring"></canvas>
+    children()
   </div>
 }

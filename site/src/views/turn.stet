@@ -35,9 +35,7 @@ pub view Turn() {
 view Prompt() {
   (rival, bout) = (session.game.rival, session.bout)
 
-  if bout.loser() is some(loser) {
-    <strong>{words.winner_line(rival, loser.other())}</strong>
-  } else if aiming.preview is some(move) {
+  if aiming.preview is some(move) {
     verdict = outlook.verdict(bout, move)
     "{words.order(rival, bout, move)}. "
     <strong class={verdict.name}>{words.warning(verdict)}</strong>

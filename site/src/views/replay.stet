@@ -1,0 +1,57 @@
+// The result of a finished bout, and the controls of its replay.
+import icons { Icon }
+import ../hands { side_on }
+import ../session { Tempo }
+import ../words
+
+pub view Replay() {
+  <div class="desk">
+    <p class="prompt"><Outcome/></p>
+    <div class="transport">
+      <button
+        class="icon"
+        aria-label={if session.is_running { "Pause" } else { "Play" }}
+        on.click={session.play_or_pause()}
+      >
+        <Icon name={if session.is_running { icons.pause } else { icons.play }}/>
+      </button>
+      <input
+        type="range"
+        aria-label="Beat"
+        min="1"
+        max={session.game.bouts.size}
+        value={session.beat}
+        on.input={session.seek(value)}
+      />
+      <select aria-label="Tempo" value={session.tempo} on.change={session.set_tempo(value)}>
+        for tempo in Tempo.all { <option value={tempo.name}>{tempo.label}</option> }
+      </select>
+    </div>
+    <div class="row">
+      <button class="primary" on.click={session.start(session.game.rival)}>"Rematch"</button>
+    </div>
+    <Notation/>
+  </div>
+}
+
+pub view Outcome() {
+  last = session.game.latest()
+  loser = last.loser() else return
+
+  <strong class={loser.other().name}>{words.winner_line(session.game.rival, loser.other())}</strong>
+  " {last.juggler(loser.other()).drops.with_noun("drop", "drops")} to {last.juggler(loser).drops}, in {session.game.moves.size} beats."
+}
+
+view Notation() {
+  <ol class="notation" aria-label="The bout in siteswap, where S is a steal">
+    for index, move in session.game.moves key index {
+      <li class={side_on(index + 1).name} class.current={index + 1 == session.beat}>
+        match move {
+          :throw(_, height, _) => "{height}"
+          :steal(_, _) => "S"
+          :wait => "0"
+        }
+      </li>
+    }
+  </ol>
+}

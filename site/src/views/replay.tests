@@ -1,0 +1,50 @@
+import test_tabs { becomes_true, css, wait }
+import ../page_helpers { board_color, finished, nearly_over, open_bout, play, prompt, stage_color }
+
+with test_tabs
+
+test "the third drop ends the bout, which then replays from its first beat to its last" {
+  tab = open_bout("friend-{nearly_over}")
+  expect tab.count(css(".away .dropped")) == 2 and tab.count(css(".banner")) == 0
+  play(tab, "Wait a beat")
+  expect prompt(tab) == "Gold wins! 0 drops to 3, in 9 beats."
+  expect tab.texts(css(".notation li")) == ["3", "2", "7", "4", "5", "7", "0", "9", "0"]
+  expect becomes_true(3s, () => tab.value("Beat") == "1")
+  expect tab.count(css(".dropped")) == 0 and tab.count(css(".target")) == 0
+  wait(4s)
+  expect tab.value("Beat") == "10" and tab.count(css(".banner")) == 1 and tab.is_visible("Play")
+}
+
+test "the slider shows any beat as it was, and holds it there" {
+  tab = open_bout("pip-{finished}")
+  expect prompt(tab) == "You win! 0 drops to 3, in 9 beats."
+  tab.type("Beat", "4")
+  wait(4s)
+  expect tab.texts(css(".commentary"))
+    == ["You passed orange at height 7. Pip dropped pink and white!"]
+  expect tab.texts(css(".notation .current")) == ["4"]
+  expect board_color(tab, 1, 6) == "#ff8f3f"
+
+  // The pink club lies below Pip's right hand, which still holds the green one.
+  expect stage_color(tab, 303.0, -2.0) == "#ff7ac3" and stage_color(tab, 259.0, -128.0) == "#a4e84f"
+  tab.type("Beat", "3")
+  expect stage_color(tab, 303.0, -2.0) != "#ff7ac3"
+}
+
+test "a replay keeps the chosen tempo, and pauses" {
+  tab = open_bout("pip-{finished}")
+  tab.type("Tempo", "Slow motion")
+  tab.click("Play")
+  wait(2200ms)
+  tab.click("Pause")
+  wait(3s)
+  expect tab.value("Beat") == "3"
+}
+
+test "a rematch during the applause isn't taken over by the old replay" {
+  tab = open_bout("pip-{finished}")
+  tab.click("Rematch")
+  wait(4s)
+  expect tab.count(css(".target")) == 6 and tab.count(css(".dropped")) == 0
+  expect prompt(tab).starts_with("It’s your beat.")
+}
