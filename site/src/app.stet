@@ -1,5 +1,7 @@
+import icons { Icon }
 import ./views/board { Board }
 import ./session
+import ./views/lobby { Lobby }
 import ./views/replay { Outcome, Replay }
 import ./views/score { Score }
 import ./views/stage { Stage }
@@ -7,20 +9,40 @@ import ./views/turn { Turn }
 
 view Page() {
   <main class="dark">
-    <header><h1>"Stolen in " <em>"Midair"</em></h1></header>
-    <div class="arena">
-      <Score/>
-      <Stage>
-        if session.bout.is_over() {
-          <p class="banner" role="alert"><Outcome/></p>
-        } else if session.mode == :replay {
-          <p class="stamp">"Replay"</p>
-        }
-      </Stage>
+    <header>
+      <h1>"Stolen in " <em>"Midair"</em></h1>
+      if session.mode != :lobby {
+        <Tool label="New bout" on.click={session.open_lobby()}><Icon name={icons.tent}/></Tool>
+      }
+    </header>
+    <Arena/>
+    <div class="table" id="table" tabindex="-1">
+      if session.mode == :lobby {
+        <Lobby/>
+      } else {
+        <Board/>
+        if session.mode == :replay or session.bout.is_over() { <Replay/> } else { <Turn/> }
+      }
     </div>
-    <section class="table" aria-label="Timeline" tabindex="-1">
-      <Board/>
-      if session.mode == :replay or session.bout.is_over() { <Replay/> } else { <Turn/> }
-    </section>
   </main>
+}
+
+view Arena() {
+  <div class="arena">
+    if session.mode != :lobby { <Score/> }
+    <Stage>
+      if session.mode != :lobby and session.bout.is_over() {
+        <p class="banner" role="alert"><Outcome/></p>
+      } else if session.mode == :replay {
+        <p class="stamp">"Replay"</p>
+      }
+    </Stage>
+  </div>
+}
+
+// A phone has room for just the icon.
+view Tool(label: Str, children: view(), ...button) {
+  <button class="ghost" aria-label={label} ...>
+    children() <span class="wide-only">{label}</span>
+  </button>
 }

@@ -5,11 +5,11 @@ import ./hands { Side }
 import ./opponent { Foresight }
 import ./outlook
 
-pub table Rival | title: Str | manner: Str             | foresight: Foresight? {
-  pip           | "Pip"      | "Lives for the moment"  | 1
-  marlo         | "Marlo"    | "Sets a trap or two"    | 3
-  vesper        | "Vesper"   | "Sees five beats ahead" | 5
-  friend        | "A friend" | "Shares this screen"    | none
+pub table Rival | title: Str | billing: Str  | manner: Str                 | foresight: Foresight? {
+  pip           | "Pip"      | "Gentle"      | "Lives for the moment"      | 1
+  marlo         | "Marlo"    | "Crafty"      | "Sees three beats ahead"    | 3
+  vesper        | "Vesper"   | "Merciless"   | "Sees five beats ahead"     | 5
+  friend        | "a friend" | "Two players" | "Take turns on this screen" | none
 }
 
 // `moves[i]` was made on beat i + 1, and led from `bouts[i]` to `bouts[i + 1]`.
@@ -54,7 +54,7 @@ pub fn Game.fallen_on(self, beat: Int) -> List<Club> {
 }
 
 // A whole game of the computer against itself, to show before anyone plays.
-pub fn exhibition() -> Game {
+pub fn play_exhibition() -> Game {
   var game = Game(:vesper, 3)
   while not game.latest().is_over() { _ = game.play(opponent.choose(game.latest(), 2, game.seed)) }
 

@@ -1,13 +1,13 @@
 // The game on the page, and the clock that plays it out.
 import router
 import ./bout { Move }
-import ./game { Game, Rival }
+import ./game { Game, Rival, play_exhibition }
 
 const duel_beat_seconds = 0.7
 const thinking_time = 450ms
 const applause_time = 2500ms
 
-pub type Mode = duel | replay
+pub type Mode = lobby | duel | replay
 
 pub table Tempo | label: Str    | beat_seconds: F64 {
   slow          | "Slow motion" | 0.8
@@ -15,14 +15,16 @@ pub table Tempo | label: Str    | beat_seconds: F64 {
   showtime      | "Showtime"    | 0.22
 }
 
-pub var mode = Mode.duel
+const exhibition = play_exhibition()
+
+pub var mode = Mode.lobby
 pub var tempo = Tempo.steady
 var is_paused = false
 
-pub var game = Game.from_code(router.query("bout") else "") else Game(:pip, new_seed())
+pub var game = exhibition
 
 // The time that's on show, in beats. It trails the game while a move plays out.
-pub var clock = F64(@game.bouts.size)
+pub var clock = 1.0
 
 pub live beat = @clock.floor().to_int_clamped(1, @game.bouts.size)
 pub live bout = @game.bouts[@beat - 1]
@@ -38,6 +40,25 @@ fn new_seed() -> u32 { u32(Random.below(1_000_000)) }
 pub fn start(rival: Rival) {
   @game = Game(rival, new_seed())
   show(:duel, 1)
+}
+
+pub fn open_lobby() {
+  @game = exhibition
+  show(:lobby, 1)
+  @is_paused = Window.matches_media("(prefers-reduced-motion: reduce)")
+}
+
+task open_first_screen {
+  if Game.from_code(router.query("bout") else "") is some(linked) {
+    resume(linked)
+  } else {
+    open_lobby()
+  }
+}
+
+pub fn resume(take earlier: Game) {
+  show(:duel, earlier.bouts.size)
+  @game = earlier
 }
 
 fn show(new_mode: Mode, new_beat: Int) {
@@ -77,7 +98,7 @@ task run_clock {
 }
 
 task answer {
-  run while @has_caught_up and @game.is_computer(@bout.mover())
+  run while @mode == :duel and @has_caught_up and @game.is_computer(@bout.mover())
 
   await sleep(thinking_time)
   if @game.computer_move() is some(move) { _ = @game.play(move) }
@@ -88,4 +109,11 @@ task replay_when_over {
 
   await sleep(applause_time)
   show(:replay, 1)
+}
+
+task loop_exhibition {
+  run while @mode == :lobby and @has_caught_up
+
+  await sleep(1s)
+  @clock = 1.0
 }
