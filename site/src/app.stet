@@ -1,4 +1,5 @@
 import icons { Icon }
+import widgets/toasts
 import ./views/board { Board }
 import ./session
 import ./views/lobby { Lobby }
@@ -24,6 +25,7 @@ view Page() {
         if session.mode == :replay or session.bout.is_over() { <Replay/> } else { <Turn/> }
       }
     </div>
+    <toasts.ToastList/>
   </main>
 }
 

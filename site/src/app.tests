@@ -1,5 +1,5 @@
 import test_tabs { css, wait }
-import ./page_helpers { board_color, open_bout, play, prompt, stage_color }
+import ./page_helpers { board_color, open_bout, make_move, prompt, stage_color }
 
 with test_tabs
 
@@ -21,7 +21,7 @@ test "the board shows each club in its hand's lane, at the beat when it lands" {
   expect tab.texts(css(".target")).sorted() == ["2", "2", "5", "5", "9", "9"]
 
   tab.click("Throw pink")
-  play(tab, "Throw a 9 to Teal’s left hand")
+  make_move(tab, "Throw a 9 to Teal’s left hand")
   expect board_color(tab, 0, 8) == pink and board_color(tab, 3, 0) != pink
   expect board_color(tab, 1, 2) == white and board_color(tab, 2, 3) == violet
 }
@@ -42,7 +42,7 @@ test "a slot warns of a drop before it's pressed, and its cell is red afterward"
   expect prompt(tab) == "Throw a 2 to Gold’s left hand."
   tab.hover("Throw a 2 to Gold’s right hand")
   expect prompt(tab) == "Throw a 2 to Gold’s right hand. Careful: you’d drop on your next beat."
-  play(tab, "Throw a 2 to Gold’s right hand")
+  make_move(tab, "Throw a 2 to Gold’s right hand")
   expect board_color(tab, 3, 1, across: 0.92) == "#a3203a"
   expect board_color(tab, 2, 1, across: 0.92) == "#42302f"
 }
@@ -61,6 +61,6 @@ test "a descending club is picked on the board, and stolen by the free hand" {
   expect tab.texts(css(".choices button")) == ["Throw orange", "Steal white", "Steal violet"]
   tab.click(css("[data-club=white]"))
   expect tab.texts(css(".target")) == ["steal"]
-  play(tab, "Steal white with Gold’s right hand")
+  make_move(tab, "Steal white with Gold’s right hand")
   expect board_color(tab, 3, 0) == white
 }

@@ -16,7 +16,7 @@ pub fn open_slowly(address: Str) -> BrowserTab {
   tab
 }
 
-pub fn play(tab: BrowserTab, target: Str) {
+pub fn make_move(tab: BrowserTab, target: Str) {
   tab.click(target)
   wait(1200ms)
 }

@@ -1,5 +1,7 @@
 // The game on the page, and the clock that plays it out.
 import router
+import storage
+import widgets/toasts
 import ./bout { Move }
 import ./game { Game, Rival, play_exhibition }
 
@@ -35,6 +37,9 @@ pub live is_running = not @has_caught_up and not @is_paused
 pub live awaits_person =
   @has_caught_up and not @bout.is_over() and not @game.is_computer(@bout.mover())
 
+live saved_code = storage.slot("bout", "")
+pub live saved_game = Game.from_code(@saved_code.value)
+
 fn new_seed() -> u32 { u32(Random.below(1_000_000)) }
 
 pub fn start(rival: Rival) {
@@ -49,10 +54,11 @@ pub fn open_lobby() {
 }
 
 task open_first_screen {
-  if Game.from_code(router.query("bout") else "") is some(linked) {
-    resume(linked)
-  } else {
-    open_lobby()
+  open_lobby()
+  code = router.query("bout") else return
+  match Game.from_code(code) {
+    some(linked) => resume(linked)
+    none => toasts.show("That link doesn’t lead to a bout.", kind: :error)
   }
 }
 
@@ -68,7 +74,18 @@ fn show(new_mode: Mode, new_beat: Int) {
 }
 
 pub fn play(move: Move) {
-  if @awaits_person { _ = @game.play(move) }
+  if @awaits_person { make(move) }
+}
+
+fn make(move: Move) {
+  if @game.play(move) { save() }
+}
+
+fn save() {
+  @saved_code.set(@game.code())
+
+  // The link that opened this game is now out of date, and a reload mustn't go back to it.
+  if router.query("bout") is not none { router.replace("/") }
 }
 
 pub fn play_or_pause() {
@@ -101,7 +118,7 @@ task answer {
   run while @mode == :duel and @has_caught_up and @game.is_computer(@bout.mover())
 
   await sleep(thinking_time)
-  if @game.computer_move() is some(move) { _ = @game.play(move) }
+  if @game.computer_move() is some(move) { make(move) }
 }
 
 task replay_when_over {

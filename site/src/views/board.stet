@@ -43,7 +43,7 @@ pub view Board() {
         class="ring"
         class.picked={aiming.club == club}
         data-club={words.color(club)}
-        aria-hidden="true"
+        role="presentation"
         style.left="{100.0 * center.x}%"
         style.top="{100.0 * center.y}%"
         on.click={aiming.choose(club)}

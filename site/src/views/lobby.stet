@@ -18,5 +18,14 @@ pub view Lobby() {
         </button>
       }
     </div>
+    if session.saved_game is some(saved) {
+      <button class="primary" on.click={session.resume(saved)}>
+        if saved.latest().is_over() {
+          "Replay your last bout"
+        } else {
+          "Continue with {saved.rival.title}, on beat {saved.latest().beat}"
+        }
+      </button>
+    }
   </div>
 }

@@ -1,5 +1,7 @@
 // The result of a finished bout, and the controls of its replay.
+import browser
 import icons { Icon }
+import widgets/toasts
 import ../hands { side_on }
 import ../session { Tempo }
 import ../words
@@ -28,10 +30,20 @@ pub view Replay() {
       </select>
     </div>
     <div class="row">
+      <button on.click={await copy_link()}>"Copy link"</button>
       <button class="primary" on.click={session.start(session.game.rival)}>"Rematch"</button>
     </div>
     <Notation/>
   </div>
+}
+
+fn copy_link() {
+  link = "{window.location.origin}{window.location.pathname}?bout={session.game.code()}"
+  if await Clipboard.write(link) {
+    toasts.show("Copied a link to this replay.", kind: :success)
+  } else {
+    toasts.show("This browser wouldn’t copy the link: {link}", kind: :error, duration: 0s)
+  }
 }
 
 pub view Outcome() {

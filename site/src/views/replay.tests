@@ -1,12 +1,14 @@
 import test_tabs { becomes_true, css, wait }
-import ../page_helpers { board_color, finished, nearly_over, open_bout, play, prompt, stage_color }
+import ../page_helpers {
+  board_color, finished, nearly_over, open_bout, make_move, prompt, stage_color,
+}
 
 with test_tabs
 
 test "the third drop ends the bout, which then replays from its first beat to its last" {
   tab = open_bout("friend-{nearly_over}")
   expect tab.count(css(".away .dropped")) == 2 and tab.count(css(".banner")) == 0
-  play(tab, "Wait a beat")
+  make_move(tab, "Wait a beat")
   expect prompt(tab) == "Gold wins! 0 drops to 3, in 9 beats."
   expect tab.texts(css(".notation li")) == ["3", "2", "7", "4", "5", "7", "0", "9", "0"]
   expect becomes_true(3s, () => tab.value("Beat") == "1")

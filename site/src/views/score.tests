@@ -1,15 +1,15 @@
 import test_tabs { css }
-import ../page_helpers { open_bout, play }
+import ../page_helpers { open_bout, make_move }
 
 with test_tabs
 
 test "a throw replaces its height, and a steal adds one" {
   tab = open_bout("friend-7-19l")
   expect tab.texts(css(".commentary")) == ["Gold passed pink at height 9."]
-  play(tab, "Throw an 8 to Teal’s left hand")
+  make_move(tab, "Throw an 8 to Teal’s left hand")
   expect tab.texts(css(".commentary")) == ["Teal threw green as a self at height 8."]
   tab.click("Steal white")
-  play(tab, "Steal white with Gold’s right hand")
+  make_move(tab, "Steal white with Gold’s right hand")
   expect tab.texts(css(".commentary")) == ["Gold stole white, and earned the 3."]
   expect tab.texts(css(".home .heights li")) == ["2", "3", "4", "5"]
   expect tab.texts(css(".away .heights li")) == ["5", "6", "7"]
@@ -18,7 +18,7 @@ test "a throw replaces its height, and a steal adds one" {
 
 test "a drop is marked against the juggler who made it, and the board is told in words" {
   tab = open_bout("friend-7-19l-28l")
-  play(tab, "Throw a 4 to Gold’s right hand")
+  make_move(tab, "Throw a 4 to Gold’s right hand")
   expect tab.texts(css(".commentary"))
     == ["Gold threw orange as a self at height 4. Teal dropped white!"]
   expect tab.count(css(".away .dropped")) == 1 and tab.count(css(".home .dropped")) == 0

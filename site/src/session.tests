@@ -1,0 +1,48 @@
+import test_tabs { css, wait }
+import ./page_helpers { finished, open_bout, open_slowly, make_move, prompt }
+
+with test_tabs
+
+test "a bout that's reloaded while the computer is to move carries on from there" {
+  tab = open_bout("marlo-7")
+  tab.click("Throw a 9 to Marlo’s left hand")
+  tab.reload()
+  tab.click("Continue with Marlo, on beat 2")
+  expect tab.texts(css(".commentary")) == ["You passed orange at height 9."]
+  wait(2s)
+  expect prompt(tab).starts_with("It’s your beat.")
+}
+
+test "leaving for the lobby stops the computer, and a new bout replaces the old only once it's begun" {
+  tab = open_bout("marlo-7")
+  tab.click("Throw a 9 to Marlo’s left hand")
+  tab.click("New bout")
+  wait(3s)
+  tab.click(css("#pip"))
+  tab.click("New bout")
+  expect tab.is_visible("Continue with Marlo, on beat 2")
+}
+
+test "two tabs keep to their own bouts, and the latest move is the one that's saved" {
+  (first, second) = (open_bout("friend-7"), open_bout("friend-8-07r"))
+  make_move(first, "Throw a 9 to Teal’s left hand")
+  make_move(second, "Throw a 3 to Gold’s left hand")
+  expect first.texts(css(".commentary")) == ["Gold passed orange at height 9."]
+  first.reload()
+  expect first.is_visible("Continue with a friend, on beat 3")
+}
+
+test "a finished bout's link has all its moves" {
+  tab = open_bout("pip-{finished}")
+  tab.click("Copy link")
+  expect (tab.copied() else "").ends_with("/?bout=pip-{finished}")
+}
+
+test "a damaged link or a damaged save leads to the lobby" {
+  tab = open_bout("pip-7-w")
+  expect tab.is_visible("That link doesn’t lead to a bout.") and tab.count(css(".rival")) == 4
+  tab.store(:local, "bout", "\"pip-7-09l\"")
+  expect tab.count(css(".lobby .primary")) == 1
+  tab.store(:local, "bout", "\"pip-7-w\"")
+  expect tab.count(css(".lobby .primary")) == 0
+}
