@@ -1,6 +1,8 @@
 import icons { Icon }
 import widgets/toasts
 import ./views/board { Board }
+import ./aiming
+import ./commands
 import ./session
 import ./views/lobby { Lobby }
 import ./views/replay { Outcome, Replay }
@@ -9,10 +11,20 @@ import ./views/stage { Stage }
 import ./views/turn { Turn }
 
 view Page() {
-  <main class="dark">
+  <main class="dark" on.keydown={commands.press(event)}>
     <header>
       <h1>"Stolen in " <em>"Midair"</em></h1>
       if session.mode != :lobby {
+        <Tool label="Hint" disabled={not session.awaits_person} on.click={aiming.show_hint()}>
+          <Icon name={icons.lightbulb}/>
+        </Tool>
+        <Tool
+          label="Take back"
+          disabled={session.game.moves.is_empty()}
+          on.click={session.take_back()}
+        >
+          <Icon name={icons.undo_2}/>
+        </Tool>
         <Tool label="New bout" on.click={session.open_lobby()}><Icon name={icons.tent}/></Tool>
       }
     </header>

@@ -87,7 +87,7 @@ pub fn Game.from_code(code: Str) -> Game? {
   game
 }
 
-fn move_code(move: Move) -> Text {
+pub fn move_code(move: Move) -> Text {
   match move {
     :throw(club, height, arm) => "{club}{height}{arm.name.first_bytes(1)}"
     :steal(club, arm) => "{club}s{arm.name.first_bytes(1)}"

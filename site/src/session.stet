@@ -77,6 +77,13 @@ pub fn play(move: Move) {
   if @awaits_person { make(move) }
 }
 
+pub fn take_back() {
+  if @game.moves.is_empty() { return }
+  @game.take_back()
+  show(:duel, @game.bouts.size)
+  save()
+}
+
 fn make(move: Move) {
   if @game.play(move) { save() }
 }

@@ -58,6 +58,8 @@ view Target(move: Move) {
 
   <button
     class="plain target {outlook.verdict(session.bout, move).name}"
+    class.hinted={aiming.hint == move}
+    id={aiming.slot_id(move)}
     aria-label={words.order(session.game.rival, session.bout, move)}
     style.left="{100.0 * center.x}%"
     style.top="{100.0 * center.y}%"

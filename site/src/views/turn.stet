@@ -9,7 +9,7 @@ pub view Turn() {
   <div class="desk">
     <p class="prompt"><Prompt/></p>
     <div class="row choices">
-      for club in aiming.usable_clubs.sorted_by(club => not session.bout.is_in_movers_hand(club)) {
+      for club in aiming.usable_clubs {
         <button aria-pressed={aiming.club == club} on.click={aiming.choose(club)}>
           <i class="swatch" style.background-color={colors.of_club(club)}></i>
           if session.bout.is_in_movers_hand(club) {
@@ -21,6 +21,8 @@ pub view Turn() {
       }
       if aiming.moves.has(:wait) {
         <button
+          class.hinted={aiming.hint == :wait}
+          id={aiming.slot_id(:wait)}
           on.pointerenter={aiming.point_at(:wait)}
           on.pointerleave={aiming.point_at(none)}
           on.click={session.play(:wait)}
@@ -37,6 +39,7 @@ view Prompt() {
 
   if aiming.preview is some(move) {
     verdict = outlook.verdict(bout, move)
+    if aiming.hint == move { <strong>"Hint: "</strong> }
     "{words.order(rival, bout, move)}. "
     <strong class={verdict.name}>{words.warning(verdict)}</strong>
   } else if session.awaits_person {

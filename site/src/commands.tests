@@ -1,0 +1,54 @@
+import test_tabs { css, wait }
+import ./page_helpers { finished, make_move, nearly_over, open_bout, prompt }
+
+with test_tabs
+
+test "the arrow keys pick a club and a slot, and Enter throws" {
+  tab = open_bout("friend-7")
+  for key in ["down", "right", "right", "right", "right", "left"] { tab.press(key) }
+  expect prompt(tab) == "Throw a 5 to Teal’s left hand."
+  tab.press("enter")
+  wait(1200ms)
+  expect tab.texts(css(".commentary")) == ["Gold passed pink at height 5."]
+
+  // A juggler with a club in hand can't wait.
+  tab.press("w")
+  wait(1200ms)
+  expect prompt(tab).starts_with("It’s Teal’s beat.")
+}
+
+test "a person who follows the hints beats Pip" {
+  set_time_limit(120s)
+  tab = open_bout("pip-7")
+  while tab.count(css(".banner")) == 0 {
+    tab.click("Hint")
+    expect prompt(tab).starts_with("Hint: ") and tab.count(css(".hinted")) == 1
+    tab.press("enter")
+    wait(3s)
+  }
+
+  expect prompt(tab).starts_with("You win!")
+}
+
+test "taking back a move while it's still in the air leaves the computer nothing to answer" {
+  tab = open_bout("pip-7")
+  expect tab.is_disabled("Take back")
+  tab.click("Throw pink")
+  tab.click("Throw a 9 to Pip’s left hand")
+  expect tab.is_disabled("Hint")
+  wait(400ms)
+  tab.click("Take back")
+  wait(3s)
+  expect tab.texts(css(".commentary")) == ["Six clubs, four hands. Three drops lose."]
+  expect tab.count(css(".target")) == 6
+}
+
+test "taking back from a replay reopens the bout at its last move" {
+  tab = open_bout("pip-{finished}")
+  tab.type("Beat", "2")
+  tab.click("Take back")
+  expect tab.count(css(".away .dropped")) == 2
+  expect tab.stored(:local, "bout") == "\"pip-{nearly_over}\""
+  make_move(tab, "Wait a beat")
+  expect prompt(tab).starts_with("You win!")
+}
