@@ -47,8 +47,8 @@ canvas { position: absolute; inset: 0; width: 100%; height: 100% }
 .target::before { content: ""; position: absolute; inset: 2px; border: 2px solid var(--mark); border-radius: 8px }
 .target:hover, .target:focus-visible { background: #ffffff1c }
 .attack, .target.attack { --mark: #a4e84f }
-.crowds_self, .target.crowds_self { --mark: #ff9d4d }
-.drops_self, .target.drops_self { --mark: var(--alarm) }
+:is(.crowds_self, .drops_self), .target:is(.crowds_self, .drops_self) { --mark: #ff9d4d }
+.target:is(.crowds_self, .drops_self)::before { border-style: dashed }
 
 .target b {
   position: absolute;

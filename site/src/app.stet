@@ -4,6 +4,7 @@ import ./views/board { Board }
 import ./aiming
 import ./commands
 import ./session
+import ./views/help { Help, Legend }
 import ./views/lobby { Lobby }
 import ./views/replay { Outcome, Replay }
 import ./views/score { Score }
@@ -11,6 +12,8 @@ import ./views/stage { Stage }
 import ./views/turn { Turn }
 
 view Page() {
+  var shows_help = false
+
   <main class="dark" on.keydown={commands.press(event)}>
     <header>
       <h1>"Stolen in " <em>"Midair"</em></h1>
@@ -27,6 +30,7 @@ view Page() {
         </Tool>
         <Tool label="New bout" on.click={session.open_lobby()}><Icon name={icons.tent}/></Tool>
       }
+      <Tool label="Rules" on.click={@shows_help = true}><Icon name={icons.book_open}/></Tool>
     </header>
     <Arena/>
     <div class="table" id="table" tabindex="-1">
@@ -37,6 +41,8 @@ view Page() {
         if session.mode == :replay or session.bout.is_over() { <Replay/> } else { <Turn/> }
       }
     </div>
+    if session.mode == :duel and not session.bout.is_over() { <Legend/> }
+    if @shows_help { <Help on.close={@shows_help = false}/> }
     <toasts.ToastList/>
   </main>
 }

@@ -64,3 +64,24 @@ test "a descending club is picked on the board, and stolen by the free hand" {
   make_move(tab, "Steal white with Gold’s right hand")
   expect board_color(tab, 3, 0) == white
 }
+
+test "while the rules are open, the game's keys do nothing" {
+  tab = open_bout("friend-7-19l")
+  tab.click("Rules")
+  expect tab.is_visible("Got it")
+  tab.press("u")
+  tab.press("escape")
+  expect not tab.is_visible("Got it")
+  expect tab.texts(css(".commentary")) == ["Gold passed pink at height 9."]
+}
+
+test "each screen fits a phone" {
+  tab = open_bout(each("", "pip-7-19l-28l", "pip-{page_helpers.finished}"))
+  tab.resize(360, 740)
+  expect not tab.overflows_horizontally(css("html"))
+}
+
+test "random clicks and keys never break the page" {
+  set_time_limit(120s)
+  open_bout(each("pip-7", "friend-{page_helpers.nearly_over}")).run_random_steps(40)
+}

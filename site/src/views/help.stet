@@ -1,0 +1,55 @@
+// The rules, as a player reads them.
+import widgets/dialog
+import widgets/shortcuts
+import ../commands
+
+pub view Help(on.close) {
+  <dialog.Dialog class="help" aria-label="How to play" on.close={on.close()}>
+    <div class="top">
+      <h2>"How to play"</h2>
+      <button class="primary" on.click={on.close()}>"Got it"</button>
+    </div>
+    <p>
+      "You and your rival take the beats in turn. On yours, throw a club or steal one. With nothing in hand, you may wait."
+    </p>
+    <div class="rules">
+      <Rule title="Throw">
+        "A throw’s height is the number of beats until it lands. Odd heights are passes to your rival, "
+        "and even ones are selfs, which come back to you. You start with a choice of three heights, "
+        "and the one that you use goes to the back of your queue."
+      </Rule>
+      <Rule title="Steal">
+        "A hand is free if it’s empty and has nothing due on your next beat. It may take any descending "
+        "club that’s due within two beats, from your rival or from your other hand. The club still lands "
+        "on time, and you get one more height to choose from for the rest of the bout, up to all eight."
+      </Rule>
+      <Rule title="Drop">
+        "A hand has room for one club. If two come down in it, or one comes while it’s full, that’s a drop, "
+        "and three drops lose. When your beat finds both your hands empty, you kick up a club that you dropped."
+      </Rule>
+      <Rule title="A tip">
+        "Stack up landings for your rival with high passes, and then finish with a 3. "
+        "It’s still rising on their beat, so it can’t be stolen."
+      </Rule>
+    </div>
+    <details>
+      <summary>"Keyboard"</summary>
+      <p>"Enter plays the slot that you’re on."</p>
+      <shortcuts.Sheet commands={commands.all}/>
+    </details>
+  </dialog.Dialog>
+}
+
+view Rule(title: Str, children: view()) {
+  <div><h3>{title}</h3><p>children()</p></div>
+}
+
+pub view Legend() {
+  <ul class="legend" aria-label="Key to the timeline">
+    <li><i class="open"></i>"open slot"</li>
+    <li><i class="attack"></i>"double books the rival"</li>
+    <li><i class="drops_self"></i>"risky for you"</li>
+    <li><i class="trouble"></i>"drop coming"</li>
+    <li><i class="pickable"></i>"club you can pick"</li>
+  </ul>
+}
