@@ -15,6 +15,7 @@
 }
 
 body { background: var(--night); color: var(--cream) }
+h2, h3 { font-family: var(--font-heading) }
 h1, h2, p { margin-block: 0 }
 .home { --side: var(--gold) }
 .away { --side: var(--teal) }
@@ -36,15 +37,40 @@ h1 { margin-inline-end: auto; font-size: 1.6rem; white-space: nowrap }
 h1 em { position: relative; top: -0.16em; color: var(--gold) }
 canvas { position: absolute; inset: 0; width: 100%; height: 100% }
 
-.arena { position: relative; display: flex; flex: 1 0 auto; flex-direction: column; overflow: hidden; border-radius: 1rem 1rem 0 0 }
+.arena {
+  position: relative;
+  display: flex;
+  flex: 1 0 auto;
+  flex-direction: column;
+  overflow: hidden;
+  border-radius: 1rem 1rem 0 0;
+}
+
 .stage { position: relative; flex: 1; min-height: 12rem }
 .table { background: var(--panel); border-radius: 0 0 1rem 1rem; outline: none }
 
-.board { position: relative; height: clamp(12.5rem, 30dvh, 16rem) }
+.commentary {
+  align-content: center;
+  height: 2rem;
+  padding-inline: 0.5rem;
+  background: #120a1c;
+  line-height: 1.2;
+  text-align: center;
+}
+
+.board { position: relative; height: clamp(12.5rem, 28dvh, 16rem) }
 .target, .ring { position: absolute; translate: -50% -50%; cursor: pointer }
 
 .target { --mark: var(--cream); min-height: 0; padding: 0; border-radius: 10px }
-.target::before { content: ""; position: absolute; inset: 2px; border: 2px solid var(--mark); border-radius: 8px }
+
+.target::before {
+  content: "";
+  position: absolute;
+  inset: 2px;
+  border: 2px solid var(--mark);
+  border-radius: 8px;
+}
+
 .target:hover, .target:focus-visible { background: #ffffff1c }
 .attack, .target.attack { --mark: #a4e84f }
 :is(.crowds_self, .drops_self), .target:is(.crowds_self, .drops_self) { --mark: #ff9d4d }
@@ -78,12 +104,53 @@ canvas { position: absolute; inset: 0; width: 100%; height: 100% }
   border-top: 1px solid #ffffff18;
 }
 
+/* The height is fixed, so that a longer prompt can't move the board from under the pointer. */
+.turn { flex-wrap: nowrap; height: 4.25rem }
+.choices { flex-wrap: nowrap; max-width: 60%; padding: 3px; overflow-x: auto }
+.choices button { flex: none }
+
 .prompt { flex: 1 1 16rem }
 .prompt strong { color: var(--mark, var(--side)) }
 .swatch { width: 0.75rem; height: 0.75rem; border-radius: 50% }
 .desk button:not(.primary, .ghost) { background: #ffffff12 }
 .desk .choices [aria-pressed="true"] { border-color: var(--cream); background: #ffffff24 }
 
-.banner { position: absolute; bottom: 22%; left: 50%; translate: -50%; padding: 0.6em 1.4em; border-radius: 1rem; background: #170d24e0; font-size: clamp(0.7rem, 1.4vw, 1rem); text-align: center }
+.banner {
+  position: absolute;
+  bottom: 22%;
+  left: 50%;
+  translate: -50%;
+  padding: 0.6em 1.4em;
+  border-radius: 1rem;
+  background: #170d24e0;
+  font-size: clamp(0.7rem, 1.4vw, 1rem);
+  text-align: center;
+}
+
 .banner strong { display: block; color: var(--side); font: bold 2.2em var(--font-heading) }
-.stamp { position: absolute; bottom: 0.5rem; left: 1rem; font-size: 0.8rem; font-weight: bold; letter-spacing: 0.2em; text-transform: uppercase }
+
+.stamp {
+  position: absolute;
+  bottom: 0.5rem;
+  left: 1rem;
+  font-size: 0.8rem;
+  font-weight: bold;
+  letter-spacing: 0.2em;
+  text-transform: uppercase;
+}
+
+@media (max-width: 56rem) {
+  main { padding-inline: 0.4rem }
+  main > header { gap: 0 }
+  main > header button { padding-inline: 0.55rem }
+  h1 { font-size: 1.3rem }
+  .commentary { height: 2.4rem; font-size: 0.85rem }
+  .target b { top: -2px; left: -4px; padding: 0 0.3em; border-radius: 5px; font-size: 0.75rem }
+  .desk { padding-inline: 0.6rem }
+  .turn { flex-direction: column; align-items: stretch; gap: 0; height: 6.5rem }
+  .turn .prompt { flex: 1; min-height: 0; font-size: 0.85rem }
+  .choices { max-width: none }
+  .choices button { padding-inline: 0.5rem; font-size: 0.8rem }
+  .banner { top: 4%; bottom: auto }
+  .stamp { top: 0.5rem; bottom: auto }
+}

@@ -3,6 +3,7 @@ import widgets/toasts
 import ./views/board { Board }
 import ./aiming
 import ./commands
+import ./commentary
 import ./session
 import ./views/help { Help, Legend }
 import ./views/lobby { Lobby }
@@ -37,6 +38,13 @@ view Page() {
       if session.mode == :lobby {
         <Lobby/>
       } else {
+        <p
+          class="commentary"
+          role="status"
+          aria-live={if session.mode == :replay and session.is_running { "off" } else { "polite" }}
+        >
+          {commentary.report(session.game, session.beat)}
+        </p>
         <Board/>
         if session.mode == :replay or session.bout.is_over() { <Replay/> } else { <Turn/> }
       }

@@ -7,6 +7,7 @@ import ./game { Game, Rival, play_exhibition }
 
 const duel_beat_seconds = 0.7
 const thinking_time = 450ms
+const sulking_time = 1200ms
 const applause_time = 2500ms
 
 pub type Mode = lobby | duel | replay
@@ -124,7 +125,7 @@ task run_clock {
 task answer {
   run while @mode == :duel and @has_caught_up and @game.is_computer(@bout.mover())
 
-  await sleep(thinking_time)
+  await sleep(if @game.fallen_on(@beat).is_empty() { thinking_time } else { sulking_time })
   if @game.computer_move() is some(move) { make(move) }
 }
 

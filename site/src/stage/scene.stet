@@ -14,7 +14,7 @@ import ./props
 import ./tent
 
 // This much of the ring is always in view, whatever the canvas's shape.
-const view_width = 620.0
+const view_width = 640.0
 const view_height = 410.0
 const floor_depth = 42.0
 
@@ -40,11 +40,11 @@ pub fn draw(sheet: Sheet, game: Game, time: F64, preview: Move?) {
     )
   }
 
+  draw_shouts(pen, game, instant)
   if preview is some(move) { draw_preview(pen, game.latest(), move) }
   draw_trails(pen, game, time)
   for club in clubs.all { props.draw_club(pen, club, instant.pose(club)) }
   for side in Side.all { figure.draw_gloves(pen, instant, side) }
-  draw_shouts(pen, game, instant)
 }
 
 fn mood(game: Game, beat: Int, side: Side) -> Mood {

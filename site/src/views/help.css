@@ -2,11 +2,34 @@
 .top { display: flex; justify-content: space-between; align-items: center; margin-bottom: 0.5rem }
 h2 { font-size: 1.7rem }
 h3 { margin: 0 0 0.2rem; color: var(--gold); font-size: 1.25rem }
-.rules { display: grid; grid-template-columns: repeat(auto-fit, minmax(16rem, 1fr)); gap: 1rem 2rem; margin-block: 1rem }
 
-.legend { display: flex; flex-wrap: wrap; justify-content: center; gap: 0.1rem 1.1rem; margin: 0.5rem 0 0; padding: 0; color: #fdf3dfb0; font-size: 0.78rem }
+.rules {
+  display: grid;
+  grid-template-columns: repeat(auto-fit, minmax(16rem, 1fr));
+  gap: 1rem 2rem;
+  margin-block: 1rem;
+}
+
+.legend {
+  display: flex;
+  flex-wrap: wrap;
+  justify-content: center;
+  gap: 0.1rem 1.1rem;
+  margin: 0.5rem 0 0;
+  padding: 0;
+  color: #fdf3dfb0;
+  font-size: 0.78rem;
+}
+
 .legend li { display: flex; align-items: center; gap: 0.35rem; margin: 0 }
-.legend i { width: 1.1rem; height: 0.8rem; border: 2px solid var(--mark, var(--cream)); border-radius: 3px }
+
+.legend i {
+  width: 1.1rem;
+  height: 0.8rem;
+  border: 2px solid var(--mark, var(--cream));
+  border-radius: 3px;
+}
+
 .legend .drops_self { border-style: dashed }
 .legend .trouble { border: none; background: #a3203a }
 .legend .pickable { border-style: dotted; border-radius: 1rem }

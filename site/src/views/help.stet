@@ -29,7 +29,7 @@ pub view Help(on.close) {
       </Rule>
       <Rule title="A tip">
         "Stack up landings for your rival with high passes, and then finish with a 3. "
-        "It’s still rising on their beat, so it can’t be stolen."
+        "It’s still rising on their beat, so they can’t steal it."
       </Rule>
     </div>
     <details>

@@ -1,7 +1,24 @@
 .transport { display: flex; flex: 2 1 18rem; align-items: center; gap: 0.75rem }
-.transport input { flex: 1; min-width: 0; accent-color: var(--gold) }
+.transport input { flex: 1; min-width: 0 }
 .transport select { width: auto }
 
-.notation { display: flex; flex-wrap: wrap; justify-content: center; width: 100%; margin: 0; padding: 0; list-style: none }
-.notation li { width: 1.25rem; margin: 0; border-radius: 0.25rem; color: var(--side); font-weight: bold; text-align: center }
+.notation {
+  display: flex;
+  flex-wrap: wrap;
+  justify-content: center;
+  width: 100%;
+  margin: 0;
+  padding: 0;
+  list-style: none;
+}
+
+.notation li {
+  width: 1.25rem;
+  margin: 0;
+  border-radius: 0.25rem;
+  color: var(--side);
+  font-weight: bold;
+  text-align: center;
+}
+
 .notation .current { background: var(--side); color: var(--night) }

@@ -1,19 +1,57 @@
-.score { position: absolute; z-index: 1; inset: 0.75rem 0.75rem auto; display: flex; justify-content: space-between; align-items: start; gap: 0.5rem }
+.score {
+  position: absolute;
+  z-index: 1;
+  inset: 0.75rem 0.75rem auto;
+  display: flex;
+  justify-content: space-between;
+  align-items: start;
+  gap: 0.5rem;
+}
 
-.corner { display: grid; flex: none; gap: 0.5rem; width: 11rem; padding: 0.6rem 0.75rem; border: 2px solid #ffffff14; border-radius: 0.75rem; background: #170d24d8 }
+.corner {
+  display: grid;
+  flex: none;
+  gap: 0.5rem;
+  width: 11rem;
+  padding: 0.6rem 0.75rem;
+  border: 2px solid #ffffff14;
+  border-radius: 0.75rem;
+  background: #170d24d8;
+}
+
 .corner.moving { border-color: var(--side) }
 .billing { display: flex; justify-content: space-between; align-items: center }
 h2 { color: var(--side); font-size: 1.3rem }
 small { color: #fdf3dfb0; font-size: 0.75rem; white-space: nowrap }
 
 .drops { display: flex; gap: 0.2rem }
-.drops i { display: grid; place-content: center; width: 1.2rem; height: 1.2rem; border-radius: 50%; background: #ffffff14; color: #ffffff30; font: bold 0.7rem sans-serif }
+
+.drops i {
+  display: grid;
+  place-content: center;
+  width: 1.2rem;
+  height: 1.2rem;
+  border-radius: 50%;
+  background: #ffffff14;
+  color: #ffffff30;
+  font: bold 0.7rem sans-serif;
+}
+
 .drops .dropped { background: var(--alarm); color: var(--night) }
 
 .heights { display: flex; flex-wrap: wrap; gap: 0.25rem; margin: 0; padding: 0; list-style: none }
-.heights li { width: 2.1rem; margin: 0; border-radius: 0.35rem; background: var(--side); color: var(--night); font-size: 1.2rem; font-weight: bold; line-height: 1.8; text-align: center }
 
-.commentary { padding: 0.3rem 0.9rem; border-radius: 1rem; background: #170d24b0; text-align: center }
+.heights li {
+  width: 2.1rem;
+  margin: 0;
+  border-radius: 0.35rem;
+  background: var(--side);
+  color: var(--night);
+  font-size: 1.2rem;
+  font-weight: bold;
+  line-height: 1.8;
+  text-align: center;
+}
 
 @media (prefers-reduced-motion: no-preference) {
   .heights li, .dropped { animation: arrive 0.35s ease-out }
@@ -25,9 +63,16 @@ small { color: #fdf3dfb0; font-size: 0.75rem; white-space: nowrap }
 
 /* On a narrow screen the corners would cover the jugglers, so they go above the ring. */
 @media (max-width: 56rem) {
-  .score { position: static; display: grid; grid-template-columns: 1fr 1fr; gap: 0 0.4rem; padding: 0.4rem 0.4rem 0; background: var(--panel) }
+  .score {
+    position: static;
+    display: grid;
+    grid-template-columns: 1fr 1fr;
+    gap: 0 0.4rem;
+    padding: 0.4rem;
+    background: var(--panel);
+  }
+
   .corner { gap: 0.25rem; width: auto; min-width: 0; padding: 0.3rem 0.5rem }
-  .heights { flex-wrap: nowrap; gap: 2px }
+  .heights { flex-wrap: nowrap; gap: 2px; min-width: 0 }
   .heights li { font-size: 1rem; line-height: 1.5 }
-  .commentary { grid-area: 2 / 1 / 3 / 3; align-content: center; min-height: 2.6rem; padding-block: 0; background: none; font-size: 0.85rem }
 }

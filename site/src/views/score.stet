@@ -1,6 +1,5 @@
-// Each juggler's drops and heights, and the commentary between them.
+// Each juggler's drops and heights.
 import ../bout { drops_to_lose }
-import ../commentary
 import ../hands { Side }
 import ../session
 import ../words
@@ -8,7 +7,6 @@ import ../words
 pub view Score() {
   <div class="score">
     <Corner side={:home}/>
-    <p class="commentary" role="status">{commentary.report(session.game, session.beat)}</p>
     <Corner side={:away}/>
   </div>
 }

@@ -6,7 +6,7 @@ import ../session
 import ../words
 
 pub view Turn() {
-  <div class="desk">
+  <div class="desk turn">
     <p class="prompt"><Prompt/></p>
     <div class="row choices">
       for club in aiming.usable_clubs {
@@ -25,6 +25,8 @@ pub view Turn() {
           id={aiming.slot_id(:wait)}
           on.pointerenter={aiming.point_at(:wait)}
           on.pointerleave={aiming.point_at(none)}
+          on.focus={aiming.point_at(:wait)}
+          on.blur={aiming.point_at(none)}
           on.click={session.play(:wait)}
         >
           "Wait a beat"
