@@ -5,6 +5,7 @@ import ./aiming
 import ./commands
 import ./commentary
 import ./session
+import ./sound
 import ./views/help { Help, Legend }
 import ./views/lobby { Lobby }
 import ./views/replay { Outcome, Replay }
@@ -12,47 +13,37 @@ import ./views/score { Score }
 import ./views/stage { Stage }
 import ./views/turn { Turn }
 
-view Page() {
-  var shows_help = false
+var shows_help = false
 
+view Page() {
   <main class="dark" on.keydown={commands.press(event)}>
     <header>
       <h1>"Stolen in " <em>"Midair"</em></h1>
-      if session.mode != :lobby {
-        <Tool label="Hint" disabled={not session.awaits_person} on.click={aiming.show_hint()}>
-          <Icon name={icons.lightbulb}/>
-        </Tool>
-        <Tool
-          label="Take back"
-          disabled={session.game.moves.is_empty()}
-          on.click={session.take_back()}
-        >
-          <Icon name={icons.undo_2}/>
-        </Tool>
-        <Tool label="New bout" on.click={session.open_lobby()}><Icon name={icons.tent}/></Tool>
-      }
-      <Tool label="Rules" on.click={@shows_help = true}><Icon name={icons.book_open}/></Tool>
+      <Tools/>
     </header>
     <Arena/>
-    <div class="table" id="table" tabindex="-1">
+    <div class="table" tabindex="-1">
       if session.mode == :lobby {
         <Lobby/>
       } else {
-        <p
-          class="commentary"
-          role="status"
-          aria-live={if session.mode == :replay and session.is_running { "off" } else { "polite" }}
-        >
-          {commentary.report(session.game, session.beat)}
-        </p>
+        <Commentary/>
         <Board/>
-        if session.mode == :replay or session.bout.is_over() { <Replay/> } else { <Turn/> }
+        if session.is_contested { <Turn/> } else { <Replay/> }
       }
     </div>
-    if session.mode == :duel and not session.bout.is_over() { <Legend/> }
+    if session.is_contested { <Legend/> }
     if @shows_help { <Help on.close={@shows_help = false}/> }
     <toasts.ToastList/>
   </main>
+}
+
+view Commentary() {
+  // A running replay goes by too fast to be read aloud.
+  is_quiet = session.mode == :replay and session.is_running
+
+  <p class="commentary" aria-live={if is_quiet { "off" } else { "polite" }}>
+    {commentary.report(session.game, session.beat)}
+  </p>
 }
 
 view Arena() {
@@ -66,6 +57,22 @@ view Arena() {
       }
     </Stage>
   </div>
+}
+
+view Tools() {
+  if session.mode != :lobby {
+    <Tool label="Hint" disabled={not session.awaits_person} on.click={aiming.show_hint()}>
+      <Icon name={icons.lightbulb}/>
+    </Tool>
+    <Tool label="Take back" disabled={session.game.moves.is_empty()} on.click={session.take_back()}>
+      <Icon name={icons.undo_2}/>
+    </Tool>
+    <Tool label="New bout" on.click={session.open_lobby()}><Icon name={icons.tent}/></Tool>
+  }
+  <Tool label="Sound" aria-pressed={sound.is_on} on.click={sound.toggle()}>
+    <Icon name={if sound.is_on { icons.volume_2 } else { icons.volume_x }}/>
+  </Tool>
+  <Tool label="Rules" on.click={@shows_help = true}><Icon name={icons.book_open}/></Tool>
 }
 
 // A phone has room for just the icon.

@@ -33,6 +33,7 @@ pub live beat = @clock.floor().to_int_clamped(1, @game.bouts.size)
 pub live bout = @game.bouts[@beat - 1]
 pub live has_caught_up = @beat == @game.bouts.size
 
+pub live is_contested = @mode == :duel and not @bout.is_over()
 pub live is_running = not @has_caught_up and not @is_paused
 
 pub live awaits_person =

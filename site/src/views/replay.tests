@@ -50,3 +50,12 @@ test "a rematch during the applause isn't taken over by the old replay" {
   expect tab.count(css(".target")) == 6 and tab.count(css(".dropped")) == 0
   expect prompt(tab).starts_with("It’s your beat.")
 }
+
+test "a replay runs to its end with the sound on" {
+  tab = open_bout("pip-{finished}")
+  tab.click("Sound")
+  expect tab.attribute("Sound", "aria-pressed") == "true"
+  tab.click("Play")
+  wait(5s)
+  expect tab.value("Beat") == "10"
+}
