@@ -13,6 +13,25 @@ pub spec fn drops_suffered(bout: Bout, move: Move, reply: Move) -> Int {
   bout.after(move).after(reply).juggler(bout.mover()).drops - bout.juggler(bout.mover()).drops
 }
 
+// If some move gets through the next beat without the help of a rival's steal, then a safest move
+// gets through it whatever the reply. The computer only ever makes a safest move.
+pub proof fn no_avoidable_drop_is_accepted(
+  bout: Bout,
+  chosen: Move,
+  reply: Move,
+  escape: Move,
+  unhelpful: Move,
+) {
+  require has_beats_left(bout, 11)
+  require outlook.is_safest(bout, chosen) and bout.after(chosen).allows(reply)
+  require bout.allows(escape) and bout.after(escape).allows(unhelpful)
+  require unhelpful is not :steal(_, _) and drops_suffered(bout, escape, unhelpful) == 0
+  claim drops_suffered(bout, chosen, reply) <= 0
+
+  the_forecast_comes_true(bout, chosen, reply)
+  the_forecast_comes_true(bout, escape, unhelpful)
+}
+
 // No reply can make the forecast worse, and only a steal can make it better.
 pub proof fn the_forecast_comes_true(bout: Bout, move: Move, reply: Move) {
   require has_beats_left(bout, 11) and bout.allows(move) and bout.after(move).allows(reply)
