@@ -39,12 +39,8 @@ pub proof fn the_forecast_comes_true(bout: Bout, move: Move, reply: Move) {
   claim reply is :steal(_, _) or drops_suffered(bout, move, reply) == drops_risked(bout, move)
 
   next = bout.after(move)
-  last = next.after(reply)
   the_beat_between_adds_no_drops(bout, move)
   a_reply_adds_no_drops(next, reply)
-  prove next.mover().other() == bout.mover()
-  prove drops_suffered(bout, move, reply) == miss_count(next.booked(reply), last.beat)
-  prove drops_risked(bout, move) == miss_count(next.places, last.beat)
 }
 
 proof fn the_beat_between_adds_no_drops(bout: Bout, move: Move) {
