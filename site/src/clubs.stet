@@ -84,7 +84,28 @@ pub fn landed(places: Places, beat: Int) -> Places {
   var after = places
   for club in 0..club_count { after[club] = place_on(places, club, beat) }
 
+  prove every club in 0..club_count { leaves_its_hand_full(places, club, beat) } by {
+    some_club_fills_the_hand(places, club, beat)
+  }
+
   after
+}
+
+spec fn leaves_its_hand_full(places: Places, club: Club, beat: Int) -> Bool {
+  :flying(flight) = places[club] else return true
+  flight.lands_on() != beat
+    or any other in 0..club_count { place_on(places, other, beat) == :held(flight.to) }
+}
+
+// If the hand isn't full already, it catches the club that was booked first.
+proof fn some_club_fills_the_hand(places: Places, club: Club, beat: Int) {
+  claim leaves_its_hand_full(places, club, beat)
+
+  :flying(flight) = places[club] else return
+  first = due_in(places, flight.to, beat).min_by(
+    other => (if places[other] is :flying(booking) { booking.thrown_on } else { 0 }, other)
+  ) else return
+  prove is_holding(places, flight.to) or place_on(places, first, beat) == :held(flight.to)
 }
 
 fn place_on(places: Places, club: Club, beat: Int) -> Place {
