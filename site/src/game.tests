@@ -29,3 +29,10 @@ test "the computer moves only on its own beat, and never for a friend" {
   expect played(:pip, 7, [0]).computer_move() is not none
   expect played(:friend, 7, [0]).computer_move() is none
 }
+
+test "each rival looks as far ahead as its card says" (seed: u32, pick: u8) {
+  for (rival, beats) in [(Rival.pip, 1), (Rival.marlo, 3), (Rival.vesper, 5)] {
+    game = played(rival, seed, [pick])
+    expect game.computer_move() == opponent.choose(game.latest(), beats, seed)
+  }
+}

@@ -31,3 +31,9 @@ test "a drop is marked against the juggler who made it, and the board is told in
     "The violet club is due in Gold’s left hand in 1 beat.",
   ]
 }
+
+test "a juggler whose beat finds both hands empty kicks up a dropped club" {
+  tab = open_bout("friend-7-19l-28l-04r-35l-55r")
+  expect tab.texts(css(".commentary")) == ["Gold passed violet at height 5. Teal kicked up white."]
+  expect tab.is_visible("Throw white") and tab.count(css(".away .dropped")) == 1
+}

@@ -1,0 +1,37 @@
+import test_tabs { css }
+import ../page_helpers { board_color, make_move, open_bout, prompt }
+
+with test_tabs
+
+test "a double booking of one's own hand is warned of, and its cell turns red" {
+  tab = open_bout("friend-7-19l")
+  tab.hover("Throw an 8 to Teal’s left hand")
+  expect prompt(tab) == "Throw an 8 to Teal’s left hand. Careful: that double books your own hand."
+  expect board_color(tab, 0, 8, across: 0.95) == "#233848"
+  make_move(tab, "Throw an 8 to Teal’s left hand")
+  expect board_color(tab, 0, 7, across: 0.95) == "#a3203a"
+}
+
+test "a slot shows a ghost of the club for as long as it's pointed at" {
+  tab = open_bout("friend-7")
+  tab.hover("Throw a 5 to Teal’s right hand")
+  expect board_color(tab, 1, 5) != "#233848" and board_color(tab, 0, 5) == "#233848"
+  tab.hover(css("h1"))
+  expect board_color(tab, 1, 5) == "#233848"
+}
+
+test "a steal's slot lies in the thief's lane, on the beat when the club was already due" {
+  tab = open_bout("friend-7-19l-28l")
+  tab.click("Steal white")
+  (box, slot) = (tab.bounding_box(css("#board")), tab.bounding_box(css(".target")))
+  expect (slot.x - box.x).is_near(box.width * 2.0 / 11.0, 1.0)
+  expect (slot.y + slot.height / 2.0 - box.y).is_near(box.height * 0.88, 1.0)
+}
+
+test "on a phone, a long warning doesn't move the board from under the finger" {
+  tab = open_bout("friend-7-19l")
+  tab.resize(360, 900)
+  before = tab.bounding_box(css("#board"))
+  tab.hover("Throw an 8 to Teal’s left hand")
+  expect tab.bounding_box(css("#board")) == before
+}
