@@ -6,7 +6,7 @@ import ../ink { Pen }
 import ../point { Point }
 
 // The scenery runs this far to each side, which is more than the widest stage shows.
-const extent = 1100.0
+const extent = 1400.0
 
 pub fn draw(pen: Pen) {
   draw_canopy(pen)
@@ -31,9 +31,9 @@ fn draw_canopy(pen: Pen) {
 }
 
 fn draw_bulbs(pen: Pen) {
-  bulbs = List.filled_by(61, index => {
+  bulbs = List.filled_by(81, index => {
     sag = F64(index % 10) / 5.0 - 1.0
-    Point(F64(index - 30) * 36.0, -318.0 - 44.0 * sag * sag)
+    Point(F64(index - 40) * 36.0, -318.0 - 44.0 * sag * sag)
   })
 
   ink.line(pen, bulbs, 1.2, "#170d24b0")
@@ -44,7 +44,7 @@ fn draw_bulbs(pen: Pen) {
 }
 
 fn draw_crowd(pen: Pen, top: F64, color: Str) {
-  for seat in -32..=32 {
+  for seat in -36..=40 {
     // The sine scatters the heads, in the same way on every frame.
     scatter = (F64(seat) * 12.9 + top).sin()
     head = Point(F64(seat) * 35.0 + top + 5.0 * scatter, top + 5.0 * (scatter * 9.0).cos())
