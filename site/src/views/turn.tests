@@ -1,0 +1,47 @@
+import test_tabs { css }
+import ../page_helpers { make_move, open_bout, prompt }
+
+with test_tabs
+
+// Teal is about to drop a third club, and Gold would drop on the beat after that.
+const both_in_trouble = "friend-8-07l-27r-16r-34l-53l-43r"
+
+test "a wait that ends the bout is said to win it" {
+  tab = open_bout(both_in_trouble)
+  tab.hover("Wait a beat")
+  expect prompt(tab) == "Wait a beat. That wins the bout!"
+  make_move(tab, "Wait a beat")
+  expect prompt(tab).starts_with("Gold wins!")
+}
+
+test "a hint that ends the bout is said to win it" {
+  tab = open_bout(both_in_trouble)
+  tab.click("Hint")
+  expect prompt(tab) == "Hint: Steal pink with Gold’s left hand. That wins the bout!"
+}
+
+test "a steal that spares the rival their third drop keeps its warning" {
+  tab = open_bout(both_in_trouble)
+  tab.click("Steal orange")
+  tab.hover("Steal orange with Gold’s left hand")
+  expect prompt(tab) == "Steal orange with Gold’s left hand. Careful: you’d drop on your next beat."
+  expect tab.count(css("#slot-0sl.drops_self")) == 1
+}
+
+test "a throw that ends the bout is said to win it, and its slot isn't marked as risky" {
+  tab = open_bout("friend-111-13l-33l-5sr-28l-06l-46r-55l-17r-37l-w-4sr-25l-43l-59l")
+  tab.click("Throw orange")
+  tab.hover("Throw a 2 to Gold’s right hand")
+  expect prompt(tab) == "Throw a 2 to Gold’s right hand. That wins the bout!"
+  expect tab.count(css(".target.drops_self, .target.crowds_self")) == 0
+  make_move(tab, "Throw a 2 to Gold’s right hand")
+  expect prompt(tab) == "Gold wins! 1 drop to 3, in 15 beats."
+}
+
+test "Teal is told of a winning move too" {
+  tab = open_bout("friend-997-14l-37r-02l-48r-55l-23r-03l")
+  tab.hover("Wait a beat")
+  expect prompt(tab) == "Wait a beat. That wins the bout!"
+  make_move(tab, "Wait a beat")
+  expect prompt(tab).starts_with("Teal wins!")
+}
