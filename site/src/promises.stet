@@ -3,7 +3,7 @@ import ./bout { Bout, Move }
 import ./clubs { Club }
 import ./hands { Hand }
 
-spec fn leads_to(before: Bout, move: Move, after: Bout) -> Bool {
+pub spec fn leads_to(before: Bout, move: Move, after: Bout) -> Bool {
   before.allows(move) and before.after(move) returns _ and identical(before.after(move), after)
 }
 

@@ -3,7 +3,7 @@ import ./bout { Bout, Move }
 import ./clubs { Club }
 import ./game { Rival }
 import ./hands { Hand, Side }
-import ./outlook { Verdict }
+import ./outlook
 
 pub table color(club: Club) -> Str {
   0    => "orange"
@@ -44,11 +44,16 @@ fn with_article(height: Int) -> Text {
   if height == 8 { "an 8" } else { "a {height}" }
 }
 
-pub table warning(verdict: Verdict) -> Str {
-  :quiet       => ""
-  :attack      => "That makes two due in one hand!"
-  :crowds_self => "Careful: that double books your own hand."
-  :drops_self  => "Careful: you’d drop on your next beat."
+// What follows a move's name, in the line under the board.
+pub fn remark(bout: Bout, move: Move) -> Text {
+  require bout.allows(move)
+
+  match outlook.verdict(bout, move) {
+    :quiet => ""
+    :attack => "That makes two due in one hand!"
+    :crowds_self => "Careful: that double books your own hand."
+    :drops_self => "Careful: you’d drop on your next beat."
+  }
 }
 
 pub fn winner_line(rival: Rival, winner: Side) -> Text {

@@ -40,10 +40,9 @@ view Prompt() {
   (rival, bout) = (session.game.rival, session.bout)
 
   if aiming.preview is some(move) {
-    verdict = outlook.verdict(bout, move)
     if aiming.hint == move { <strong>"Hint: "</strong> }
     "{words.order(rival, bout, move)}. "
-    <strong class={verdict.name}>{words.warning(verdict)}</strong>
+    <strong class={outlook.verdict(bout, move).name}>{words.remark(bout, move)}</strong>
   } else if session.awaits_person {
     <strong class={bout.mover().name}>"It’s {words.whose(rival, bout.mover())} beat. "</strong>
     match aiming.club {
