@@ -78,9 +78,13 @@ pub fn most_urgent(bout: Bout) -> Club? {
   })
 }
 
-pub type Verdict = quiet | attack | crowds_self | drops_self
+pub type Verdict = quiet | wins | attack | crowds_self | drops_self
 
 pub fn verdict(bout: Bout, move: Move) -> Verdict {
+  require bout.allows(move)
+
+  // A win comes first, since the beats that the other verdicts are about would never be played.
+  if bout.after(move).is_over() { return :wins }
   if drops_risked(bout, move) > 0 { return :drops_self }
   (_, flight) = bout.flight_of(move) else return :quiet
   if clubs.due_in(bout.places, flight.to, flight.lands_on()).is_empty() { return :quiet }

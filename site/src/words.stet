@@ -50,6 +50,7 @@ pub fn remark(bout: Bout, move: Move) -> Text {
 
   match outlook.verdict(bout, move) {
     :quiet => ""
+    :wins => "That wins the bout!"
     :attack => "That makes two due in one hand!"
     :crowds_self => "Careful: that double books your own hand."
     :drops_self => "Careful: you’d drop on your next beat."
