@@ -45,3 +45,21 @@ test "Teal is told of a winning move too" {
   make_move(tab, "Wait a beat")
   expect prompt(tab).starts_with("Teal wins!")
 }
+
+test "a pass onto other landings says how many clubs that makes" {
+  (code, slot, number) = each(
+    ("friend-8-07r", "Throw a 3 to Gold’s left hand", "two"),
+    ("friend-132-17l-36l", "Throw a 5 to Teal’s left hand", "three"),
+    ("friend-7-09r-28r-14l-36r", "Throw a 5 to Teal’s right hand", "four"),
+    ("friend-379-17r-33r-09l-48l-52l-26l-35l-14l", "Throw a 3 to Teal’s left hand", "six"),
+  )
+  tab = open_bout(code)
+  tab.hover(slot)
+  expect prompt(tab) == "{slot}. That makes {number} due in one hand!"
+}
+
+test "a warning that the thrower would drop comes before a count of three" {
+  tab = open_bout("friend-190-09l-32l-17l-25l-52l-43l")
+  tab.hover("Throw a 3 to Teal’s left hand")
+  expect prompt(tab) == "Throw a 3 to Teal’s left hand. Careful: you’d drop on your next beat."
+}
