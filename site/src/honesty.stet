@@ -1,6 +1,7 @@
 // The proof that what the page says of a move is what making the move would do.
 import ./bout { Bout, Move }
-import ./outlook { verdict }
+import ./clubs
+import ./outlook { drops_risked, verdict }
 import ./promises { leads_to }
 import ./words { remark }
 
@@ -13,4 +14,46 @@ pub proof fn a_win_is_announced_just_when_it_comes(before: Bout, move: Move, aft
 pub proof fn a_last_move_is_never_risky(before: Bout, move: Move, after: Bout) {
   require leads_to(before, move, after) and after.is_over()
   claim verdict(before, move) is not :crowds_self | :drops_self
+}
+
+// The clubs that are due in the same hand on the same beat as the one that was moved, with that
+// one.
+spec fn stack_size(after: Bout, move: Move) -> Int {
+  club = move.club() else return 0
+  :flying(moved) = after.places[club] else return 0
+  clubs.all.count(
+    other => after.places[other] is :flying(flight)
+      and flight.to == moved.to
+      and flight.thrown_on + flight.height == moved.thrown_on + moved.height
+  )
+}
+
+// The number that a player would read in a remark.
+spec fn number_in(text: Str) -> Int? {
+  match text {
+    "That makes two due in one hand!" => 2
+    "That makes three due in one hand!" => 3
+    "That makes four due in one hand!" => 4
+    "That makes five due in one hand!" => 5
+    "That makes six due in one hand!" => 6
+    else => none
+  }
+}
+
+pub proof fn the_number_due_is_the_real_one(before: Bout, move: Move, after: Bout) {
+  require leads_to(before, move, after)
+
+  spec stated = number_in(remark(before, move))
+  claim stated is none or stated == stack_size(after, move)
+
+  // A pass onto another landing is always counted, unless there's a win or a drop to tell of.
+  spec is_pass = move is :throw(_, height, _) and height % 2 == 1
+  spec has_other_news = after.is_over() or drops_risked(before, move) > 0
+  claim (stated is not none) == (is_pass and stack_size(after, move) > 1 and not has_other_news)
+}
+
+pub proof fn only_a_win_hides_a_coming_drop(before: Bout, move: Move, after: Bout) {
+  require leads_to(before, move, after)
+  claim (remark(before, move) == "Careful: you’d drop on your next beat.")
+    == (drops_risked(before, move) > 0 and not after.is_over())
 }
