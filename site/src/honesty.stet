@@ -1,7 +1,7 @@
 // The proof that what the page says of a move is what making the move would do.
 import ./bout { Bout, Move }
 import ./clubs
-import ./outlook { drops_risked, verdict }
+import ./outlook { drops_risked, landing_count, verdict }
 import ./promises { leads_to }
 import ./words { remark }
 
@@ -50,6 +50,26 @@ pub proof fn the_number_due_is_the_real_one(before: Bout, move: Move, after: Bou
   spec is_pass = move is :throw(_, height, _) and height % 2 == 1
   spec has_other_news = after.is_over() or drops_risked(before, move) > 0
   claim (stated is not none) == (is_pass and stack_size(after, move) > 1 and not has_other_news)
+
+  the_count_comes_true(before, move, after)
+}
+
+// A stolen club may have been caught by the next beat, but it never shares its landing.
+proof fn the_count_comes_true(before: Bout, move: Move, after: Bout) {
+  require leads_to(before, move, after)
+  claim landing_count(before, move)
+    == (if move is :steal(_, _) { 1 } else { stack_size(after, move) })
+
+  (club, flight) = before.flight_of(move) else return
+  (booked, beat) = (before.booked(move), flight.lands_on())
+  if move is :steal(_, _) {
+    prove every other in clubs.all { booked[other].is_due(flight.to, beat) == (other == club) }
+  } else {
+    prove after.places[club] == :flying(flight)
+    prove every other in clubs.all {
+      booked[other].is_due(flight.to, beat) == after.places[other].is_due(flight.to, beat)
+    }
+  }
 }
 
 pub proof fn only_a_win_hides_a_coming_drop(before: Bout, move: Move, after: Bout) {

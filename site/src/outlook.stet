@@ -78,6 +78,12 @@ pub fn most_urgent(bout: Bout) -> Club? {
   })
 }
 
+// How many clubs would be due where this move's club lands, counting that one.
+pub fn landing_count(bout: Bout, move: Move) -> Int {
+  (_, flight) = bout.flight_of(move) else return 0
+  clubs.due_in(bout.booked(move), flight.to, flight.lands_on()).size
+}
+
 pub type Verdict = quiet | wins | attack | crowds_self | drops_self
 
 pub fn verdict(bout: Bout, move: Move) -> Verdict {
@@ -87,6 +93,6 @@ pub fn verdict(bout: Bout, move: Move) -> Verdict {
   if bout.after(move).is_over() { return :wins }
   if drops_risked(bout, move) > 0 { return :drops_self }
   (_, flight) = bout.flight_of(move) else return :quiet
-  if clubs.due_in(bout.places, flight.to, flight.lands_on()).is_empty() { return :quiet }
+  if landing_count(bout, move) == 1 { return :quiet }
   if flight.to.side == bout.mover() { :crowds_self } else { :attack }
 }

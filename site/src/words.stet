@@ -44,6 +44,8 @@ fn with_article(height: Int) -> Text {
   if height == 8 { "an 8" } else { "a {height}" }
 }
 
+const numbers = ["none", "one", "two", "three", "four", "five", "six"]
+
 // What follows a move's name, in the line under the board.
 pub fn remark(bout: Bout, move: Move) -> Text {
   require bout.allows(move)
@@ -51,7 +53,7 @@ pub fn remark(bout: Bout, move: Move) -> Text {
   match outlook.verdict(bout, move) {
     :quiet => ""
     :wins => "That wins the bout!"
-    :attack => "That makes two due in one hand!"
+    :attack => "That makes {numbers[outlook.landing_count(bout, move)]} due in one hand!"
     :crowds_self => "Careful: that double books your own hand."
     :drops_self => "Careful: you’d drop on your next beat."
   }
