@@ -1,4 +1,6 @@
-import test_tabs { BrowserTab, css }
+import test_tabs { BrowserTab, css, open_blank_tab, wait }
+import ./game { Game }
+import ./outlook
 import ./page_helpers { finished, open_bout }
 
 with test_tabs
@@ -6,6 +8,22 @@ with test_tabs
 data Screen { width: Int, height: Int }
 
 const sideways_phone = Screen { width: 844, height: 390 }
+
+const sideways_phones = [
+  Screen { width: 667, height: 375 },
+  sideways_phone,
+  Screen { width: 932, height: 430 },
+]
+
+fn open_on_phone(screen: Screen, address: Str) -> BrowserTab {
+  tab = open_blank_tab()
+  tab.add_touch_screen()
+  tab.set_frame_rate(5)
+  tab.resize(screen.width, screen.height)
+  tab.visit(address)
+  wait(400ms)
+  tab
+}
 
 // Every match is inside the window, and none covers another.
 fn expect_in_view(tab: BrowserTab, screen: Screen, selector: Str) {
@@ -28,4 +46,51 @@ test "a phone held sideways shows a replay's ring and its play button together" 
   tab = open_bout("pip-{finished}")
   tab.resize(844, 390)
   expect_in_view(tab, sideways_phone, "#stage, .transport button")
+}
+
+test "sideways, all of a duel is in view, however many buttons and heights it has" {
+  set_time_limit(120s)
+  screen = sideways_phones[each(0..sideways_phones.size)]
+  tab = open_on_phone(screen, "/")
+  parts = "header button, .corner, #stage, .commentary, #board, .prompt, .choices button, .legend"
+
+  // The lobby has to be scrolled to reach a rival, and the duel mustn't open scrolled.
+  tab.click(css("#vesper"))
+  expect_in_view(tab, screen, parts)
+
+  // This has the most buttons that there can be: six steals and a wait.
+  crowded = "friend-282-19l-28l-07l-36l-55l-43r-w"
+  for code in [crowded, drawn_out_game().code()] {
+    tab.visit("/?bout={code}")
+    wait(400ms)
+    board = tab.bounding_box(css("#board"))
+    tab.click("Hint")
+    expect_in_view(tab, screen, parts)
+    expect tab.bounding_box(css("#board")) == board and board.height >= 160.0
+    expect not tab.overflows_horizontally(css("html, .choices, .corner"))
+  }
+}
+
+test "sideways, a replay's ring and controls are in view, however long the bout was" {
+  screen = sideways_phones[each(0..sideways_phones.size)]
+  var game = drawn_out_game()
+  while outlook.legal_moves(game.latest()).first() is some(move) { _ = game.play(move) }
+
+  tab = open_on_phone(screen, "/")
+  tab.store(:local, "bout", "\"{game.code()}\"")
+  tab.click("Replay your last bout")
+  expect_in_view(tab, screen, ".drops, #stage, #board, .prompt, .transport > *, .row button")
+}
+
+// Both jugglers keep out of each other's way for 120 beats, and steal until every height is open.
+fn drawn_out_game() -> Game {
+  var game = Game(:friend, 1)
+  for _ in 0..120 {
+    bout = copy game.latest()
+    move = outlook.safest_moves(bout)
+      .min_by(move => (outlook.verdict(bout, move) != :quiet, move is not :steal(_, _)))
+    _ = game.play(move else panic("the bout ended early"))
+  }
+
+  game
 }
