@@ -154,3 +154,36 @@ canvas { position: absolute; inset: 0; width: 100%; height: 100% }
   .banner { top: 4%; bottom: auto }
   .stamp { top: 0.5rem; bottom: auto }
 }
+
+/* A phone held sideways has the ring beside the board, and a bout fills the window exactly. */
+@media (orientation: landscape) and (max-height: 34rem) {
+  main:has(.board) {
+    display: grid;
+    grid-template: auto auto minmax(8rem, 1fr) auto auto / minmax(18rem, 3fr) minmax(0, 5fr);
+    height: 100dvh;
+    padding: 0 0.4rem 0.2rem;
+  }
+
+  main > header { grid-column: 1 / -1; min-height: 2.75rem }
+  .arena { grid-area: 2 / 1 / 4 / 2 }
+  .score + .stage { min-height: 0 }
+  .arena:has(.score) { border-top-right-radius: 0 }
+
+  .table:has(.board) {
+    display: grid;
+    grid-area: 2 / 1 / 5 / 3;
+    grid-template: subgrid / subgrid;
+    border-radius: 1rem;
+  }
+
+  .commentary { grid-column: 2; height: 2rem; border-top-right-radius: 1rem; font-size: 0.8rem }
+  .board { grid-column: 2; height: auto }
+  .desk { grid-column: 1 / -1; min-height: 0; padding: 0.25rem 0.6rem; row-gap: 0.25rem }
+  .turn { flex-direction: column; align-items: stretch; gap: 0; height: 5rem }
+  .prompt { flex-basis: 9rem; font-size: 0.85rem }
+  .turn .prompt { flex: 1 }
+  .choices { gap: 0.25rem; max-width: none }
+  .choices button { gap: 0.35em; padding-inline: 0.5em; font-size: min(0.8rem, 1.65vw) }
+  .banner { top: 4%; bottom: auto; width: max-content }
+  .stamp { top: 0.5rem; bottom: auto }
+}

@@ -33,3 +33,7 @@ h3 { margin: 0 0 0.2rem; color: var(--gold); font-size: 1.25rem }
 .legend .drops_self { border-style: dashed }
 .legend .trouble { border: none; background: #a3203a }
 .legend .pickable { border-style: dotted; border-radius: 1rem }
+
+@media (orientation: landscape) and (max-height: 34rem) {
+  .legend { grid-column: 1 / -1; margin-top: 0.2rem }
+}

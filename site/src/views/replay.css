@@ -22,3 +22,9 @@
 }
 
 .notation .current { background: var(--side); color: var(--night) }
+
+/* On a phone held sideways, a long bout mustn't push the ring out of the window. */
+@media (orientation: landscape) and (max-height: 34rem) {
+  .transport { flex-basis: 15rem; gap: 0.5rem }
+  .notation { max-height: 2lh; overflow-y: auto }
+}

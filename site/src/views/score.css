@@ -62,7 +62,7 @@ small { color: #fdf3dfb0; font-size: 0.75rem; white-space: nowrap }
 }
 
 /* On a narrow screen the corners would cover the jugglers, so they go above the ring. */
-@media (max-width: 56rem) {
+@media (max-width: 56rem), (orientation: landscape) and (max-height: 34rem) {
   .score {
     position: static;
     display: grid;
@@ -75,4 +75,13 @@ small { color: #fdf3dfb0; font-size: 0.75rem; white-space: nowrap }
   .corner { gap: 0.25rem; width: auto; min-width: 0; padding: 0.3rem 0.5rem }
   .heights { flex-wrap: nowrap; gap: 2px; min-width: 0 }
   .heights li { font-size: 1rem; line-height: 1.5 }
+}
+
+/* On a phone held sideways, the corners share the ring's narrow column. */
+@media (orientation: landscape) and (max-height: 34rem) {
+  .score { gap: 0.2rem; padding: 0.2rem }
+  .corner { gap: 0.1rem; padding: 0.2rem 0.3rem }
+  h2 { font-size: 1rem }
+  small { font-size: 0.7rem }
+  .heights li { font-size: 0.85rem }
 }
