@@ -114,7 +114,7 @@ pub fn flight_pose(flight: Flight, time: F64) -> Pose {
 
   half = height / 2.0
   from_peak = (age - half) / (if age < half { half - wind_up } else { half })
-  rise = (28.0 * height - 22.0) * (1.0 - from_peak * from_peak)
+  rise = (26.0 * height - 18.0) * (1.0 - from_peak * from_peak)
 
   spin = -facing(flight.from.side) * tau * F64((flight.height + 1) / 3)
   Pose {
