@@ -1,4 +1,4 @@
-import test_tabs { BrowserTab, css, open_blank_tab, wait }
+import test_tabs { BoundingBox, BrowserTab, css, open_blank_tab, wait }
 import ./game { Game }
 import ./outlook
 import ./page_helpers { finished, open_bout }
@@ -80,6 +80,22 @@ test "sideways, a replay's ring and controls are in view, however long the bout 
   tab.store(:local, "bout", "\"{game.code()}\"")
   tab.click("Replay your last bout")
   expect_in_view(tab, screen, ".drops, #stage, #board, .prompt, .transport > *, .row button")
+}
+
+test "the scores never cover the part of the ring that clubs fly through" {
+  set_time_limit(120s)
+  tab = open_bout(each("pip-7", "pip-{finished}"))
+  for width in 800..=1300 by 50 {
+    for height in 400..=1100 by 100 {
+      tab.resize(width, height)
+      stage = tab.bounding_box(css("#stage"))
+
+      // Above an outside hand, a spinning club reaches 283 from the middle of the ring.
+      reach = 283.0 * min(stage.width / 640.0, stage.height / 410.0)
+      air = BoundingBox { ..stage, x: stage.x + stage.width / 2.0 - reach, width: 2.0 * reach }
+      expect not tab.bounding_boxes(css(".corner")).any(corner => corner.overlaps(air))
+    }
+  }
 }
 
 // Both jugglers keep out of each other's way for 120 beats, and steal until every height is open.
