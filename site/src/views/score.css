@@ -61,8 +61,11 @@ small { color: #fdf3dfb0; font-size: 0.75rem; white-space: nowrap }
   from { scale: 1.7; opacity: 0 }
 }
 
-/* On a narrow screen the corners would cover the jugglers, so they go above the ring. */
-@media (max-width: 56rem), (orientation: landscape) and (max-height: 34rem) {
+/* Where the corners would cover the jugglers or their clubs, they go above the ring. */
+@media
+  (max-width: 56rem),
+  (max-width: 74rem) and (max-aspect-ratio: 5 / 4),
+  (orientation: landscape) and (max-height: 34rem) {
   .score {
     position: static;
     display: grid;
