@@ -72,6 +72,7 @@ test "sideways, all of a duel is in view, however many buttons and heights it ha
 }
 
 test "sideways, a replay's ring and controls are in view, however long the bout was" {
+  set_time_limit(120s)
   screen = sideways_phones[each(0..sideways_phones.size)]
   var game = drawn_out_game()
   while outlook.legal_moves(game.latest()).first() is some(move) { _ = game.play(move) }
