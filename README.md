@@ -18,6 +18,18 @@ Choose one of three computer rivals, or a friend at the same screen. On your bea
 - **Drop.** A club drops if it comes down in a full hand, or along with one that was thrown before it. Three drops lose.
 - **Kick up.** When your beat finds both your hands empty, you get back one club that you dropped.
 
+### The line under the board
+
+It names the move that you point at, or the hint, and adds the first of these that applies.
+
+1. The move gives your rival their third drop on the very next beat: "That wins the bout!" Its slot is then marked as an open one.
+2. You'd drop on your next beat.
+3. It lands along with other clubs. In your rival's hand, the line says how many that makes, with the one that you throw. In your own, it warns of a double booking, however many there are.
+
+### On a small screen
+
+In a window that's wider than it's tall and at most 544 pixels high, such as a phone held sideways, the scores and the ring go beside the board, so that a duel or a replay needs no scrolling. The lobby still does. In a narrow or squarish window, the scores go above the ring, clear of the clubs.
+
 ### Where the brief was silent
 
 The jugglers alternate beats, as in four-handed siteswap, which is why a throw's height decides whose hand it goes to. There's no height 1, since the rival couldn't answer it. A steal changes where a club lands but never when, so that throws stay exact. Without kick-ups, most trial bouts ran short of clubs and stalled. There's no limit on a bout's length.
@@ -31,6 +43,8 @@ These are proved for every bout and every legal move, short of a count so large 
 - **The computer never accepts a drop on its next beat when a legal move would avoid it.** Its move is legal, no legal move is forecast fewer drops, and no reply can make the forecast worse. It doesn't count on your stealing the club for it (opponent.stet, foresight.stet).
 - Two clubs that are left to come down in one hand force a drop. The catcher is charged once for each club that falls, and a bout has a loser just when someone has three drops.
 - A steal adds one choice of height, unless all eight are open.
+- **A move is said to win just when it ends the bout in the mover's favor,** and such a move is never rated as risky. Any other move is warned of a drop just when one is forecast (honesty.stet).
+- **The number of clubs that a move is said to make due in a hand is the number that are due there once it's made.** It's given for every pass onto another landing, unless there's a win or a drop to tell of (honesty.stet).
 
 These are only tested:
 
@@ -38,7 +52,10 @@ These are only tested:
 - Which of two clubs is caught, when one is kicked up, and that a queue has each height once.
 - That a rival who looks further ahead plays better.
 - That the animation has no jumps, and shows each club where the rules put it on every beat.
-- The page itself: the canvases, words, warnings, keys, take-backs, saving, links and replay. A link's moves are checked against the rules, but not against what the computer would have chosen.
+- That every club stays whole in the ring's picture and clear of the scores, and that a higher throw goes higher.
+- That a duel and a replay fit a phone held sideways, at 667 by 375, 844 by 390 and 932 by 430.
+- That the page puts the proved words and marks on the right slot, wait or hint, and the warning of your own double booking.
+- The rest of the page: the canvases, other words, keys, take-backs, saving, links and replay. A link's moves are checked against the rules, but not against what the computer would have chosen.
 
 A test runs a replay with the sound on, but nothing checks what's heard.
 
@@ -50,7 +67,7 @@ It's all in site/src.
 |-|-|
 | The rules | hands, rack, clubs, bout, game |
 | The computer | outlook, opponent |
-| Proofs that span several calls | promises, foresight |
+| Proofs that span several calls | promises, foresight, honesty |
 | Drawing | stage/ for the ring, board/ for the timeline, and ink |
 | State and input | session, aiming, commands, sound |
 | Words and markup | words, commentary, app, views/ |
