@@ -165,10 +165,10 @@ canvas { position: absolute; inset: 0; width: 100%; height: 100% }
   }
 
   main > header { grid-column: 1 / -1; min-height: 2.75rem }
-  .arena { grid-area: 2 / 1 / 4 / 2 }
+  .arena:has(.score) { grid-area: 2 / 1 / 4 / 2; border-top-right-radius: 0 }
   .score + .stage { min-height: 0 }
-  .arena:has(.score) { border-top-right-radius: 0 }
 
+  /* The table lies under the arena too, so that its buttons get the window's whole width. */
   .table:has(.board) {
     display: grid;
     grid-area: 2 / 1 / 5 / 3;

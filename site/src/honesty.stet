@@ -16,8 +16,7 @@ pub proof fn a_last_move_is_never_risky(before: Bout, move: Move, after: Bout) {
   claim verdict(before, move) is not :crowds_self | :drops_self
 }
 
-// The clubs that are due in the same hand on the same beat as the one that was moved, with that
-// one.
+// How many clubs are due just where and when the moved one is, counting that one.
 spec fn stack_size(after: Bout, move: Move) -> Int {
   club = move.club() else return 0
   :flying(moved) = after.places[club] else return 0
