@@ -12,27 +12,42 @@ pub type Height = Int where lowest <= it <= highest
 // Every height waits in a queue, and only those at the front can be thrown.
 pub type Rack { pub readonly queue: List<Height>, pub readonly choice_count: Int }
   claim first_choices <= @choice_count <= height_count and @queue.size == height_count
+  claim has_each_height_once(@queue)
+
+spec fn has_each_height_once(queue: [Height]) -> Bool {
+  every height: Height { queue.count_of(height) == 1 }
+}
 
 pub fn Rack.new(queue: [Height]) -> Rack {
   require queue.size == height_count
+  proved require has_each_height_once(queue)
 
   Rack { queue, choice_count: first_choices }
 }
 
 // Odd and even heights alternate, so that everyone starts with two passes and one self.
 pub fn Rack.shuffled(edit rng: Rng) -> Rack {
+  claim result.choice_count == 3
+
   var odd: [Height; 4] = [3, 5, 7, 9], even: [Height; 4] = [2, 4, 6, 8]
   rng.shuffle(edit odd)
   rng.shuffle(edit even)
   Rack([odd[0], even[0], odd[1], even[1], odd[2], even[2], odd[3], even[3]])
 }
 
-pub fn Rack.choices(self) -> [Height] { @queue[..@choice_count] }
+pub fn Rack.choices(self) -> [Height] {
+  claim result.size == @choice_count and result.is_prefix_of(@queue)
+
+  @queue[..@choice_count]
+}
 
 // A height that has been thrown goes to the back, and the next in the queue takes its place.
 pub fn Rack.spend(edit self, height: Height) {
   require @choices().has(height)
   claim @choice_count == old @choice_count and @queue.last() == height
+  claim every at, thrown in old @queue {
+    if thrown == height { @queue == (old @queue).without(at) + [height] }
+  }
 
   position = @queue.find(height) else panic("every choice is in the queue")
   @queue.push(@queue.remove(position))
