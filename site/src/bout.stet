@@ -3,6 +3,7 @@ import random
 import ./clubs { Club, Flight, Place, Places, club_count }
 import ./hands { Arm, Hand, Side, side_on }
 import ./rack { Height, Rack }
+import ./rulebook
 
 pub const drops_to_lose = 3
 
@@ -83,6 +84,8 @@ pub fn Bout.is_in_movers_hand(self, club: Club) -> Bool {
 }
 
 pub fn Bout.allows(self, move: Move) -> Bool {
+  claim result == rulebook.is_legal(self, move)
+
   if @is_over() { return false }
   match move {
     :throw(club, height, _) =>

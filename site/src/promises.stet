@@ -1,10 +1,26 @@
 // What the rules promise a player, stated for every bout and every legal move.
 import ./bout { Bout, Move }
 import ./clubs { Club }
-import ./hands { Hand }
+import ./hands { Hand, Side }
+import ./rulebook { is_legal }
 
 pub spec fn leads_to(before: Bout, move: Move, after: Bout) -> Bool {
   before.allows(move) and before.after(move) returns _ and identical(before.after(move), after)
+}
+
+// This only rules out a beat or a count of drops that's about to overflow an Int.
+pub spec fn is_countable(bout: Bout) -> Bool {
+  bout.beat + 11 <= Int.max_value()
+    and every side: Side { bout.juggler(side).drops + 6 <= Int.max_value() }
+}
+
+// The other promises are about a move that has been made, so a move that panicked would keep them.
+pub fn a_legal_move_can_be_made(bout: Bout, move: Move) -> Bout? {
+  proved require is_countable(bout)
+  claim never panics
+  claim (result is not none) == is_legal(bout, move)
+
+  if bout.allows(move) { bout.after(move) } else { none }
 }
 
 // A throw is booked for exactly `height` beats later, in the hand that it was aimed at.

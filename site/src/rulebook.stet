@@ -1,0 +1,47 @@
+// The rules as README.md words them, for the code to be proved against. This reads a bout's parts
+// and calls none of the code's own rules, so that one slip can't change both.
+import ./bout { Bout, Move }
+import ./clubs { Club, Flight }
+import ./hands { Hand, Side }
+
+// Home moves on beat 1, and the jugglers then take turns.
+pub spec fn whose_beat(bout: Bout) -> Side {
+  if bout.beat.floor_mod(2) == 1 { :home } else { :away }
+}
+
+pub spec fn due_beat(flight: Flight) -> Int { flight.thrown_on + flight.height }
+
+pub spec fn is_empty(bout: Bout, hand: Hand) -> Bool {
+  every club: Club { bout.places[club] != :held(hand) }
+}
+
+// A hand is free if it's empty, and has nothing due on its juggler's next beat.
+spec fn is_free(bout: Bout, hand: Hand) -> Bool {
+  is_empty(bout, hand) and every club: Club {
+    if bout.places[club] is :flying(flight) and flight.to == hand {
+      due_beat(flight) != bout.beat + 2
+    }
+  }
+}
+
+// A club descends once it has no more beats to go than it has flown.
+spec fn can_be_stolen(bout: Bout, club: Club) -> Bool {
+  :flying(flight) = bout.places[club] else return false
+  (flown, to_go) = (bout.beat - flight.thrown_on, due_beat(flight) - bout.beat)
+  to_go <= flown and to_go <= 2
+}
+
+pub spec fn is_legal(bout: Bout, move: Move) -> Bool {
+  if bout.juggler(:home).drops >= 3 or bout.juggler(:away).drops >= 3 { return false }
+
+  side = whose_beat(bout)
+  (left, right) = (Hand { side, arm: :left }, Hand { side, arm: :right })
+  rack = bout.juggler(side).rack
+  match move {
+    :throw(club, height, _) => (bout.places[club] == :held(left)
+        or bout.places[club] == :held(right))
+      and rack.queue[..rack.choice_count].has(height)
+    :steal(club, arm) => is_free(bout, Hand { side, arm }) and can_be_stolen(bout, club)
+    :wait => is_empty(bout, left) and is_empty(bout, right)
+  }
+}
