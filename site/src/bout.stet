@@ -23,12 +23,24 @@ pub data Juggler { rack: Rack, drops: Int = 0 }
 pub type Bout { pub readonly beat: Int, pub readonly places: Places, home: Juggler, away: Juggler }
   claim clubs.is_one_to_a_hand(@places)
   claim every club in 0..club_count { is_on_the_board(@places[club], @beat) }
+  claim is_one_throw_to_a_beat(@places)
 
 // A club in the air is due within nine beats, in a hand of the juggler whose beat that is.
 spec fn is_on_the_board(place: Place, beat: Int) -> Bool {
   :flying(flight) = place else return true
   flight.thrown_on < beat < flight.lands_on() <= beat + 9
     and flight.to.side == side_on(flight.lands_on())
+}
+
+// So of two clubs that come down together, one was always thrown first.
+spec fn is_one_throw_to_a_beat(places: Places) -> Bool {
+  every a in 0..club_count {
+    every b in 0..club_count {
+      if a != b and places[a] is :flying(first) and places[b] is :flying(second) {
+        first.thrown_on != second.thrown_on
+      }
+    }
+  }
 }
 
 // Each juggler starts with both hands full and a pass on its way. The seed shuffles their heights.

@@ -46,6 +46,14 @@ test "a steal from one's own other hand saves a double booking" {
   expect bout.after(:steal(0, :right)).after(:wait).home.drops == 0
 }
 
+test "two in one hand still drop one if a third club is stolen, but not if either of them is" {
+  bout = position(due(away_left, 12, 3), due(away_left, 12, 5), due(away_right, 12, 7))
+  expect bout.after(:steal(2, :left)).places[..3]
+    == [:floor(away_left), :held(away_left), :held(home_left)]
+  expect bout.after(:steal(1, :left)).places[..3]
+    == [:held(away_left), :held(home_left), :held(away_right)]
+}
+
 test "a hand that's full or booked can't steal" {
   bout = position(due(away_left, 12, 5), :held(home_left), due(home_right, 13, 4))
   expect not bout.allows(:steal(0, :left)) and not bout.allows(:steal(0, :right))

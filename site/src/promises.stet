@@ -1,8 +1,8 @@
 // What the rules promise a player, stated for every bout and every legal move.
 import ./bout { Bout, Move }
-import ./clubs { Club }
-import ./hands { Hand, Side }
-import ./rulebook { is_legal }
+import ./clubs { Club, Flight }
+import ./hands { Arm, Hand, Side }
+import ./rulebook { destination, due_beat, is_crowded_out, is_legal, whose_beat }
 
 pub spec fn leads_to(before: Bout, move: Move, after: Bout) -> Bool {
   before.allows(move) and before.after(move) returns _ and identical(before.after(move), after)
@@ -28,24 +28,64 @@ pub proof fn a_throw_is_booked_as_stated(before: Bout, move: Move, after: Bout) 
   require leads_to(before, move, after)
   claim if move is :throw(club, height, arm) {
     after.places[club] is :flying(flight)
-      and flight.thrown_on + flight.height == before.beat + height
+      and before.places[club] == :held(flight.from)
+      and flight.thrown_on == before.beat
+      and flight.height == height
       and flight.to.arm == arm
-      and (flight.to.side == before.mover()) == (height % 2 == 0)
+      and (flight.to.side == whose_beat(before)) == (height % 2 == 0)
   }
 }
 
-// No move, not even a steal, brings a club down early or keeps it up late.
+// No move, not even a steal, brings a club down early or keeps it up late. It comes down in the
+// hand that it was bound for, and only a steal of that very club changes which hand that is.
 pub proof fn a_club_lands_on_its_beat(before: Bout, move: Move, after: Bout, club: Club) {
   require leads_to(before, move, after)
-  claim if before.places[club] is :flying(flight) {
-    if flight.thrown_on + flight.height == after.beat {
-      after.places[club] is :held(_) | :floor(_)
+
+  spec place = after.places[club]
+  claim if before.places[club] is :flying(flight) and due_beat(flight) != after.beat {
+    place == :flying(Flight { ..flight, to: destination(before, move, club, flight) })
+  }
+
+  claim if before.places[club] is :flying(flight) and due_beat(flight) == after.beat {
+    hand = destination(before, move, club, flight)
+    place == (if is_crowded_out(before, move, club, flight) { :floor(hand) } else { :held(hand) })
+  }
+
+  a_miss_is_a_crowding_out(before, move, after, club)
+}
+
+proof fn a_miss_is_a_crowding_out(before: Bout, move: Move, after: Bout, club: Club) {
+  require leads_to(before, move, after)
+
+  spec sent = before.booked(move)
+  claim if before.places[club] is :flying(flight) and due_beat(flight) == after.beat {
+    clubs.is_missed(sent, club, after.beat) == is_crowded_out(before, move, club, flight)
+  }
+
+  :flying(flight) = before.places[club] else return
+  if due_beat(flight) != after.beat { return }
+  hand = destination(before, move, club, flight)
+  prove sent[club] == :flying(Flight { ..flight, to: hand })
+  prove clubs.is_holding(sent, hand) == not rulebook.is_empty(before, hand)
+  prove every other in clubs.all {
+    if before.places[other] is :flying(earlier) {
+      sent[other] == :flying(Flight { ..earlier, to: destination(before, move, other, earlier) })
     } else {
-      after.places[club] is :flying(later)
-        and later.thrown_on == flight.thrown_on
-        and later.height == flight.height
-        and (later.to == flight.to or move.club() == club)
+      not sent[other].is_due(hand, after.beat)
     }
+  }
+}
+
+// A stolen club is either caught at once by the hand that stole it, or is on its way there with
+// nothing to crowd it out.
+pub proof fn a_stolen_club_goes_to_the_thief(before: Bout, club: Club, arm: Arm, after: Bout) {
+  require leads_to(before, :steal(club, arm), after)
+
+  spec thief = Hand { side: whose_beat(before), arm }
+  claim match after.places[club] {
+    :held(hand) => hand == thief
+    :flying(flight) => flight.to == thief and not is_crowded_out(after, :wait, club, flight)
+    :floor(_) => false
   }
 }
 
@@ -61,7 +101,8 @@ pub proof fn a_club_at_rest_never_jumps(before: Bout, move: Move, after: Bout, c
   claim if before.places[club] is :floor(hand) { place == :floor(hand) or place == :held(hand) }
 }
 
-// Of two clubs that are left to come down in one hand, at least one ends on the floor.
+// Of two clubs that are due in one hand, at least one ends on the floor, unless one of those two is
+// stolen.
 pub proof fn two_in_one_hand_force_a_drop(
   before: Bout,
   move: Move,
@@ -70,7 +111,7 @@ pub proof fn two_in_one_hand_force_a_drop(
   a: Club,
   b: Club,
 ) {
-  require leads_to(before, move, after) and move is not :steal(_, _) and a != b
+  require leads_to(before, move, after) and a != b and move.club() != a and move.club() != b
   require before.places[a].is_due(hand, after.beat) and before.places[b].is_due(hand, after.beat)
   claim after.places[a] == :floor(hand) or after.places[b] == :floor(hand)
 }

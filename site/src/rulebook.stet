@@ -45,3 +45,20 @@ pub spec fn is_legal(bout: Bout, move: Move) -> Bool {
     :wait => is_empty(bout, left) and is_empty(bout, right)
   }
 }
+
+// The hand that a club in the air is bound for, once this move has been made.
+pub spec fn destination(bout: Bout, move: Move, club: Club, flight: Flight) -> Hand {
+  if move is :steal(stolen, arm) and stolen == club { return Hand { side: whose_beat(bout), arm } }
+  flight.to
+}
+
+// A club drops if it comes down in a full hand, or along with one that was thrown before it.
+pub spec fn is_crowded_out(bout: Bout, move: Move, club: Club, flight: Flight) -> Bool {
+  hand = destination(bout, move, club, flight)
+  not is_empty(bout, hand) or any other in clubs.all {
+    bout.places[other] is :flying(earlier)
+      and earlier.thrown_on < flight.thrown_on
+      and due_beat(earlier) == due_beat(flight)
+      and destination(bout, move, other, earlier) == hand
+  }
+}
