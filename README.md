@@ -16,7 +16,7 @@ Choose one of three computer rivals, or a friend at the same screen. On your bea
 - **Steal.** A hand is free if it's empty and has nothing due on your next beat. In place of a throw, it may take a descending club that's due within two beats, from your rival or from your other hand. That earns one more choice of height for the rest of the bout, up to all eight.
 - **Wait,** but only if you hold nothing.
 - **Drop.** A club drops if it comes down in a full hand, or along with one that was thrown before it. Three drops lose.
-- **Kick up.** When your beat finds both your hands empty, you get back one club that you dropped.
+- **Kick up.** When your beat finds both your hands empty, you get back one club that you dropped, in the hand that dropped it. A catch on that beat fills a hand, so there's then no kick-up. If you've dropped several, it's the first in the order orange, pink, blue, green, white, violet, no matter which fell first.
 
 ### The line under the board
 

@@ -64,6 +64,13 @@ test "a club that's still rising, or more than two beats away, can't be stolen" 
   expect clubs.all.filter(club => bout.allows(:steal(club, :right))) == [2]
 }
 
+test "a juggler who's robbed of their only catch kicks up the first of their dropped clubs" {
+  bout = position(:floor(away_right), :floor(away_left), due(away_left, 12, 5))
+  expect bout.after(:wait).places[..3] == [:floor(away_right), :floor(away_left), :held(away_left)]
+  expect bout.after(:steal(2, :left)).places[..3]
+    == [:held(away_right), :floor(away_left), :held(home_left)]
+}
+
 test "the third drop loses, and then nobody moves" {
   (held, falling) = (Place.held(away_left), due(away_left, 12, 5))
   expect position(held, falling, :held(away_right), away_drops: 1).after(:wait).loser() is none

@@ -114,7 +114,8 @@ fn place_on(places: Places, club: Club, beat: Int) -> Place {
   if is_missed(places, club, beat) { :floor(flight.to) } else { :held(flight.to) }
 }
 
-// A juggler with two empty hands kicks up one dropped club, so that a bout never runs short.
+// A juggler with two empty hands kicks up one dropped club, so that a bout never runs short. Of
+// several, it's the one with the lowest number.
 pub fn kick_up(edit places: Places, side: Side) {
   claim every club in 0..club_count {
     places[club] == (old places)[club]
@@ -123,6 +124,17 @@ pub fn kick_up(edit places: Places, side: Side) {
 
   claim every club in 0..club_count {
     if (old places)[club] is :held(hand) and hand.side == side { places == old places }
+  }
+
+  spec is_empty_handed = not (old places).any(place => place is :held(hand) and hand.side == side)
+  spec first = (old places).find_where(place => place is :floor(hand) and hand.side == side)
+  claim every club in 0..club_count {
+    (places[club] != (old places)[club]) == (is_empty_handed and first == club)
+  }
+
+  // Nobody is left empty-handed with a club at their feet.
+  claim if places.any(place => place is :floor(hand) and hand.side == side) {
+    places.any(place => place is :held(hand) and hand.side == side)
   }
 
   claim if is_one_to_a_hand(old places) { is_one_to_a_hand(places) }

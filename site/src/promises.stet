@@ -2,7 +2,7 @@
 import ./bout { Bout, Move }
 import ./clubs { Club, Flight }
 import ./hands { Arm, Hand, Side }
-import ./rulebook { destination, due_beat, is_crowded_out, is_legal, whose_beat }
+import ./rulebook { destination, due_beat, is_crowded_out, is_kicked_up, is_legal, whose_beat }
 
 pub spec fn leads_to(before: Bout, move: Move, after: Bout) -> Bool {
   before.allows(move) and before.after(move) returns _ and identical(before.after(move), after)
@@ -89,7 +89,8 @@ pub proof fn a_stolen_club_goes_to_the_thief(before: Bout, club: Club, arm: Arm,
   }
 }
 
-// A club leaves a hand only by being thrown, and leaves the floor only for the hand above it.
+// A club leaves a hand only by being thrown. It leaves the floor just when a kick-up is due, and
+// for the hand above it.
 pub proof fn a_club_at_rest_never_jumps(before: Bout, move: Move, after: Bout, club: Club) {
   require leads_to(before, move, after)
 
@@ -98,7 +99,26 @@ pub proof fn a_club_at_rest_never_jumps(before: Bout, move: Move, after: Bout, c
     place == :held(hand) or (move is :throw(thrown, _, _) and thrown == club)
   }
 
-  claim if before.places[club] is :floor(hand) { place == :floor(hand) or place == :held(hand) }
+  claim if before.places[club] is :floor(hand) {
+    place == (if is_kicked_up(before, move, club) { :held(hand) } else { :floor(hand) })
+  }
+
+  a_landing_fills_a_hand(before, move, after)
+}
+
+proof fn a_landing_fills_a_hand(before: Bout, move: Move, after: Bout) {
+  require leads_to(before, move, after)
+
+  spec down = clubs.landed(before.booked(move), after.beat)
+  spec catcher = after.mover()
+  claim rulebook.is_left_empty_handed(before, move)
+    == not down.any(place => place is :held(hand) and hand.side == catcher)
+  claim if rulebook.is_left_empty_handed(before, move) {
+    every club in clubs.all {
+      (down[club] is :floor(hand) and hand.side == catcher)
+        == rulebook.lies_below_rival(before, club)
+    }
+  }
 }
 
 // Of two clubs that are due in one hand, at least one ends on the floor, unless one of those two is

@@ -62,3 +62,26 @@ pub spec fn is_crowded_out(bout: Bout, move: Move, club: Club, flight: Flight) -
       and destination(bout, move, other, earlier) == hand
   }
 }
+
+// Whether the next beat finds both hands of its juggler empty, once its clubs have come down.
+pub spec fn is_left_empty_handed(bout: Bout, move: Move) -> Bool {
+  every club in clubs.all {
+    match bout.places[club] {
+      :held(hand) => hand.side == whose_beat(bout)
+      :flying(flight) => due_beat(flight) != bout.beat + 1
+        or destination(bout, move, club, flight).side == whose_beat(bout)
+      :floor(_) => true
+    }
+  }
+}
+
+pub spec fn lies_below_rival(bout: Bout, club: Club) -> Bool {
+  bout.places[club] is :floor(hand) and hand.side != whose_beat(bout)
+}
+
+// Such a juggler gets back the first of the clubs that they dropped, in the clubs' own order.
+pub spec fn is_kicked_up(bout: Bout, move: Move, club: Club) -> Bool {
+  is_left_empty_handed(bout, move)
+    and lies_below_rival(bout, club)
+    and every other in clubs.all { other >= club or not lies_below_rival(bout, other) }
+}
