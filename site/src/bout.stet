@@ -45,6 +45,11 @@ spec fn is_one_throw_to_a_beat(places: Places) -> Bool {
 
 // Each juggler starts with both hands full and a pass on its way. The seed shuffles their heights.
 pub fn Bout.new(seed: Int) -> Bout {
+  claim result.beat == 1
+  claim every side: Side {
+    result.juggler(side).drops == 0 and result.juggler(side).rack.choice_count == 3
+  }
+
   var rng = random.new(seed)
   (home_left, home_right) = (Hand { side: :home, arm: :left }, Hand { side: :home, arm: :right })
   (away_left, away_right) = (Hand { side: :away, arm: :left }, Hand { side: :away, arm: :right })

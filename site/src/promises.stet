@@ -142,3 +142,21 @@ pub proof fn a_steal_earns_a_height(before: Bout, move: Move, after: Bout) {
   spec choices = before.juggler(before.mover()).rack.choices().size
   claim after.juggler(before.mover()).rack.choices().size == min(choices + 1, 8)
 }
+
+// Only a throw reorders a queue, and only a steal adds a choice, which is never lost again.
+pub proof fn heights_change_only_as_stated(before: Bout, move: Move, after: Bout) {
+  require leads_to(before, move, after)
+  claim every side: Side {
+    side == whose_beat(before) or after.juggler(side).rack == before.juggler(side).rack
+  }
+
+  spec earlier = before.juggler(whose_beat(before)).rack
+  spec later = after.juggler(whose_beat(before)).rack
+  claim move is :steal(_, _) or later.choice_count == earlier.choice_count
+  claim move is :throw(_, _, _) or later.queue == earlier.queue
+  claim every at, height in earlier.queue {
+    if move is :throw(_, thrown, _) and thrown == height {
+      later.queue == earlier.queue.without(at) + [height]
+    }
+  }
+}
