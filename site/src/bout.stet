@@ -45,6 +45,7 @@ spec fn is_one_throw_to_a_beat(places: Places) -> Bool {
 
 // Each juggler starts with both hands full and a pass on its way. The seed shuffles their heights.
 pub fn Bout.new(seed: Int) -> Bout {
+  claim never panics
   claim result.beat == 1
   claim every side: Side {
     result.juggler(side).drops == 0 and result.juggler(side).rack.choice_count == 3

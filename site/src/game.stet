@@ -4,6 +4,8 @@ import ./clubs { Club }
 import ./hands { Side }
 import ./opponent { Foresight }
 import ./outlook
+import ./promises { leads_to }
+import ./rulebook
 
 pub table Rival | title: Str | billing: Str  | manner: Str                 | foresight: Foresight? {
   pip           | "Pip"      | "Gentle"      | "Lives for the moment"      | 1
@@ -20,8 +22,13 @@ pub type Game {
   pub readonly bouts: List<Bout>,
 }
   claim @bouts.size == @moves.size + 1
+  claim identical(@bouts[0], Bout(@seed))
+  claim every i, move in @moves { leads_to(@bouts[i], move, @bouts[i + 1]) }
+  claim every i, bout in @bouts { bout.beat == i + 1 }
 
 pub fn Game.new(rival: Rival, seed: u32) -> Game {
+  claim result.rival == rival and result.seed == seed and result.moves.is_empty()
+
   Game { rival, seed, moves: [], bouts: [Bout(seed)] }
 }
 
@@ -31,6 +38,10 @@ pub fn Game.is_computer(self, side: Side) -> Bool { side == :away and @rival != 
 
 // Returns false, and changes nothing, if the rules don't allow the move.
 pub fn Game.play(edit self, move: Move) -> Bool {
+  claim result == rulebook.is_legal((old @bouts)[old @moves.size], move)
+  claim @rival == old @rival and @seed == old @seed
+  claim if result { @moves == old @moves + [move] } else { identical(self, old self) }
+
   if not @latest().allows(move) { return false }
   @bouts.push(@latest().after(move))
   @moves.push(move)
@@ -63,6 +74,13 @@ pub fn play_exhibition() -> Game {
 
 // Goes back to just before the last move that a person made.
 pub fn Game.take_back(edit self) {
+  claim @rival == old @rival and @seed == old @seed
+  claim @moves.is_prefix_of(old @moves) and @bouts.is_prefix_of(old @bouts)
+
+  // The computer's reply goes too, if it has made one.
+  spec undone = if (old @rival) != :friend and old @moves.size % 2 == 0 { 2 } else { 1 }
+  claim @moves.size == max(old @moves.size - undone, 0)
+
   while @moves.pop() is not none {
     _ = @bouts.pop()
     if not @is_computer(@latest().mover()) { return }

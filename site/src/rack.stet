@@ -20,7 +20,7 @@ spec fn has_each_height_once(queue: [Height]) -> Bool {
 
 pub fn Rack.new(queue: [Height]) -> Rack {
   require queue.size == height_count
-  proved require has_each_height_once(queue)
+  require every height in lowest..=highest { queue.count(other => other == height) == 1 }
 
   Rack { queue, choice_count: first_choices }
 }
@@ -32,7 +32,8 @@ pub fn Rack.shuffled(edit rng: Rng) -> Rack {
   var odd: [Height; 4] = [3, 5, 7, 9], even: [Height; 4] = [2, 4, 6, 8]
   rng.shuffle(edit odd)
   rng.shuffle(edit even)
-  Rack([odd[0], even[0], odd[1], even[1], odd[2], even[2], odd[3], even[3]])
+  queue = [odd[0], even[0], odd[1], even[1], odd[2], even[2], odd[3], even[3]]
+  Rack { queue, choice_count: first_choices }
 }
 
 pub fn Rack.choices(self) -> [Height] {
