@@ -2,6 +2,7 @@
 import ./bout { Bout, Move }
 import ./clubs { Club }
 import ./hands { Side }
+import ./history
 import ./opponent { Foresight }
 import ./outlook
 import ./promises { leads_to }
@@ -89,15 +90,45 @@ pub fn Game.take_back(edit self) {
 
 // A code such as "pip-7-05l-3sr-w" has the rival, the seed and each move.
 pub fn Game.code(self) -> Text {
-  (["{@rival.name}-{@seed}"] + @moves.map(move_code)).join("-")
+  claim spells(result, self)
+
+  parts: List<Text> = ["{@rival.name}", "{@seed}"] + @moves.map(move_code)
+  prove every part in parts { not part.has('-') }
+  code = parts.join("-")
+  prove code.parts('-') == parts
+  code
+}
+
+pub spec fn spells(code: [u8], game: Game) -> Bool {
+  parts = code.parts('-')
+  parts.size == game.moves.size + 2
+    and parts[0] == game.rival.name
+    and parsed_int(parts[1]) == game.seed
+    and every i, move in game.moves { parts[i + 2] == move_code(move) }
 }
 
 // The moves are played again, so no code can lead to a bout that the rules couldn't reach.
 pub fn Game.from_code(code: Str) -> Game? {
+  claim if result is some(game) { spells(code, game) }
+  claim every original: Game {
+    if spells(code, original) { result is not none }
+  }
+
   parts = code.split('-').list()
   [rival, seed, ..] = parts else return none
   var game = Game(try Rival.from_name(rival), try u32.of(try seed.to_int()))
-  for part in parts[2..] {
+  for at, part in parts[2..] {
+    invariant game.rival.name == rival and parsed_int(seed) == game.seed and game.moves.size == at
+    invariant every i, made in game.moves { parts[i + 2] == move_code(made) }
+
+    prove every original: Game {
+      if spells(code, original) {
+        game.latest().allows(original.moves[at]) and move_code(original.moves[at]) == part
+      }
+    } by {
+      history.the_codes_settle_the_bouts(original, game, at)
+    }
+
     move = try outlook.legal_moves(game.latest()).first_where(move => move_code(move) == part)
     _ = game.play(move)
   }
@@ -106,6 +137,9 @@ pub fn Game.from_code(code: Str) -> Game? {
 }
 
 pub fn move_code(move: Move) -> Text {
+  claim never panics
+  claim not result.has('-')
+
   match move {
     :throw(club, height, arm) => "{club}{height}{arm.name.first_bytes(1)}"
     :steal(club, arm) => "{club}s{arm.name.first_bytes(1)}"
