@@ -2,11 +2,8 @@
 import ./bout { Move }
 import ./clubs { Club }
 import ./game { move_code }
-import ./opponent
 import ./outlook
 import ./session
-
-const hint_foresight = 5
 
 var chosen_club: Club? = none
 var pointed_move: Move? = none
@@ -44,7 +41,7 @@ pub fn point_at(move: Move?) { @pointed_move = move }
 
 pub fn show_hint() {
   if not session.awaits_person { return }
-  move = opponent.choose(session.bout, hint_foresight, session.game.seed)
+  move = session.game.hint() else return
   choose(move.club())
   @hint = move
   Window.focus(slot_id(move))

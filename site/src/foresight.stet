@@ -55,7 +55,7 @@ proof fn the_beat_between_adds_no_drops(bout: Bout, move: Move) {
   }
 }
 
-proof fn a_reply_adds_no_drops(bout: Bout, reply: Move) {
+pub proof fn a_reply_adds_no_drops(bout: Bout, reply: Move) {
   require has_beats_left(bout, 10) and bout.allows(reply)
 
   spec beat = bout.beat + 1

@@ -1,12 +1,15 @@
 // A bout with all its history, which can be wound back, replayed and written down.
 import ./bout { Bout, Move }
 import ./clubs { Club }
+import ./finishing { misses_no_win }
 import ./hands { Side }
 import ./history
 import ./opponent { Foresight }
 import ./outlook
 import ./promises { leads_to }
 import ./rulebook
+
+const hint_foresight = 5
 
 pub table Rival | title: Str | billing: Str  | manner: Str                 | foresight: Foresight? {
   pip           | "Pip"      | "Gentle"      | "Lives for the moment"      | 1
@@ -51,10 +54,23 @@ pub fn Game.play(edit self, move: Move) -> Bool {
 
 // This is none unless the computer is to move.
 pub fn Game.computer_move(self) -> Move? {
-  claim if result is some(move) { outlook.is_safest(@latest(), move) }
+  spec bout = @bouts[@moves.size]
+  claim (result is not none)
+    == (@rival != :friend and rulebook.whose_beat(bout) == :away and bout.loser() is none)
+  claim if result is some(move) { outlook.is_safest(bout, move) and misses_no_win(bout, move) }
 
   if @latest().is_over() or not @is_computer(@latest().mover()) { return none }
   opponent.choose(@latest(), try @rival.foresight, @seed)
+}
+
+// A move for whoever's beat it is. This is none once the bout is over.
+pub fn Game.hint(self) -> Move? {
+  spec bout = @bouts[@moves.size]
+  claim (result is not none) == (bout.loser() is none)
+  claim if result is some(move) { outlook.is_safest(bout, move) and misses_no_win(bout, move) }
+
+  if @latest().is_over() { return none }
+  opponent.choose(@latest(), hint_foresight, @seed)
 }
 
 // The clubs that hit the floor on this beat.

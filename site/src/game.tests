@@ -30,6 +30,26 @@ test "the computer moves only on its own beat, and never for a friend" {
   expect played(:friend, 7, [0]).computer_move() is none
 }
 
+fn linked(code: Str) -> Game { Game.from_code(code) else panic("its moves should be legal") }
+
+test "a wait that wins is chosen over a steal that's as safe, but would spare the rival" {
+  home_to_win = linked("friend-63-05r-22r-18r-5sl")
+  expect outlook.safest_moves(home_to_win.latest()).map(move_code) == ["w", "0sl", "0sr"]
+  expect home_to_win.hint() == :wait
+
+  away_to_win = linked("{each("pip", "marlo", "vesper")}-698-14l-35l-4sr-28r-47l")
+  expect outlook.safest_moves(away_to_win.latest()).map(move_code) == ["w", "3sl", "3sr"]
+  expect away_to_win.computer_move() == :wait
+}
+
+test "the hint takes a win that's forecast a drop, and is none once the bout is over" {
+  var game = linked("friend-8-07l-27r-16r-34l-53l-43r")
+  move = game.hint() else panic("the bout isn't over")
+  expect outlook.drops_risked(game.latest(), move) > 0
+  expect game.play(move)
+  expect game.latest().loser() == :away and game.hint() is none
+}
+
 test "each rival looks as far ahead as its card says" (seed: u32, pick: u8) {
   for (rival, beats) in [(Rival.pip, 1), (Rival.marlo, 3), (Rival.vesper, 5)] {
     game = played(rival, seed, [pick])

@@ -1,7 +1,9 @@
-// The computer's play. The search only ranks moves that are already known to be safest, so no
-// mistake in it can make the computer accept a drop.
+// The computer's play. The search only ranks moves that are already known to be safest, and a win
+// on the next beat overrules it. So no mistake in it can make the computer accept a drop or miss
+// that win.
 import random
 import ./bout { Bout, Move }
+import ./finishing { misses_no_win, wins_at_once }
 import ./outlook
 
 const win_value = 10_000
@@ -16,19 +18,38 @@ pub type Foresight = Int where 1 <= it <= 9
 pub fn choose(bout: Bout, foresight: Foresight, seed: Int) -> Move {
   require not bout.is_over()
   claim outlook.is_safest(bout, result)
+  claim misses_no_win(bout, result)
 
   moves = outlook.safest_moves(bout)
+  prove every move: Move {
+    if wins_at_once(bout, move) {
+      any safe in moves { wins_at_once(bout, safe) }
+    }
+  } by {
+    finishing.some_safest_move_wins(bout, move, moves)
+  }
+
   moves[best_index(bout, moves, foresight, seed)]
 }
 
 fn best_index(bout: Bout, moves: [Move], foresight: Foresight, seed: Int) -> Int {
+  claim moves.is_empty() or 0 <= result < moves.size
+  claim every move in moves {
+    if wins_at_once(bout, move) { wins_at_once(bout, moves[result]) }
+  }
+
   var rng = random.stream(seed, bout.beat)
   var order = List.filled_by(moves.size, index => index)
   rng.shuffle(edit order)
 
   var best = 0, best_value = -beyond_any_value
-  for index in order {
-    value = -search(bout.after(moves[index]), foresight - 1, -beyond_any_value, -best_value)
+  for tried, index in order {
+    invariant moves.is_empty() or 0 <= best < moves.size
+    invariant every earlier in order[..tried] { not wins_at_once(bout, moves[earlier]) }
+
+    next = bout.after(moves[index])
+    if next.is_over() { return index }
+    value = -search(next, foresight - 1, -beyond_any_value, -best_value)
     if value > best_value { (best, best_value) = (index, value) }
   }
 

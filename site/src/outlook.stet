@@ -38,6 +38,10 @@ pub fn drops_risked(bout: Bout, move: Move) -> Int {
 
 pub fn safest_moves(bout: Bout) -> List<Move> {
   claim every move in result { is_safest(bout, move) }
+  claim every move: Move {
+    if is_safest(bout, move) { result.has(move) }
+  }
+
   claim result.is_empty() == bout.is_over()
 
   moves = legal_moves(bout)
