@@ -45,10 +45,16 @@ spec fn is_raid(bout: Bout, move: Move) -> Bool {
 }
 
 // A queue has only one 2, so one of its first two heights is higher.
-spec fn plain_move(bout: Bout) -> Move {
+pub spec fn plain_move(bout: Bout) -> Move {
   club = clubs.all.first_where(club => bout.is_in_movers_hand(club)) else return :wait
   queue = bout.juggler(bout.mover()).rack.queue
   :throw(club, if queue[0] == 2 { queue[1] } else { queue[0] }, :left)
+}
+
+pub proof fn a_plain_move_is_allowed(bout: Bout) {
+  require is_countable(bout) and not bout.is_over()
+  claim bout.allows(plain_move(bout)) and plain_move(bout) is not :steal(_, _)
+  claim bout.after(plain_move(bout)) returns _
 }
 
 proof fn a_plain_move_adds_no_risk(bout: Bout) {

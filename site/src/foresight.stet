@@ -1,7 +1,10 @@
 // The proof that `drops_risked` tells the truth about the mover's next beat.
 import ./bout { Bout, Move }
 import ./clubs { is_missed, miss_count }
+import ./finishing { wins_at_once }
+import ./game { Game }
 import ./outlook { drops_risked }
+import ./promises { is_countable }
 
 // This only rules out a beat so late that the numbers of the coming beats wouldn't fit in an Int.
 spec fn has_beats_left(bout: Bout, count: Int) -> Bool { bout.beat + count <= Int.max_value() }
@@ -11,6 +14,39 @@ pub spec fn drops_suffered(bout: Bout, move: Move, reply: Move) -> Int {
   require bout.allows(move) and bout.after(move).allows(reply)
 
   bout.after(move).after(reply).juggler(bout.mover()).drops - bout.juggler(bout.mover()).drops
+}
+
+// The spec's rule, in terms of real drops and with no forecast in it. An escape is a legal move
+// after which no reply leads to a drop, and that includes a move that wins.
+pub proof fn the_computer_avoids_a_drop_if_any_move_would(
+  game: Game,
+  chosen: Move,
+  reply: Move,
+  escape: Move,
+) {
+  spec bout = game.bouts[game.moves.size]
+
+  require is_countable(bout) and game.computer_move() == chosen
+  require bout.after(chosen).allows(reply)
+  require bout.allows(escape) and bout.after(escape) returns _ and is_countable(bout.after(escape))
+  require every answer: Move {
+    if bout.after(escape).allows(answer) { drops_suffered(bout, escape, answer) == 0 }
+  }
+
+  claim drops_suffered(bout, chosen, reply) == 0
+
+  if bout.after(escape).is_over() {
+    // Then the computer has won too, and there can't be a reply.
+    prove wins_at_once(bout, escape) and wins_at_once(bout, chosen)
+    return
+  }
+
+  unhelpful = finishing.plain_move(bout.after(escape))
+  finishing.a_plain_move_is_allowed(bout.after(escape))
+  prove bout.after(escape).after(unhelpful) returns _
+  prove drops_suffered(bout, escape, unhelpful) == 0
+  the_forecast_comes_true(bout, escape, unhelpful)
+  the_forecast_comes_true(bout, chosen, reply)
 }
 
 // If some move gets through the next beat without the help of a rival's steal, then a safest move

@@ -13,6 +13,25 @@ test "a bout that's reloaded while the computer is to move carries on from there
   expect prompt(tab).starts_with("It’s your beat.")
 }
 
+test "each rival makes the one steal that avoids a drop, and the one move that wins" {
+  rival = each("pip", "marlo", "vesper")
+  (moves, only_move) =
+    each(("907-15r-25l-08r-37l-1sr-42l-54r-44r-13r", "4sl"), ("698-14l-35l-4sr-28r-47l", "w"))
+  tab = open_bout("{rival}-{moves}")
+  wait(2s)
+  expect tab.stored(:local, "bout") == "\"{rival}-{moves}-{only_move}\""
+}
+
+test "a person can't move for the computer" {
+  tab = open_bout("pip-698-14l-35l-4sr-28r")
+  tab.click("Throw white")
+  tab.click("Throw a 7 to Pip’s left hand")
+
+  // Pip has nothing in hand, so a wait would be legal.
+  tab.press("w")
+  expect tab.stored(:local, "bout") == "\"pip-698-14l-35l-4sr-28r-47l\""
+}
+
 test "leaving for the lobby stops the computer, and a new bout replaces the old only once it's begun" {
   tab = open_bout("marlo-7")
   tab.click("Throw a 9 to Marlo’s left hand")
