@@ -76,3 +76,14 @@ pub proof fn only_a_win_hides_a_coming_drop(before: Bout, move: Move, after: Bou
   claim (remark(before, move) == "Careful: you’d drop on your next beat.")
     == (drops_risked(before, move) > 0 and not after.is_over())
 }
+
+pub proof fn a_double_booking_is_warned_of_just_when_made(before: Bout, move: Move, after: Bout) {
+  require leads_to(before, move, after)
+
+  spec is_self = move is :throw(_, height, _) and height % 2 == 0
+  spec has_other_news = after.is_over() or drops_risked(before, move) > 0
+  claim (remark(before, move) == "Careful: that double books your own hand.")
+    == (is_self and stack_size(after, move) > 1 and not has_other_news)
+
+  the_count_comes_true(before, move, after)
+}
