@@ -34,6 +34,7 @@ pub proof fn some_safest_move_wins(bout: Bout, winner: Move, safest: [Move]) {
     prove is_safest(bout, plain_move(bout))
     only_a_raid_spoils_a_win(bout, winner, plain_move(bout))
   } else {
+    // This safest move wins as it is.
     only_a_raid_spoils_a_win(bout, winner, safest[0])
   }
 }

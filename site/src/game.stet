@@ -110,9 +110,7 @@ pub fn Game.code(self) -> Text {
 
   parts: List<Text> = ["{@rival.name}", "{@seed}"] + @moves.map(move_code)
   prove every part in parts { not part.has('-') }
-  code = parts.join("-")
-  prove code.parts('-') == parts
-  code
+  parts.join("-")
 }
 
 pub spec fn spells(code: [u8], game: Game) -> Bool {

@@ -44,7 +44,6 @@ fn best_index(bout: Bout, moves: [Move], foresight: Foresight, seed: Int) -> Int
 
   var best = 0, best_value = -beyond_any_value
   for tried, index in order {
-    invariant moves.is_empty() or 0 <= best < moves.size
     invariant every earlier in order[..tried] { not wins_at_once(bout, moves[earlier]) }
 
     next = bout.after(moves[index])

@@ -33,6 +33,12 @@ pub fn Rack.shuffled(edit rng: Rng) -> Rack {
   rng.shuffle(edit odd)
   rng.shuffle(edit even)
   queue = [odd[0], even[0], odd[1], even[1], odd[2], even[2], odd[3], even[3]]
+
+  // Without this step, the proof needs a long search.
+  prove every height: Height {
+    queue.count_of(height) == odd.count_of(height) + even.count_of(height)
+  }
+
   Rack { queue, choice_count: first_choices }
 }
 
