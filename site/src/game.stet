@@ -75,10 +75,15 @@ pub fn Game.hint(self) -> Move? {
 
 // The clubs that hit the floor on this beat.
 pub fn Game.fallen_on(self, beat: Int) -> List<Club> {
+  claim if 2 <= beat <= @bouts.size {
+    (earlier, later) = (@bouts[beat - 2], @bouts[beat - 1])
+    result.size == later.juggler(later.mover()).drops - earlier.juggler(later.mover()).drops
+  }
+
   before = @bouts.get(beat - 2) else return []
-  clubs.all.filter(
-    club => before.places[club] is :flying(_) and @bouts[beat - 1].places[club] is :floor(_)
-  )
+  after = @bouts[beat - 1]
+  proof promises.each_fall_is_charged_once(before, @moves[beat - 2], after)
+  clubs.all.filter(club => before.places[club] is :flying(_) and after.places[club] is :floor(_))
 }
 
 // A whole game of the computer against itself, to show before anyone plays.

@@ -136,6 +136,22 @@ pub proof fn two_in_one_hand_force_a_drop(
   claim after.places[a] == :floor(hand) or after.places[b] == :floor(hand)
 }
 
+pub proof fn each_fall_is_charged_once(before: Bout, move: Move, after: Bout) {
+  require leads_to(before, move, after)
+
+  spec catcher = after.mover()
+  claim after.juggler(catcher).drops - before.juggler(catcher).drops == clubs.all.count(
+    club => before.places[club] is :flying(_) and after.places[club] is :floor(_)
+  )
+
+  // Nobody is charged for a club that fell at their rival's feet.
+  claim every club in clubs.all {
+    if before.places[club] is :flying(_) and after.places[club] is :floor(hand) {
+      hand.side == catcher
+    }
+  }
+}
+
 pub proof fn a_steal_earns_a_height(before: Bout, move: Move, after: Bout) {
   require leads_to(before, move, after) and move is :steal(_, _)
 
