@@ -1,4 +1,5 @@
 import ./helpers { away_left, away_right, due, home_left, home_right }
+import ./outlook { most_urgent }
 
 // It's home's move on beat 11, and both jugglers may throw a 2, a 3 or a 9.
 fn position(first: Place, second: Place, third: Place, away_drops: Int = 0) -> Bout {
@@ -77,4 +78,11 @@ test "the third drop loses, and then nobody moves" {
   lost = position(held, falling, :held(away_right), away_drops: 2).after(:wait)
   expect lost.loser() == :away and lost.places[1] == :floor(away_left)
   expect not lost.allows(:throw(0, 2, :left))
+}
+
+test "the most urgent club to throw is in the hand that has the next catch" {
+  (left, right) = (Place.held(home_left), Place.held(home_right))
+  expect most_urgent(position(left, right, due(home_right, 15, 8))) == 1
+  expect most_urgent(position(left, right, due(home_left, 15, 8))) == 0
+  expect most_urgent(position(:held(away_left), :floor(home_left), :floor(home_right))) is none
 }

@@ -56,3 +56,7 @@ test "each rival looks as far ahead as its card says" (seed: u32, pick: u8) {
     expect game.computer_move() == opponent.choose(game.latest(), beats, seed)
   }
 }
+
+test "the hint is the move that Vesper would make" (seed: u32, pick: u8) {
+  expect played(:friend, seed, [pick]).hint() == played(:vesper, seed, [pick]).computer_move()
+}

@@ -22,7 +22,13 @@ test "each rival makes the one steal that avoids a drop, and the one move that w
   expect tab.stored(:local, "bout") == "\"{rival}-{moves}-{only_move}\""
 }
 
-test "a person can't move for the computer" {
+test "a person can't move for the computer while it thinks" {
+  tab = open_bout("pip-698-14l-35l-4sr-28r-47l")
+  expect prompt(tab) == "It’s Pip’s beat."
+  expect tab.is_disabled("Hint") and tab.count(css(".choices button, .target")) == 0
+}
+
+test "a person can't move for the computer while their own move plays out" {
   tab = open_bout("pip-698-14l-35l-4sr-28r")
   tab.click("Throw white")
   tab.click("Throw a 7 to Pip’s left hand")

@@ -33,6 +33,13 @@ test "the slider shows any beat as it was, and holds it there" {
   expect stage_color(tab, 303.0, -2.0) != "#ff7ac3"
 }
 
+test "a replay's red cells are those of the beat on show" {
+  tab = open_bout("pip-{finished}")
+  tab.type("Beat", "3")
+  expect board_color(tab, 1, 1, across: 0.95) == "#a3203a"
+  expect board_color(tab, 0, 1, across: 0.95) == "#233848"
+}
+
 test "a replay keeps the chosen tempo, and pauses" {
   tab = open_bout("pip-{finished}")
   tab.type("Tempo", "Slow motion")
