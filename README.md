@@ -36,26 +36,54 @@ The jugglers alternate beats, as in four-handed siteswap, which is why a throw's
 
 ## The rules that it keeps
 
-These are proved for every bout and every legal move, short of a count so large that it overflows an Int.
+These are proved for every bout and every legal move, short of a count so large that it overflows an Int. rulebook.stet states the rules of moves, drops and kick-ups a second time, without the code's helpers, and the code is proved against it.
 
-- **Every club is in exactly one hand, flight or place on the floor.** A bout has one entry for each club, and no hand holds two. A club leaves a hand only by a throw, and the floor only for the hand above it (bout.stet, promises.stet).
-- **A throw lands precisely its stated number of beats later,** even if it's stolen (promises.stet).
-- **The computer never accepts a drop on its next beat when a legal move would avoid it.** Its move is legal, no legal move is forecast fewer drops, and no reply can make the forecast worse. It doesn't count on your stealing the club for it (opponent.stet, foresight.stet).
-- Two clubs that are left to come down in one hand force a drop. The catcher is charged once for each club that falls, and a bout has a loser just when someone has three drops.
-- A steal adds one choice of height, unless all eight are open.
-- **A move is said to win just when it ends the bout in the mover's favor,** and such a move is never rated as risky. Any other move is warned of a drop just when one is forecast (honesty.stet).
-- **The number of clubs that a move is said to make due in a hand is the number that are due there once it's made.** It's given for every pass onto another landing, unless there's a win or a drop to tell of (honesty.stet).
+**The clubs** (bout.stet, rack.stet, promises.stet)
 
-These are only tested:
+- **Every club is in exactly one hand, flight or place on the floor.** A bout has one entry for each club, and no hand holds two. A club leaves a hand only by a throw.
+- **A throw lands precisely its stated number of beats later,** even if it's stolen. It comes down in the hand that it was thrown to, or else in the last one that stole it.
+- A move is allowed just when the rules above allow it. Making one never panics, and there's always one until the bout is over.
+- A club drops just when its hand is full, or one that was thrown before it comes down there too. It then lies below that hand. So two that are due in one hand force a drop, unless one of those two is stolen.
+- The catcher is charged once for each club that falls, and a bout has a loser just when someone has three drops.
+- A club leaves the floor just when a kick-up is due. It's the lowest-numbered of that juggler's, and goes to the hand above it.
+- A queue has each height once, and starts with three choices. A throw sends its height to the back, and a steal adds one choice unless all eight are open. Nothing else changes either.
 
-- Which moves are legal, such as which hands are free and which clubs can be stolen. The proofs take that from the code.
-- Which of two clubs is caught, when one is kicked up, and that a queue has each height once.
+**The computer and the hint** (game.stet, opponent.stet, foresight.stet, finishing.stet)
+
+- **The computer never accepts a drop on its next beat when a legal move would avoid it.** It doesn't count on your stealing the club for it.
+- Its move and the hint are legal, and no legal move is forecast fewer drops. No reply can make a forecast worse, and only a steal can make it better.
+- Both take a win on the very next beat, whenever there is one.
+- The computer has a move just when it's its beat in an unfinished bout.
+
+**Replays, take-backs and links** (game.stet, history.stet)
+
+- A game starts from its seed's opening, and each beat follows from the one before by the legal move that's recorded for it. An illegal move changes nothing.
+- A take-back undoes the last move that a person made and any reply by the computer, and nothing more.
+- The code in a link or a save reads back as the very game that it was made from.
+
+**The line under the board** (honesty.stet)
+
+- **A move is said to win just when it ends the bout in the mover's favor,** and such a move is never rated as risky. Any other move is warned of a drop just when one is forecast.
+- **The number of clubs that a move is said to make due in a hand is the number that are due there once it's made.** It's given for every pass onto another landing, unless there's a win or a drop to tell of. With the same exceptions, a double booking is warned of just when you throw onto a landing of your own.
+
+### Where the proofs stop
+
+- They're about values and sentences, and not about the page. That it plays the computer's move, shows the hint, offers every legal move and keeps you from moving for the computer is only tested.
+- Apart from starting a bout and making a move, they cover the calls that return. That the computer's search ends without a panic, and that a damaged link causes none, is only tested.
+- That a bout is only ever given a legal move by the search or the page is checked at run time, on every call. So is that the page asks only for a beat that has been played.
+
+These are only tested too:
+
+- Where the clubs start, and that the first choices are two passes and a self.
+- Which color each club's number stands for, and so the kick-up's order in colors.
+- That the timeline gives each club its own spot, which cells are red, and which club is picked for you.
+- The commentary's words. That it has as many dropped clubs to name as were charged is proved.
 - That a rival who looks further ahead plays better.
 - That the animation has no jumps, and shows each club where the rules put it on every beat.
 - That every club stays whole in the ring's picture and clear of the scores, and that a higher throw goes higher.
 - That a duel and a replay fit a phone held sideways, at 667 by 375, 844 by 390 and 932 by 430.
-- That the page puts the proved words and marks on the right slot, wait or hint, and the warning of your own double booking.
-- The rest of the page: the canvases, other words, keys, take-backs, saving, links and replay. A link's moves are checked against the rules, but not against what the computer would have chosen.
+- That the page puts the proved words and marks on the right slot, wait or hint.
+- The rest of the page: the canvases, other words, keys, storage, and the controls for take-backs, links and replay. A link's moves are checked against the rules, but not against what the computer would have chosen.
 
 A test runs a replay with the sound on, but nothing checks what's heard.
 
@@ -67,7 +95,8 @@ It's all in site/src.
 |-|-|
 | The rules | hands, rack, clubs, bout, game |
 | The computer | outlook, opponent |
-| Proofs that span several calls | promises, foresight, honesty |
+| The rules again, for proofs | rulebook |
+| Proofs that span several calls | promises, foresight, finishing, history, honesty |
 | Drawing | stage/ for the ring, board/ for the timeline, and ink |
 | State and input | session, aiming, commands, sound |
 | Words and markup | words, commentary, app, views/ |
