@@ -59,7 +59,7 @@ These are proved for every bout and every legal move, short of a count so large 
 
 - A game starts from its seed's opening, and each beat follows from the one before by the legal move that's recorded for it. An illegal move changes nothing.
 - A take-back undoes the last move that a person made and any reply by the computer, and nothing more.
-- The code in a link or a save reads back as the very game that it was made from.
+- A game's code, which is what a link or a save holds, reads back as that very game.
 
 **The line under the board** (honesty.stet)
 
@@ -70,11 +70,12 @@ These are proved for every bout and every legal move, short of a count so large 
 
 - They're about values and sentences, and not about the page. That it plays the computer's move, shows the hint, offers every legal move and keeps you from moving for the computer is only tested.
 - Apart from starting a bout and making a move, they cover the calls that return. That the computer's search ends without a panic, and that a damaged link causes none, is only tested.
-- That a bout is only ever given a legal move by the search or the page is checked at run time, on every call. So is that the page asks only for a beat that has been played.
+- That the search and the line under the board try only legal moves is checked at run time, on every call.
 
 These are only tested too:
 
 - Where the clubs start, and that the first choices are two passes and a self.
+- That a code made by an earlier version still means the same bout.
 - Which color each club's number stands for, and so the kick-up's order in colors.
 - That the timeline gives each club its own spot, which cells are red, and which club is picked for you.
 - The commentary's words. That it has as many dropped clubs to name as were charged is proved.
