@@ -71,3 +71,29 @@ test "a damaged link or a damaged save leads to the lobby" {
   tab.store(:local, "bout", "\"pip-7-w\"")
   expect tab.count(css(".lobby .primary")) == 0
 }
+
+test "looking at someone else's bout doesn't replace the one that you moved in" {
+  tab = open_bout("friend-7")
+  make_move(tab, "Throw a 9 to Teal’s left hand")
+  if each(true, false) {
+    tab.visit("/?bout=pip-{finished}")
+    tab.click("Take back")
+  } else {
+    tab.visit("/?bout=pip-7-19l")
+  }
+
+  wait(2s)
+  expect prompt(tab).starts_with("It’s your beat.")
+  expect tab.stored(:local, "bout") == "\"friend-7-09l\""
+}
+
+test "the computer's late reply in one tab doesn't replace the bout that you moved in since" {
+  first = open_bout("marlo-7")
+  first.click("Throw a 9 to Marlo’s left hand")
+  first.hide()
+  make_move(open_bout("friend-7"), "Throw a 9 to Teal’s left hand")
+  first.show()
+  wait(3s)
+  expect prompt(first).starts_with("It’s your beat.")
+  expect first.stored(:local, "bout") == "\"friend-7-09l\""
+}
