@@ -1,4 +1,6 @@
+import random
 import test_tabs { css, wait }
+import ./commentary
 import ./page_helpers { finished, open_bout, open_slowly, make_move, prompt }
 
 with test_tabs
@@ -96,4 +98,48 @@ test "the computer's late reply in one tab doesn't replace the bout that you mov
   wait(3s)
   expect prompt(first).starts_with("It’s your beat.")
   expect first.stored(:local, "bout") == "\"friend-7-09l\""
+}
+
+type Step = move | take_back | hide | open_replay | open_unanswered
+
+// Each bout here has a rival or a seed of its own.
+fn identity(code: Str) -> Text { code.split('-').list()[..2].join("-") }
+
+test "the save follows the last bout that you moved in, and no other" {
+  set_time_limit(120s)
+  var rng = random.new(each(1, 2))
+  var links: List<Text> = ["marlo-7", "friend-7"]
+  tabs = [open_bout(links[0]), open_bout(links[1])]
+  tabs[0].click("Throw a 9 to Marlo’s left hand")
+  var last_moved_in = "marlo-7", its_tab: Int? = 0
+
+  for _ in 0..30 {
+    (at, step) = (rng.below(2), Step.all[rng.below(Step.all.size)])
+    (tab, rival) = (tabs[at], ["vesper", "pip"][at])
+    if step != :hide {
+      tab.show()
+      wait(3s)
+      code = (tab.stored(:local, "bout") else "").replace("\"", "")
+      expect identity(code) == identity(last_moved_in)
+      if its_tab == at {
+        saved = Game.from_code(code) else panic("a save should be readable")
+        expect tab.texts(css(".commentary")) == [commentary.report(saved, saved.bouts.size)]
+      }
+    }
+
+    match step {
+      :hide => tab.hide()
+      :take_back => if tab.is_enabled("Take back") { tab.click("Take back") }
+      :move => if tab.is_enabled("Hint") {
+        tab.click("Hint")
+        tab.press("enter")
+        (last_moved_in, its_tab) = (links[at], at)
+      }
+      :open_replay | :open_unanswered => {
+        links[at] = if step == :open_replay { "{rival}-{finished}" } else { "{rival}-7-19l" }
+        tab.visit("/?bout={links[at]}")
+        if its_tab == at { its_tab = none }
+      }
+    }
+  }
 }
