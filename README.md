@@ -10,7 +10,7 @@ It's written in Stet, whose pages are experimental. It has only been tried in Ch
 
 ## Playing
 
-Choose one of three computer rivals, or a friend at the same screen. On your beat, pick a club, and then the slot on the timeline where it should land. The arrow keys and Enter do the same. There are hints and take-backs, the last bout that you moved in is saved, and a finished one has a link to its replay.
+Choose one of three computer rivals, or a friend at the same screen. On your beat, pick a club, and then the slot on the timeline where it should land. The arrow keys and Enter do the same. There are hints and take-backs, the last bout that you moved in is saved, and a finished one has a link to its replay. Only a move of your own replaces one saved bout with another, so a take-back or the computer's reply in some other bout doesn't.
 
 - **Throw.** A throw's height, from 2 to 9, is the number of beats until it lands. Odd heights go to either of your rival's hands, and even ones to either of yours. You start with a choice of three heights, and the one that you use goes to the back of your queue.
 - **Steal.** A hand is free if it's empty and has nothing due on your next beat. In place of a throw, it may take a descending club that's due within two beats, from your rival or from your other hand. That earns one more choice of height for the rest of the bout, up to all eight.

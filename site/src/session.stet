@@ -75,25 +75,30 @@ fn show(new_mode: Mode, new_beat: Int) {
   @is_paused = false
 }
 
+// A person's own move is all that can replace one saved bout with another.
 pub fn play(move: Move) {
-  if @awaits_person { make(move) }
+  if not @awaits_person or not @game.play(move) { return }
+  @saved_code.set(@game.code())
+  leave_link()
 }
 
 pub fn take_back() {
   if @game.moves.is_empty() { return }
+  earlier = @game.code()
   @game.take_back()
   show(:duel, @game.bouts.size)
-  save()
+  update_save(earlier)
 }
 
-fn make(move: Move) {
-  if @game.play(move) { save() }
+// Saves a change to the game whose code was `earlier`, unless that would lose some other bout.
+fn update_save(earlier: Str) {
+  latest = @game.code()
+  @saved_code.change(it => if it == earlier or it.is_empty() { it = latest })
+  if @saved_code.value == latest { leave_link() }
 }
 
-fn save() {
-  @saved_code.set(@game.code())
-
-  // The link that opened this game is now out of date, and a reload mustn't go back to it.
+// Once a game is saved, the link that opened it is out of date, and a reload mustn't go back to it.
+fn leave_link() {
   if router.query("bout") is not none { router.replace("/") }
 }
 
@@ -127,7 +132,8 @@ task answer {
   run while @mode == :duel and @has_caught_up and @game.is_computer(@bout.mover())
 
   await sleep(if @game.fallen_on(@beat).is_empty() { thinking_time } else { sulking_time })
-  if @game.computer_move() is some(move) { make(move) }
+  earlier = @game.code()
+  if @game.computer_move() is some(move) and @game.play(move) { update_save(earlier) }
 }
 
 task replay_when_over {
