@@ -52,3 +52,31 @@ test "taking back from a replay reopens the bout at its last move" {
   make_move(tab, "Wait a beat")
   expect prompt(tab).starts_with("You win!")
 }
+
+test "the arrow keys go on from their slot after Down, when there's just one club to pick" {
+  tab = open_bout("friend-7-09l-37l")
+  for key in ["right", "down", "right"] { tab.press(key) }
+  expect prompt(tab) == "Throw a 2 to Gold’s right hand."
+}
+
+test "the keyboard's slot keeps its warning after the pointer has crossed the board" {
+  tab = open_bout("friend-7")
+  for key in ["right", "right"] { tab.press(key) }
+  tab.hover("Throw a 9 to Teal’s left hand")
+  tab.hover(css("h1"))
+  expect prompt(tab) == "Throw a 2 to Gold’s right hand. Careful: you’d drop on your next beat."
+}
+
+test "a hint is shown although the pointer rests where one of its club's slots appears" {
+  tab = open_bout("friend-7")
+  tab.hover("Throw a 9 to Teal’s left hand")
+  tab.press("h")
+  wait(1s)
+  expect prompt(tab) == "Hint: Throw a 5 to Teal’s left hand."
+}
+
+test "a move that's taken back in the air is no longer named" {
+  tab = open_bout("pip-7")
+  for key in ["right", "enter", "u"] { tab.press(key) }
+  expect prompt(tab) == "It’s your beat. Pick a numbered slot for orange to land in."
+}
