@@ -1,6 +1,7 @@
-import test_tabs { css }
+import random
+import test_tabs { BrowserTab, css, wait }
 import ./game { Game }
-import ./page_helpers { open_bout }
+import ./page_helpers { open_bout, prompt }
 
 with test_tabs
 
@@ -27,4 +28,41 @@ test "the page offers every legal move, and no other" {
 
   expect offered.sorted_by(move_code) == legal.filter(move => move != :wait).sorted_by(move_code)
   expect slot_count == offered.size
+}
+
+// The name of the slot or the wait that's in this state, such as ":focus".
+fn move_in_state(tab: BrowserTab, state: Str) -> Text? {
+  button = css("[id^=slot-]{state}")
+  if tab.count(button) == 0 { none } else { tab.name_of(button) }
+}
+
+test "however keys and pointer are mixed, the line names the move that was last aimed at" {
+  set_time_limit(120s)
+  (seed, code) = each((1, "friend-7-09l-37l"), (2, "friend-63-05r-22r-18r-5sl"))
+  steps = ["point", "point", "leave", "right", "right", "left", "down", "tab", "h", "take back"]
+  tab = open_bout(code)
+  var rng = random.new(seed)
+  for _ in 0..80 {
+    (step, earlier) = (steps[rng.below(steps.size)], prompt(tab))
+    slot_count = tab.count(css(".target"))
+    match step {
+      "point" if slot_count == 0 => tab.hover("Wait a beat")
+      "point" => tab.hover(css(".target:nth-of-type({1 + rng.below(slot_count)})"))
+      "leave" => tab.hover(css("h1"))
+      "take back" => for key in ["h", "enter", "u"] { tab.press(key) }
+      else => tab.press(step)
+    }
+
+    wait(200ms)
+    (hovered, focused) = (move_in_state(tab, ":hover"), move_in_state(tab, ":focus"))
+    if (if step == "point" { hovered } else { focused }) is some(name) {
+      expect prompt(tab).contains("{name}.")
+    } else if hovered is none {
+      hinted = move_in_state(tab, ".hinted")
+      expect prompt(tab).starts_with(hinted.map(name => "Hint: {name}.") else "It’s Gold’s beat.")
+    }
+
+    if step == "h" { expect prompt(tab).starts_with("Hint: ") }
+    if step is "right" | "left" and slot_count > 1 { expect prompt(tab) != earlier }
+  }
 }
