@@ -20,7 +20,7 @@ Choose one of three computer rivals, or a friend at the same screen. On your bea
 
 ### The line under the board
 
-It names the move that you point at, or the hint, and adds the first of these that applies.
+It names the move that you last aimed at, by the pointer or the keys, or else the hint. It adds the first of these that applies.
 
 1. The move gives your rival their third drop on the very next beat: "That wins the bout!" Its slot is then marked as an open one.
 2. You'd drop on your next beat.

@@ -7,6 +7,7 @@ import ./session
 
 var chosen_club: Club? = none
 var pointed_move: Move? = none
+var focused_move: Move? = none
 pub var hint: Move? = none
 
 pub live moves = if session.awaits_person {
@@ -26,8 +27,9 @@ pub live club = if @chosen_club is none { outlook.most_urgent(session.bout) } el
 pub live targets =
   @moves.filter(move => move != :wait and move.club() == @club).sorted_by(move_code)
 
-pub live preview =
-  @moves.first_where(move => (if @pointed_move is none { @hint } else { @pointed_move }) == move)
+pub live preview = [@pointed_move, @focused_move, @hint]
+  .filter_map(move => move)
+  .first_where(move => @moves.has(move))
 
 pub fn slot_id(move: Move) -> HtmlName { "slot-{move_code(move)}" }
 
@@ -35,20 +37,43 @@ pub fn choose(choice: Club?) {
   @chosen_club = choice
   @pointed_move = none
   @hint = none
+
+  // A slot that's removed gets no blur.
+  if @focused_move is some(move) and not has_button(move) { lose_focus() }
 }
 
+fn has_button(move: Move) -> Bool { @targets.has(move) or (move == :wait and @moves.has(move)) }
+
 pub fn point_at(move: Move?) { @pointed_move = move }
+
+// A slot can appear under a pointer that's at rest, which mustn't take the line from the keyboard.
+pub fn meet_pointer(move: Move) {
+  if @focused_move is none { point_at(move) }
+}
+
+pub fn gain_focus(move: Move) {
+  @focused_move = move
+  @pointed_move = none
+}
+
+pub fn lose_focus() { @focused_move = none }
+
+// There's no event if the slot has the focus already.
+fn go_to(move: Move) {
+  gain_focus(move)
+  Window.focus(slot_id(move))
+}
 
 pub fn show_hint() {
   if not session.awaits_person { return }
   move = session.game.hint() else return
   choose(move.club())
   @hint = move
-  Window.focus(slot_id(move))
+  go_to(move)
 }
 
 pub fn step_slot(step: Int) {
-  if neighbor(@targets, @preview, step) is some(move) { Window.focus(slot_id(move)) }
+  if neighbor(@targets, @preview, step) is some(move) { go_to(move) }
 }
 
 pub fn step_club(step: Int) { choose(neighbor(@usable_clubs, @club, step)) }
@@ -59,7 +84,7 @@ fn neighbor<T: Copy + Equal>(items: [T], current: T?, step: Int) -> T? {
 }
 
 task start_afresh {
-  restart on session.bout
+  restart on session.bout, session.awaits_person
 
   choose(none)
 }

@@ -11,6 +11,7 @@ import ../ink
 import ../outlook
 import ../session
 import ../words
+import ./move_button { MoveButton }
 
 pub view Board() {
   var size: page.Rect? = none
@@ -56,23 +57,17 @@ view Target(move: Move) {
   (_, flight) = session.bout.flight_of(move) else return
   center = grid.cell(flight.to, F64(flight.lands_on() - session.beat))
 
-  <button
+  <MoveButton
+    move={move}
     class="plain target {outlook.verdict(session.bout, move).name}"
-    class.hinted={aiming.hint == move}
-    id={aiming.slot_id(move)}
     aria-label={words.order(session.game.rival, session.bout, move)}
     style.left="{100.0 * center.x}%"
     style.top="{100.0 * center.y}%"
     style.width="{100.0 * grid.column_width}%"
     style.height="{100.0 * grid.lane_height}%"
-    on.pointerenter={aiming.point_at(move)}
-    on.pointerleave={aiming.point_at(none)}
-    on.focus={aiming.point_at(move)}
-    on.blur={aiming.point_at(none)}
-    on.click={session.play(move)}
   >
     <b>
       if move is :steal(_, _) { "steal" } else { "{flight.height}" }
     </b>
-  </button>
+  </MoveButton>
 }

@@ -4,6 +4,7 @@ import ../colors
 import ../outlook
 import ../session
 import ../words
+import ./move_button { MoveButton }
 
 pub view Turn() {
   <div class="desk turn">
@@ -20,17 +21,7 @@ pub view Turn() {
         </button>
       }
       if aiming.moves.has(:wait) {
-        <button
-          class.hinted={aiming.hint == :wait}
-          id={aiming.slot_id(:wait)}
-          on.pointerenter={aiming.point_at(:wait)}
-          on.pointerleave={aiming.point_at(none)}
-          on.focus={aiming.point_at(:wait)}
-          on.blur={aiming.point_at(none)}
-          on.click={session.play(:wait)}
-        >
-          "Wait a beat"
-        </button>
+        <MoveButton move={:wait}>"Wait a beat"</MoveButton>
       }
     </div>
   </div>
