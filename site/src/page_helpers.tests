@@ -1,4 +1,5 @@
 import test_tabs { BrowserTab, TestColor, css, open_blank_tab, wait }
+import ./point { Point }
 
 // After these moves, away has two drops and two clubs due in one hand, and home only has to wait.
 pub const nearly_over = "8-13r-22l-07r-24r-55r-37l-w-29l"
@@ -24,10 +25,15 @@ pub fn make_move(tab: BrowserTab, target: Str) {
 pub fn prompt(tab: BrowserTab) -> Text { tab.texts(css(".prompt")).join("") }
 
 // Lanes count from 0 at the top: the rival's left and right, and then home's left and right.
-pub fn board_color(tab: BrowserTab, lane: Int, ahead: Int, across: F64 = 0.53) -> Text {
+pub fn board_spot(tab: BrowserTab, lane: Int, ahead: Int, across: F64) -> Point {
   box = tab.bounding_box(css("#board"))
   y = [0.22, 0.43, 0.67, 0.88][lane] * box.height - 2.0
-  hex(tab.color_at(css("#board"), (F64(ahead) + 1.0 + across) * box.width / 11.0, y))
+  Point((F64(ahead) + 1.0 + across) * box.width / 11.0, y)
+}
+
+pub fn board_color(tab: BrowserTab, lane: Int, ahead: Int, across: F64 = 0.53) -> Text {
+  spot = board_spot(tab, lane, ahead, across)
+  hex(tab.color_at(css("#board"), spot.x, spot.y))
 }
 
 // This takes the ring's own coordinates, in which the middle of the floor is (0, 0).

@@ -1,5 +1,5 @@
-import test_tabs { css }
-import ../page_helpers { board_color, make_move, open_bout, prompt }
+import test_tabs { BrowserTab, css }
+import ../page_helpers { board_color, board_spot, make_move, open_bout, prompt }
 
 with test_tabs
 
@@ -34,4 +34,21 @@ test "on a phone, a long warning doesn't move the board from under the finger" {
   before = tab.bounding_box(css("#board"))
   tab.hover("Throw an 8 to Teal’s left hand")
   expect tab.bounding_box(css("#board")) == before
+}
+
+// Clicks the middle of what the board shows of this color, in one cell.
+fn click_club(tab: BrowserTab, color: Str, lane: Int, ahead: Int) {
+  shares = List
+    .filled_by(25, step => F64(step) / 25.0)
+    .filter(across => board_color(tab, lane, ahead, across: across) == color)
+  spot = board_spot(tab, lane, ahead, shares[shares.size / 2])
+  tab.point_at(css(".board"), spot.x, spot.y)
+  tab.pointer_down()
+  tab.pointer_up()
+}
+
+test "a click on the first of five clubs in a cell picks that club" {
+  tab = open_bout("friend-282-19l-28l-07l-36l-55l-43r-w")
+  click_club(tab, "#ff8f3f", 0, 2)
+  expect tab.texts(css(".choices [aria-pressed=true]")) == ["Steal orange"]
 }
