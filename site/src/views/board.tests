@@ -1,4 +1,6 @@
-import test_tabs { BrowserTab, css }
+import test_tabs { BrowserTab, css, wait }
+import ../colors
+import ../game { Game }
 import ../page_helpers { board_color, board_spot, make_move, open_bout, prompt }
 
 with test_tabs
@@ -51,4 +53,34 @@ test "a click on the first of five clubs in a cell picks that club" {
   tab = open_bout("friend-282-19l-28l-07l-36l-55l-43r-w")
   click_club(tab, "#ff8f3f", 0, 2)
   expect tab.texts(css(".choices [aria-pressed=true]")) == ["Steal orange"]
+}
+
+test "every club that can be picked is picked by a click on its color, however full its cell" {
+  set_time_limit(120s)
+
+  // Their fullest cells have from one club to five.
+  code = each(
+    "friend-7-19l-28l",
+    "friend-8-13l-32r",
+    "friend-141-13r-32r",
+    "friend-5991-14l-23l-02l",
+    "friend-282-19l-28l-07l-36l-55l-43r-w",
+  )
+  linked = Game.from_code(code) else panic("its moves should be legal")
+  bout = linked.latest()
+  tab = open_bout(code)
+  for (width, height) in [(360, 740), (800, 900), (1280, 800)] {
+    tab.resize(width, height)
+    wait(400ms)
+    for club in Set.of(outlook.legal_moves(bout).filter_map(move => move.club())) {
+      (hand, ahead) = match bout.places[club] {
+        :flying(flight) => (flight.to, flight.lands_on() - bout.beat)
+        :held(holder) | :floor(holder) => (holder, 0)
+      }
+
+      lane = (if hand.side == :home { 2 } else { 0 }) + Int(hand.arm)
+      click_club(tab, colors.of_club(club), lane, ahead)
+      expect tab.has_text(css(".choices [aria-pressed=true]"), words.color(club))
+    }
+  }
 }
