@@ -89,7 +89,7 @@ canvas { position: absolute; inset: 0; width: 100%; height: 100% }
   line-height: 1.35;
 }
 
-.ring { width: min(4rem, 6.5%); height: 17%; border: 2px dotted #fdf3dfb0; border-radius: 2rem }
+.ring { max-width: 4rem; height: 17%; border: 2px dotted #fdf3dfb0; border-radius: 2rem }
 .hinted { box-shadow: 0 0 14px 4px var(--gold) }
 .ring:hover { background: #ffffff1c }
 .ring.picked { border: 2px solid white; box-shadow: 0 0 12px #ffffff90 }

@@ -37,7 +37,7 @@ pub view Board() {
     </ul>
     for move in aiming.targets key move { <Target move={move}/> }
     for club in aiming.usable_clubs {
-      center = grid.token(session.bout.places, club, session.beat) else continue
+      (center, width) = grid.ring(session.bout.places, club, session.beat) else continue
 
       // This is a shortcut for the pointer. The keyboard has the buttons below the board.
       <span
@@ -47,6 +47,7 @@ pub view Board() {
         role="presentation"
         style.left="{100.0 * center.x}%"
         style.top="{100.0 * center.y}%"
+        style.width="{100.0 * width}%"
         on.click={aiming.choose(club)}
       ></span>
     }
