@@ -99,6 +99,13 @@ test "the scores never cover the part of the ring that clubs fly through" {
   }
 }
 
+test "an upright phone shows the wait that wins, beside five steals" {
+  tab = open_bout("friend-8-07l-27r-16r-34l-53l-43r")
+  tab.resize(360, 740)
+  expect tab.count(css(".choices button")) == 6
+  expect_in_view(tab, Screen { width: 360, height: 740 }, "#slot-w")
+}
+
 // Both jugglers keep out of each other's way for 120 beats, and steal until every height is open.
 fn drawn_out_game() -> Game {
   var game = Game(:friend, 1)
