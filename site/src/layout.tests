@@ -5,6 +5,9 @@ import ./page_helpers { finished, open_bout }
 
 with test_tabs
 
+// This has the most buttons that there can be: six steals and a wait.
+const crowded = "friend-282-19l-28l-07l-36l-55l-43r-w"
+
 data Screen { width: Int, height: Int }
 
 const sideways_phone = Screen { width: 844, height: 390 }
@@ -58,8 +61,6 @@ test "sideways, all of a duel is in view, however many buttons and heights it ha
   tab.click(css("#vesper"))
   expect_in_view(tab, screen, parts)
 
-  // This has the most buttons that there can be: six steals and a wait.
-  crowded = "friend-282-19l-28l-07l-36l-55l-43r-w"
   for code in [crowded, drawn_out_game().code()] {
     tab.visit("/?bout={code}")
     wait(400ms)
@@ -104,6 +105,21 @@ test "an upright phone shows the wait that wins, beside five steals" {
   tab.resize(360, 740)
   expect tab.count(css(".choices button")) == 6
   expect_in_view(tab, Screen { width: 360, height: 740 }, "#slot-w")
+}
+
+test "at any width, the wait and every club can be picked with no scrolling sideways" {
+  tab = open_bout(crowded)
+  expect tab.count(css("#slot-w, .ring")) == 7
+  for width in 320..=1400 by 60 {
+    tab.resize(width, 900)
+    board = tab.bounding_box(css("#board"))
+    for box in tab.bounding_boxes(css(".ring")) { expect spans(board, box) }
+    expect spans(tab.bounding_box(css(".choices")), tab.bounding_box(css("#slot-w")))
+  }
+}
+
+fn spans(outer: BoundingBox, inner: BoundingBox) -> Bool {
+  outer.x <= inner.x and inner.x + inner.width <= outer.x + outer.width
 }
 
 // Both jugglers keep out of each other's way for 120 beats, and steal until every height is open.
