@@ -10,6 +10,10 @@ pub view Turn() {
   <div class="desk turn">
     <p class="prompt"><Prompt/></p>
     <div class="row choices">
+      // This row may scroll. The wait comes first, since the clubs can be picked on the board too.
+      if aiming.moves.has(:wait) {
+        <MoveButton move={:wait}>"Wait a beat"</MoveButton>
+      }
       for club in aiming.usable_clubs {
         <button aria-pressed={aiming.club == club} on.click={aiming.choose(club)}>
           <i class="swatch" style.background-color={colors.of_club(club)}></i>
@@ -19,9 +23,6 @@ pub view Turn() {
             "Steal {words.color(club)}"
           }
         </button>
-      }
-      if aiming.moves.has(:wait) {
-        <MoveButton move={:wait}>"Wait a beat"</MoveButton>
       }
     </div>
   </div>
