@@ -25,7 +25,11 @@ pub view Help(on.close) {
       </Rule>
       <Rule title="Drop">
         "A hand has room for one club. If two come down in it, or one comes while it’s full, that’s a drop, "
-        "and three drops lose. When your beat finds both your hands empty, you kick up a club that you dropped."
+        "and three drops lose. An empty hand catches the one that was thrown first."
+      </Rule>
+      <Rule title="Kick up">
+        "When your beat finds both your hands empty, you get back a club that you dropped, in the hand "
+        "that dropped it. Of several, it’s the first in the order orange, pink, blue, green, white, violet."
       </Rule>
       <Rule title="A tip">
         "Stack up landings for your rival with high passes, and then finish with a 3. "
