@@ -54,6 +54,7 @@ These are proved for every bout and every legal move, short of a count so large 
 - Its move and the hint are legal, and no legal move is forecast fewer drops. No reply can make a forecast worse, and only a steal can make it better.
 - Both take a win on the very next beat, whenever there is one.
 - The computer has a move just when it's its beat in an unfinished bout.
+- The page can play no other move for it, short of reading a link or a save. A person's move is refused on its beat, and the compiler checks that nothing goes around that (app.stet).
 
 **Replays, take-backs and links** (game.stet, history.stet)
 
@@ -68,7 +69,7 @@ These are proved for every bout and every legal move, short of a count so large 
 
 ### Where the proofs stop
 
-- They're about values and sentences, and not about the page. That it plays the computer's move, shows the hint, offers every legal move and keeps you from moving for the computer is only tested.
+- They say nothing of what the page shows, or when it acts. That it gives the computer its turn, shows the hint and offers every legal move is only tested.
 - Apart from starting a bout and making a move, they cover the calls that return. That the computer's search ends without a panic, and that a damaged link causes none, is only tested.
 - That the search and the line under the board try only legal moves is checked at run time, on every call.
 

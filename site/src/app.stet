@@ -4,6 +4,7 @@ import ./views/board { Board }
 import ./aiming
 import ./commands
 import ./commentary
+import ./game { Game }
 import ./session
 import ./sound
 import ./views/help { Help, Legend }
@@ -12,6 +13,9 @@ import ./views/replay { Outcome, Replay }
 import ./views/score { Score }
 import ./views/stage { Stage }
 import ./views/turn { Turn }
+
+// Short of reading a link or a save, nothing on the page can choose the computer's move for it.
+claim never uses Game.play except [Game.play_for_person, Game.play_for_computer, Game.from_code]
 
 var shows_help = false
 

@@ -63,6 +63,29 @@ pub fn Game.computer_move(self) -> Move? {
   opponent.choose(@latest(), try @rival.foresight, @seed)
 }
 
+// Returns false, and changes nothing, if the move is illegal or it's the computer's beat.
+pub fn Game.play_for_person(edit self, move: Move) -> Bool {
+  spec bout = (old @bouts)[old @moves.size]
+  claim result
+    == (rulebook.is_legal(bout, move) and (@rival == :friend or rulebook.whose_beat(bout) == :home))
+  claim @rival == old @rival and @seed == old @seed
+  claim if result { @moves == old @moves + [move] } else { identical(self, old self) }
+
+  not @is_computer(@latest().mover()) and @play(move)
+}
+
+// Returns false, and changes nothing, unless the computer is to move.
+pub fn Game.play_for_computer(edit self) -> Bool {
+  claim @rival == old @rival and @seed == old @seed
+  claim match (old self).computer_move() {
+    some(move) => result and @moves == old @moves + [move]
+    none => not result and identical(self, old self)
+  }
+
+  move = @computer_move() else return false
+  @play(move)
+}
+
 // A move for whoever's beat it is. This is none once the bout is over.
 pub fn Game.hint(self) -> Move? {
   spec bout = @bouts[@moves.size]

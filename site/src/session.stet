@@ -77,7 +77,7 @@ fn show(new_mode: Mode, new_beat: Int) {
 
 // A person's own move is all that can replace one saved bout with another.
 pub fn play(move: Move) {
-  if not @awaits_person or not @game.play(move) { return }
+  if not @awaits_person or not @game.play_for_person(move) { return }
   @saved_code.set(@game.code())
   leave_link()
 }
@@ -133,7 +133,7 @@ task answer {
 
   await sleep(if @game.fallen_on(@beat).is_empty() { thinking_time } else { sulking_time })
   earlier = @game.code()
-  if @game.computer_move() is some(move) and @game.play(move) { update_save(earlier) }
+  if @game.play_for_computer() { update_save(earlier) }
 }
 
 task replay_when_over {
