@@ -52,7 +52,7 @@ These are proved for every bout and every legal move, short of a count so large 
 
 - **The computer never accepts a drop on its next beat when a legal move would avoid it.** It doesn't count on your stealing the club for it.
 - Its move and the hint are legal, and no legal move is forecast fewer drops. No reply can make a forecast worse, and only a steal can make it better.
-- Both take a win on the very next beat, whenever there is one.
+- Both take a win on the very next beat, whenever there is one, and their search always ends.
 - The computer has a move just when it's its beat in an unfinished bout.
 - The page can play no other move for it, short of reading a link or a save. A person's move is refused on its beat, and the compiler checks that nothing goes around that (app.stet).
 
@@ -61,6 +61,7 @@ These are proved for every bout and every legal move, short of a count so large 
 - A game starts from its seed's opening, and each beat follows from the one before by the legal move that's recorded for it. An illegal move changes nothing.
 - A take-back undoes the last move that a person made and any reply by the computer, and nothing more.
 - A game's code, which is what a link or a save holds, reads back as that very game.
+- Reading a code always ends, however damaged it is, and only a beat that overflowed could make it panic.
 
 **The line under the board** (honesty.stet)
 
@@ -70,7 +71,7 @@ These are proved for every bout and every legal move, short of a count so large 
 ### Where the proofs stop
 
 - They say nothing of what the page shows, or when it acts. That it gives the computer its turn, shows the hint and offers every legal move is only tested.
-- Apart from starting a bout and making a move, they cover the calls that return. That the computer's search ends without a panic, and that a damaged link causes none, is only tested.
+- Apart from starting a bout, making a move and reading a code, they cover the calls that return. That the computer's search doesn't panic is only tested.
 - That the search and the line under the board try only legal moves is checked at run time, on every call.
 
 These are only tested too:

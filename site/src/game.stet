@@ -54,6 +54,8 @@ pub fn Game.play(edit self, move: Move) -> Bool {
 
 // This is none unless the computer is to move.
 pub fn Game.computer_move(self) -> Move? {
+  claim terminates
+
   spec bout = @bouts[@moves.size]
   claim (result is not none)
     == (@rival != :friend and rulebook.whose_beat(bout) == :away and bout.loser() is none)
@@ -88,6 +90,8 @@ pub fn Game.play_for_computer(edit self) -> Bool {
 
 // A move for whoever's beat it is. This is none once the bout is over.
 pub fn Game.hint(self) -> Move? {
+  claim terminates
+
   spec bout = @bouts[@moves.size]
   claim (result is not none) == (bout.loser() is none)
   claim if result is some(move) { outlook.is_safest(bout, move) and misses_no_win(bout, move) }
@@ -151,6 +155,9 @@ pub spec fn spells(code: [u8], game: Game) -> Bool {
 
 // The moves are played again, so no code can lead to a bout that the rules couldn't reach.
 pub fn Game.from_code(code: Str) -> Game? {
+  // These three only panic if the beat overflows, as `a_legal_move_can_be_made` proves.
+  claim never panics except [Bout.after, Bout.flight_of, Bout.is_in_reach]
+  claim terminates
   claim if result is some(game) { spells(code, game) }
   claim every original: Game {
     if spells(code, original) { result is not none }

@@ -57,6 +57,9 @@ fn best_index(bout: Bout, moves: [Move], foresight: Foresight, seed: Int) -> Int
 
 // Negamax with alpha-beta pruning: the bout's worth to its mover, kept between floor and ceiling.
 fn search(bout: Bout, depth: Int, floor: Int, ceiling: Int) -> Int {
+  require depth >= 0
+  decreases depth
+
   // Only a catcher drops, so the loser is always the mover. An earlier loss is a worse one.
   if bout.is_over() { return -win_value - depth }
   if depth == 0 { return standing(bout) }
