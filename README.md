@@ -63,10 +63,11 @@ These are proved for every bout and every legal move, short of a count so large 
 - A game's code, which is what a link or a save holds, reads back as that very game.
 - Reading a code always ends, however damaged it is, and only a beat that overflowed could make it panic.
 
-**The line under the board** (honesty.stet)
+**The board's warnings** (honesty.stet)
 
 - **A move is said to win just when it ends the bout in the mover's favor,** and such a move is never rated as risky. Any other move is warned of a drop just when one is forecast.
 - **The number of clubs that a move is said to make due in a hand is the number that are due there once it's made.** It's given for every pass onto another landing, unless there's a win or a drop to tell of. With the same exceptions, a double booking is warned of just when you throw onto a landing of your own.
+- A cell is rated red just when two or more clubs are due in it, or one is due on a full hand's very next beat.
 
 ### Where the proofs stop
 
@@ -79,16 +80,17 @@ These are only tested too:
 - Where the clubs start, and that the first choices are two passes and a self.
 - That a code made by an earlier version still means the same bout.
 - Which color each club's number stands for, and so the kick-up's order in colors.
-- That the timeline gives each club its own spot, which cells are red, and which club is picked for you.
+- That the timeline and the floor give each club its own spot, that a click on a club picks it, and which club is picked for you.
 - The commentary's words. That it has as many dropped clubs to name as were charged is proved.
 - That a rival who looks further ahead plays better.
 - That the animation has no jumps, and shows each club where the rules put it on every beat.
 - That every club stays whole in the ring's picture and clear of the scores, and that a higher throw goes higher.
 - That a duel and a replay fit a phone held sideways, at 667 by 375, 844 by 390 and 932 by 430.
-- That the page puts the proved words and marks on the right slot, wait or hint.
+- That the page puts the proved words and marks on the right cell, slot, wait or hint, however the keys and the pointer are mixed.
+- That the save follows the last bout that you moved in, across links and tabs.
 - The rest of the page: the canvases, other words, keys, storage, and the controls for take-backs, links and replay. A link's moves are checked against the rules, but not against what the computer would have chosen.
 
-A test runs a replay with the sound on, but nothing checks what's heard.
+A test runs a replay with the sound on, but nothing checks what's heard. Nor does anything check the jugglers' faces, or the words on the canvases, such as the lanes' names and the beats' numbers.
 
 ## The code
 

@@ -1,8 +1,10 @@
-// The proof that what the page says of a move is what making the move would do.
+// The proof that what the page says of a move or a cell is what would happen.
 import ./bout { Bout, Move }
 import ./clubs
+import ./hands { Hand }
 import ./outlook { drops_risked, landing_count, verdict }
 import ./promises { leads_to }
+import ./rulebook
 import ./words { remark }
 
 pub proof fn a_win_is_announced_just_when_it_comes(before: Bout, move: Move, after: Bout) {
@@ -86,4 +88,17 @@ pub proof fn a_double_booking_is_warned_of_just_when_made(before: Bout, move: Mo
     == (is_self and stack_size(after, move) > 1 and not has_other_news)
 
   the_count_comes_true(before, move, after)
+}
+
+// A cell is red just when two clubs are due in it, or one is due on a full hand's very next beat.
+pub proof fn a_cell_is_red_just_when_a_drop_is_coming(bout: Bout, hand: Hand, beat: Int) {
+  require promises.is_countable(bout)
+
+  spec due = clubs.all.count(
+    club => bout.places[club] is :flying(flight)
+      and flight.to == hand
+      and rulebook.due_beat(flight) == beat
+  )
+  claim outlook.is_in_trouble(bout, hand, beat)
+    == (due >= 2 or (due == 1 and beat - bout.beat <= 2 and not rulebook.is_empty(bout, hand)))
 }

@@ -38,3 +38,11 @@ test "a club is drawn falling just when the rules call it descending" (height: r
     expect is_falling == flight.is_descending(beat)
   }
 }
+
+test "each dropped club lies on a spot of its own" (a: Hand, b: Hand) {
+  for club in clubs.all {
+    for other in clubs.all[..club] {
+      expect (floor_pose(a, club).center - floor_pose(b, other).center).length() > 15.0
+    }
+  }
+}

@@ -84,3 +84,13 @@ test "every club that can be picked is picked by a click on its color, however f
     }
   }
 }
+
+test "each slot has the mark that goes with its line" {
+  (code, slot, mark) = each(
+    ("friend-7", "02l", "quiet"),
+    ("friend-7", "02r", "drops_self"),
+    ("friend-7-19l", "38l", "crowds_self"),
+    ("friend-8-07r", "33l", "attack"),
+  )
+  expect open_bout(code).count(css("#slot-{slot}.{mark}")) == 1
+}

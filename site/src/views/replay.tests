@@ -66,3 +66,8 @@ test "a replay runs to its end with the sound on" {
   wait(5s)
   expect tab.value("Beat") == "10"
 }
+
+test "the notation tells a steal from a wait" {
+  tab = open_bout("friend-63-05r-22r-18r-5sl-w")
+  expect tab.texts(css(".notation li")) == ["5", "2", "8", "S", "0"]
+}

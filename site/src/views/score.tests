@@ -37,3 +37,10 @@ test "a juggler whose beat finds both hands empty kicks up a dropped club" {
   expect tab.texts(css(".commentary")) == ["Gold passed violet at height 5. Teal kicked up white."]
   expect tab.is_visible("Throw white") and tab.count(css(".away .dropped")) == 1
 }
+
+test "the mover's corner is lit, and each corner's drops are named" {
+  tab = open_bout("friend-7-19l-28l-04r")
+  expect tab.texts(css(".moving h2")) == ["Teal"]
+  expect tab.name_of(css(".home .drops")) == "0 drops"
+  expect tab.name_of(css(".away .drops")) == "1 drop"
+}

@@ -1,5 +1,5 @@
 import test_tabs { css, wait }
-import ../page_helpers { open_bout }
+import ../page_helpers { open_bout, stage_color }
 
 with test_tabs
 
@@ -20,4 +20,10 @@ test "a 9 stays below the top of the picture, whichever juggler threw it" {
       expect color.r + color.g + color.b < 400
     }
   }
+}
+
+test "a drop or a steal is shouted over the juggler who made it" {
+  (code, x, color) =
+    each(("friend-7-19l-28l-04r", 190.0, "#ff5d5d"), ("friend-7-19l-28l-4sr", -25.0, "#ffc247"))
+  expect stage_color(open_bout(code), x, -260.0) == color
 }

@@ -63,3 +63,9 @@ test "a warning that the thrower would drop comes before a count of three" {
   tab.hover("Throw a 3 to Teal’s left hand")
   expect prompt(tab) == "Throw a 3 to Teal’s left hand. Careful: you’d drop on your next beat."
 }
+
+test "a club's button has that club's color" {
+  tab = open_bout("friend-7")
+  style = tab.attribute(css("[aria-pressed=true] .swatch"), "style") else ""
+  expect style.contains("rgb(255, 143, 63)")
+}
