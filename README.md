@@ -26,6 +26,12 @@ It names the move that you last aimed at, by the pointer or the keys, or else th
 2. You'd drop on your next beat.
 3. It lands along with other clubs. In your rival's hand, the line says how many that makes, with the one that you throw. In your own, it warns of a double booking, however many there are.
 
+### The board
+
+Each lane is named for its hand, by just L or R on a board under 1,100 pixels wide, and each column for its distance from now.
+
+For each juggler with a club on the floor, the one that's next to be kicked up lies under the name of the lane that it would fill, with an arrow. It's picked from the clubs that are on the floor at the beat on show, whether or not a kick-up is due, so a later drop can take its place. It shows in a duel and a replay, at every size. The key explains it, and a screen reader is told along with where that club is.
+
 ### On a small screen
 
 In a window that's wider than it's tall and at most 544 pixels high, such as a phone held sideways, the scores and the ring go beside the board, so that a duel or a replay needs no scrolling. The lobby still does. In a narrow or squarish window, the scores go above the ring, clear of the clubs.
