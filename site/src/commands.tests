@@ -80,3 +80,22 @@ test "a move that's taken back in the air is no longer named" {
   for key in ["right", "enter", "u"] { tab.press(key) }
   expect prompt(tab) == "It’s your beat. Pick a numbered slot for orange to land in."
 }
+
+test "holding U takes back one move, and the next press takes back another" {
+  tab = open_bout("friend-7-02l-35r-14r-27r-05r-49r")
+  tab.click("Throw green")
+  make_move(tab, "Throw a 6 to Gold’s left hand")
+  tab.key_down("u")
+  for _ in 0..15 { tab.key_repeat("u") }
+  expect tab.stored(:local, "bout") == "\"friend-7-02l-35r-14r-27r-05r-49r\""
+  tab.key_up("u")
+  tab.press("u")
+  expect tab.stored(:local, "bout") == "\"friend-7-02l-35r-14r-27r-05r\""
+}
+
+test "a held arrow key goes on from slot to slot" {
+  tab = open_bout("friend-7")
+  tab.key_down("right")
+  for _ in 0..2 { tab.key_repeat("right") }
+  expect prompt(tab) == "Throw a 5 to Teal’s left hand."
+}
