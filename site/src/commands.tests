@@ -1,5 +1,5 @@
 import test_tabs { css, wait }
-import ./page_helpers { finished, make_move, nearly_over, open_bout, prompt }
+import ./page_helpers { finished, make_move, nearly_over, open_bout, prompt, saved_game }
 
 with test_tabs
 
@@ -98,4 +98,28 @@ test "a held arrow key goes on from slot to slot" {
   tab.key_down("right")
   for _ in 0..2 { tab.key_repeat("right") }
   expect prompt(tab) == "Throw a 5 to Teal’s left hand."
+}
+
+test "wherever the keyboard is, a held key takes back just as much as a short press" {
+  set_time_limit(120s)
+  key = each("u", "enter", "space")
+  (duel, replay) = ("friend-{nearly_over}", "friend-{finished}")
+  tab = open_bout(duel)
+  for (code, control) in [
+    (duel, "Take back"),
+    (duel, "Hint"),
+    (duel, "Wait a beat"),
+    (replay, "Take back"),
+  ] {
+    tab.store(:local, "bout", "\"{code}\"")
+    tab.visit("/?bout={code}")
+    earlier = saved_game(tab).moves.size
+    tab.focus(control)
+    tab.key_down(key)
+    for _ in 0..3 { tab.key_repeat(key) }
+    tab.key_up(key)
+
+    takes_back = if key == "u" { code == duel } else { control == "Take back" }
+    expect max(earlier - saved_game(tab).moves.size, 0) == (if takes_back { 1 } else { 0 })
+  }
 }

@@ -1,4 +1,5 @@
 import test_tabs { BrowserTab, TestColor, css, open_blank_tab, wait }
+import ./game { Game }
 import ./point { Point }
 
 // After these moves, away has two drops and two clubs due in one hand, and home only has to wait.
@@ -23,6 +24,11 @@ pub fn make_move(tab: BrowserTab, target: Str) {
 }
 
 pub fn prompt(tab: BrowserTab) -> Text { tab.texts(css(".prompt")).join("") }
+
+pub fn saved_game(tab: BrowserTab) -> Game {
+  code = (tab.stored(:local, "bout") else "").replace("\"", "")
+  Game.from_code(code) else panic("a save should be readable")
+}
 
 // Lanes count from 0 at the top: the rival's left and right, and then home's left and right.
 pub fn board_spot(tab: BrowserTab, lane: Int, ahead: Int, across: F64) -> Point {
