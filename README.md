@@ -12,6 +12,8 @@ It's written in Stet, whose pages are experimental. It has only been tried in Ch
 
 Choose one of three computer rivals, or a friend at the same screen. On your beat, pick a club, and then the slot on the timeline where it should land. The arrow keys and Enter do the same. There are hints and take-backs, the last bout that you moved in is saved, and a finished one has a link to its replay. Only a move of your own replaces one saved bout with another, so a take-back or the computer's reply in some other bout doesn't.
 
+One press of a key takes back once at most, however long it's held, and there's no Redo. The arrow keys repeat.
+
 - **Throw.** A throw's height, from 2 to 9, is the number of beats until it lands. Odd heights go to either of your rival's hands, and even ones to either of yours. You start with a choice of three heights, and the one that you use goes to the back of your queue.
 - **Steal.** A hand is free if it's empty and has nothing due on your next beat. In place of a throw, it may take a descending club that's due within two beats, from your rival or from your other hand. That earns one more choice of height for the rest of the bout, up to all eight.
 - **Wait,** but only if you hold nothing.
@@ -93,6 +95,7 @@ These are only tested too:
 - That every club stays whole in the ring's picture and clear of the scores, and that a higher throw goes higher.
 - That a duel and a replay fit a phone held sideways, at 667 by 375, 844 by 390 and 932 by 430.
 - That the page puts the proved words and marks on the right cell, slot, wait or hint, however the keys and the pointer are mixed.
+- That a held key takes back only once.
 - That the save follows the last bout that you moved in, across links and tabs.
 - The rest of the page: the canvases, other words, keys, storage, and the controls for take-backs, links and replay. A link's moves are checked against the rules, but not against what the computer would have chosen.
 

@@ -28,6 +28,7 @@ pub fn press(event: KeyEvent) {
     :previous_club => aiming.step_club(-1)
     :wait => session.play(:wait)
     :hint => aiming.show_hint()
-    :take_back => session.take_back()
+    // A take-back is saved and has no Redo, so a held key mustn't run through the whole bout.
+    :take_back => if not event.repeat { session.take_back() }
   }
 }
