@@ -123,3 +123,50 @@ test "wherever the keyboard is, a held key takes back just as much as a short pr
     expect max(earlier - saved_game(tab).moves.size, 0) == (if takes_back { 1 } else { 0 })
   }
 }
+
+test "on a slot, Enter and Space play the one that's pointed at" {
+  tab = open_bout("friend-7")
+  for key in ["right", "right"] { tab.press(key) }
+  tab.hover("Throw a 5 to Teal’s left hand")
+  expect prompt(tab) == "Throw a 5 to Teal’s left hand."
+  tab.press(each("enter", "space"))
+  expect saved_game(tab).code() == "friend-7-05l"
+}
+
+test "Enter plays the keyboard's slot again once the pointer has left" {
+  tab = open_bout("friend-7")
+  for key in ["right", "right"] { tab.press(key) }
+  tab.hover("Throw a 5 to Teal’s left hand")
+  tab.hover(css("h1"))
+  expect prompt(tab) == "Throw a 2 to Gold’s right hand. Careful: you’d drop on your next beat."
+  tab.press("enter")
+  expect saved_game(tab).code() == "friend-7-02r"
+}
+
+test "after a hint, Enter throws the hint's club to the slot that's pointed at" {
+  tab = open_bout("friend-7")
+  tab.press("h")
+  expect prompt(tab) == "Hint: Throw a 5 to Teal’s left hand."
+  expect tab.texts(css(".choices [aria-pressed=true]")) == ["Throw pink"]
+  tab.hover("Throw a 9 to Teal’s right hand")
+  tab.press("enter")
+  expect saved_game(tab).code() == "friend-7-19r"
+}
+
+test "on a club's button, Enter picks that club although a slot is pointed at" {
+  tab = open_bout("friend-7")
+  tab.hover("Throw a 5 to Teal’s left hand")
+  tab.press_in("Throw pink", "enter")
+  expect tab.texts(css(".choices [aria-pressed=true]")) == ["Throw pink"]
+  expect tab.stored(:local, "bout") is none
+}
+
+test "a click plays its own slot although the line names the keyboard's" {
+  tab = open_bout("friend-7")
+  tab.hover("Throw a 5 to Teal’s left hand")
+  tab.press("right")
+  expect prompt(tab) == "Throw a 5 to Teal’s right hand."
+  tab.pointer_down()
+  tab.pointer_up()
+  expect saved_game(tab).code() == "friend-7-05l"
+}
