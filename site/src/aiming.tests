@@ -1,7 +1,8 @@
 import random
 import test_tabs { BrowserTab, css, wait }
 import ./game { Game }
-import ./page_helpers { open_bout, prompt }
+import ./page_helpers { open_bout, prompt, saved_game }
+import ./words
 
 with test_tabs
 
@@ -36,24 +37,30 @@ fn move_in_state(tab: BrowserTab, state: Str) -> Text? {
   if tab.count(button) == 0 { none } else { tab.name_of(button) }
 }
 
+const steps = ["point", "point", "leave", "right", "right", "left", "down", "tab", "h", "take back"]
+
+fn take_step(tab: BrowserTab, step: Str, edit rng: random.Rng) {
+  slot_count = tab.count(css(".target"))
+  match step {
+    "point" if slot_count == 0 => tab.hover("Wait a beat")
+    "point" => tab.hover(css(".target:nth-of-type({1 + rng.below(slot_count)})"))
+    "leave" => tab.hover(css("h1"))
+    "take back" => for key in ["h", "enter", "u"] { tab.press(key) }
+    else => tab.press(step)
+  }
+
+  wait(200ms)
+}
+
 test "however keys and pointer are mixed, the line names the move that was last aimed at" {
   set_time_limit(120s)
   (seed, code) = each((1, "friend-7-09l-37l"), (2, "friend-63-05r-22r-18r-5sl"))
-  steps = ["point", "point", "leave", "right", "right", "left", "down", "tab", "h", "take back"]
   tab = open_bout(code)
   var rng = random.new(seed)
   for _ in 0..80 {
     (step, earlier) = (steps[rng.below(steps.size)], prompt(tab))
     slot_count = tab.count(css(".target"))
-    match step {
-      "point" if slot_count == 0 => tab.hover("Wait a beat")
-      "point" => tab.hover(css(".target:nth-of-type({1 + rng.below(slot_count)})"))
-      "leave" => tab.hover(css("h1"))
-      "take back" => for key in ["h", "enter", "u"] { tab.press(key) }
-      else => tab.press(step)
-    }
-
-    wait(200ms)
+    take_step(tab, step, edit rng)
     (hovered, focused) = (move_in_state(tab, ":hover"), move_in_state(tab, ":focus"))
     if (if step == "point" { hovered } else { focused }) is some(name) {
       expect prompt(tab).contains("{name}.")
@@ -65,4 +72,37 @@ test "however keys and pointer are mixed, the line names the move that was last 
     if step == "h" { expect prompt(tab).starts_with("Hint: ") }
     if step is "right" | "left" and slot_count > 1 { expect prompt(tab) != earlier }
   }
+}
+
+test "however keys and pointer are mixed, a key plays the move that the line names" {
+  set_time_limit(120s)
+  (seed, code) = each((1, "friend-7"), (2, "friend-63-05r-22r-18r-5sl"))
+  linked = Game.from_code(code) else panic("its moves should be legal")
+  tab = open_bout(code)
+  var rng = random.new(seed), played_from_elsewhere = 0
+  for round in 0..20 {
+    for _ in 0..2 { take_step(tab, steps[rng.below(steps.size)], edit rng) }
+    if move_in_state(tab, ":focus") is none { tab.press("h") }
+    focused = move_in_state(tab, ":focus") else panic("a hint takes the keyboard")
+
+    // Space plays when it's let go, and the pointer may have moved since it went down.
+    key = ["enter", "space", "shift+enter", "held space"][round % 4]
+    if key == "held space" { tab.key_down("space") }
+    if tab.count(css("#slot-w")) == 1 and rng.below(3) == 0 {
+      tab.hover("Wait a beat")
+    } else {
+      take_step(tab, ["point", "point", "leave"][rng.below(3)], edit rng)
+    }
+
+    (line, picked) = (prompt(tab), tab.texts(css(".choices [aria-pressed=true]")).join(""))
+    if key == "held space" { tab.key_up("space") } else { tab.press(key) }
+    [move] = saved_game(tab).moves[linked.moves.size..] else panic("one move should be played")
+    name = words.order(:friend, linked.latest(), move)
+    expect line.contains("{name}.")
+    if move.club() is some(club) { expect picked.ends_with(words.color(club)) }
+    if name != focused { played_from_elsewhere += 1 }
+    tab.press("u")
+  }
+
+  expect played_from_elsewhere >= 4
 }
