@@ -22,7 +22,9 @@ One press of a key takes back once at most, however long it's held, and there's 
 
 ### The line under the board
 
-It names the move that you last aimed at, by the pointer or the keys, or else the hint. It adds the first of these that applies.
+It names the move that you last aimed at, by the pointer or the keys, or else the hint. When the pointer leaves, it goes back to the keyboard's slot. While the keyboard is on a slot or on the wait, Enter and Space play the move that the line names, and a click or a tap always plays its own slot.
+
+The line adds the first of these that applies.
 
 1. The move gives your rival their third drop on the very next beat: "That wins the bout!" Its slot is then marked as an open one.
 2. You'd drop on your next beat.
@@ -94,7 +96,7 @@ These are only tested too:
 - That the animation has no jumps, and shows each club where the rules put it on every beat.
 - That every club stays whole in the ring's picture and clear of the scores, and that a higher throw goes higher.
 - That a duel and a replay fit a phone held sideways, at 667 by 375, 844 by 390 and 932 by 430.
-- That the page puts the proved words and marks on the right cell, slot, wait or hint, however the keys and the pointer are mixed.
+- That the page puts the proved words and marks on the right cell, slot, wait or hint, however the keys and the pointer are mixed, and that Enter and Space play the move that the line names.
 - That a held key takes back only once.
 - That the save follows the last bout that you moved in, across links and tabs.
 - The rest of the page: the canvases, other words, keys, storage, and the controls for take-backs, links and replay. A link's moves are checked against the rules, but not against what the computer would have chosen.

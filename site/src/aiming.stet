@@ -58,6 +58,14 @@ pub fn gain_focus(move: Move) {
 
 pub fn lose_focus() { @focused_move = none }
 
+// Enter and Space click the keyboard's button, with a count of zero, while the line may be naming
+// the pointer's. They play what the line names, and any other click plays its own button.
+pub fn press(button: Move, event: PointerEvent) {
+  is_by_key = event.click_count == 0 and @focused_move == button
+  aimed_at = if is_by_key { @preview } else { button }
+  if aimed_at is some(move) { session.play(move) }
+}
+
 // There's no event if the slot has the focus already.
 fn go_to(move: Move) {
   gain_focus(move)

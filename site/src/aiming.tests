@@ -79,16 +79,19 @@ test "however keys and pointer are mixed, a key plays the move that the line nam
   (seed, code) = each((1, "friend-7"), (2, "friend-63-05r-22r-18r-5sl"))
   linked = Game.from_code(code) else panic("its moves should be legal")
   tab = open_bout(code)
+  has_wait = linked.latest().allows(:wait)
   var rng = random.new(seed), played_from_elsewhere = 0
   for round in 0..20 {
     for _ in 0..2 { take_step(tab, steps[rng.below(steps.size)], edit rng) }
-    if move_in_state(tab, ":focus") is none { tab.press("h") }
-    focused = move_in_state(tab, ":focus") else panic("a hint takes the keyboard")
+    if tab.count(css(".target")) == 0 { tab.press("down") }
+    if move_in_state(tab, ":focus") is none { tab.press("right") }
+    if has_wait and rng.below(2) == 0 { tab.focus("Wait a beat") }
+    focused = move_in_state(tab, ":focus") else panic("the keyboard should be on a move")
 
     // Space plays when it's let go, and the pointer may have moved since it went down.
     key = ["enter", "space", "shift+enter", "held space"][round % 4]
     if key == "held space" { tab.key_down("space") }
-    if tab.count(css("#slot-w")) == 1 and rng.below(3) == 0 {
+    if has_wait and rng.below(3) == 0 {
       tab.hover("Wait a beat")
     } else {
       take_step(tab, ["point", "point", "leave"][rng.below(3)], edit rng)

@@ -38,7 +38,7 @@ pub view Help(on.close) {
     </div>
     <details>
       <summary>"Keyboard"</summary>
-      <p>"Enter plays the slot that you’re on."</p>
+      <p>"On a slot or the wait, Enter and Space play the move that the line under the board names."</p>
       <shortcuts.Sheet commands={commands.all}/>
     </details>
   </dialog.Dialog>

@@ -1,7 +1,6 @@
 // A button that makes a move, and has the line explain it while it's aimed at.
 import ../aiming
 import ../bout { Move }
-import ../session
 
 pub view MoveButton(move: Move, children: view(), ...button) {
   <button
@@ -12,7 +11,7 @@ pub view MoveButton(move: Move, children: view(), ...button) {
     on.pointerleave={aiming.point_at(none)}
     on.focus={aiming.gain_focus(move)}
     on.blur={aiming.lose_focus()}
-    on.click={session.play(move)}
+    on.click={aiming.press(move, event)}
     ...
   >
     children()
