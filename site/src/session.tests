@@ -143,3 +143,13 @@ test "the save follows the last bout that you moved in, and no other" {
     }
   }
 }
+
+test "after leaving a linked bout, a reload shows the lobby and the save is untouched" {
+  tab = open_bout("friend-7")
+  tab.click("Throw a 5 to Teal’s left hand")
+  tab.visit("/?bout=pip-{finished}")
+  tab.click(each("Rematch", "New bout"))
+  tab.reload()
+  expect tab.count(css(".rival")) == 4 and tab.is_visible("Continue with a friend, on beat 2")
+  expect tab.stored(:local, "bout") == "\"friend-7-05l\""
+}
