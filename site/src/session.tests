@@ -153,3 +153,24 @@ test "after leaving a linked bout, a reload shows the lobby and the save is unto
   expect tab.count(css(".rival")) == 4 and tab.is_visible("Continue with a friend, on beat 2")
   expect tab.stored(:local, "bout") == "\"friend-7-05l\""
 }
+
+test "whichever button is pressed, the address has a link just while its bout is on show" {
+  set_time_limit(120s)
+  code = each("friend-7-19l-28l", "pip-{finished}")
+  tab = open_bout(code)
+  link = tab.address()
+  buttons = tab.texts(css("header button, .desk button:not(.icon)"))
+  expect buttons.has("New bout") and buttons.has("Rematch") == code.ends_with(finished)
+  for button in buttons {
+    tab.store(:local, "bout", "\"friend-7-05l\"")
+    tab.visit(link)
+    if tab.is_disabled(button) { continue }
+    tab.click(button)
+
+    // Only a new bout has nothing to take back, since both links have several moves.
+    has_left = tab.count(css(".lobby")) == 1
+      or tab.count(css("header [aria-label='Take back']:disabled")) == 1
+    expect tab.address() == (if has_left { "/" } else { link })
+    expect tab.stored(:local, "bout") == "\"friend-7-05l\""
+  }
+}
