@@ -10,7 +10,7 @@ It's written in Stet, whose pages are experimental. It has only been tried in Ch
 
 ## Playing
 
-Choose one of three computer rivals, or a friend at the same screen. On your beat, pick a club, and then the slot on the timeline where it should land. The arrow keys and Enter do the same. There are hints and take-backs, the last bout that you moved in is saved, and a finished one has a link to its replay. Only a move of your own replaces one saved bout with another, so a take-back or the computer's reply in some other bout doesn't.
+Choose one of three computer rivals, or a friend at the same screen. On your beat, pick a club, and then the slot on the timeline where it should land. The arrow keys and Enter do the same. There are hints and take-backs, the last bout that you moved in is saved, and a finished one has a link to its replay. Only a move of your own replaces one saved bout with another, so a take-back or the computer's reply in some other bout doesn't. Leaving a linked bout, by Rematch or New bout, takes it out of the address and leaves the save alone, so a reload shows the lobby.
 
 One press of a key takes back once at most, however long it's held, and there's no Redo. The arrow keys repeat.
 
@@ -98,7 +98,7 @@ These are only tested too:
 - That a duel and a replay fit a phone held sideways, at 667 by 375, 844 by 390 and 932 by 430.
 - That the page puts the proved words and marks on the right cell, slot, wait or hint, however the keys and the pointer are mixed, and that Enter and Space play the move that the line names.
 - That a held key takes back only once.
-- That the save follows the last bout that you moved in, across links and tabs.
+- That the save follows the last bout that you moved in, across links and tabs, and that a link leaves the address when you leave its bout.
 - The rest of the page: the canvases, other words, keys, storage, and the controls for take-backs, links and replay. A link's moves are checked against the rules, but not against what the computer would have chosen.
 
 A test runs a replay with the sound on, but nothing checks what's heard. Nor does anything check the jugglers' faces, or the words on the canvases, such as the lanes' names and the beats' numbers.

@@ -47,16 +47,22 @@ fn new_seed() -> u32 { u32(Random.below(1_000_000)) }
 pub fn start(rival: Rival) {
   @game = Game(rival, new_seed())
   show(:duel, 1)
+  leave_link()
 }
 
 pub fn open_lobby() {
+  show_exhibition()
+  leave_link()
+}
+
+fn show_exhibition() {
   @game = exhibition
   show(:lobby, 1)
   @is_paused = Window.matches_media("(prefers-reduced-motion: reduce)")
 }
 
 task open_first_screen {
-  open_lobby()
+  show_exhibition()
   code = router.query("bout") else return
   match Game.from_code(code) {
     some(linked) => resume(linked)
@@ -97,7 +103,7 @@ fn update_save(earlier: Str) {
   if @saved_code.value == latest { leave_link() }
 }
 
-// Once a game is saved, the link that opened it is out of date, and a reload mustn't go back to it.
+// Once a game is saved or left, a reload mustn't go back to the link that opened it.
 fn leave_link() {
   if router.query("bout") is not none { router.replace("/") }
 }
