@@ -91,6 +91,7 @@ These are only tested too:
 - That a code made by an earlier version still means the same bout.
 - Which color each club's number stands for, and so the kick-up's order in colors.
 - That the timeline and the floor give each club its own spot, that a click on a club picks it, and which club is picked for you.
+- That each lane is named for its own hand, and each column for its distance from now.
 - The commentary's words. That it has as many dropped clubs to name as were charged is proved.
 - That a rival who looks further ahead plays better.
 - That the animation has no jumps, and shows each club where the rules put it on every beat.
@@ -101,7 +102,7 @@ These are only tested too:
 - That the save follows the last bout that you moved in, across links and tabs, and that a link leaves the address when you leave its bout.
 - The rest of the page: the canvases, other words, keys, storage, and the controls for take-backs, links and replay. A link's moves are checked against the rules, but not against what the computer would have chosen.
 
-A test runs a replay with the sound on, but nothing checks what's heard. Nor does anything check the jugglers' faces, or the words on the canvases, such as the lanes' names and the beats' numbers.
+A test runs a replay with the sound on, but nothing checks what's heard. Nor does anything check the jugglers' faces, or the words in the ring's picture.
 
 ## The code
 

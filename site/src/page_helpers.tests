@@ -49,4 +49,4 @@ pub fn stage_color(tab: BrowserTab, x: F64, y: F64) -> Text {
   hex(tab.color_at(css("#stage"), box.width / 2.0 + x * scale, box.height + (y - 42.0) * scale))
 }
 
-fn hex(color: TestColor) -> Text { "#{color.r.hex(2)}{color.g.hex(2)}{color.b.hex(2)}" }
+pub fn hex(color: TestColor) -> Text { "#{color.r.hex(2)}{color.g.hex(2)}{color.b.hex(2)}" }

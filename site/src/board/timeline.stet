@@ -11,7 +11,6 @@ import ../point { Point }
 import ../rack
 import ../stage/motion { Instant, Pose }
 import ../stage/props
-import ../words
 import ./grid
 
 pub fn draw(sheet: Sheet, game: Game, time: F64) {
@@ -24,8 +23,7 @@ pub fn draw(sheet: Sheet, game: Game, time: F64) {
     }
   }
 
-  draw_margin(sheet, game, instant)
-  draw_ruler(sheet)
+  draw_margin(sheet, instant)
   for club in clubs.all {
     if token_at(instant, club) is some(center) { draw_token(sheet, club, center) }
   }
@@ -76,8 +74,8 @@ fn draw_cells(sheet: Sheet, game: Game, instant: Instant) {
   }
 }
 
-// The coming beats slide under the margin, which names the hands and shows what they hold now.
-fn draw_margin(sheet: Sheet, game: Game, instant: Instant) {
+// The coming beats slide under the margin, which shows what the hands hold now.
+fn draw_margin(sheet: Sheet, instant: Instant) {
   sheet.pen.fill_style = colors.margin
   sheet.pen.fill_rect(0, 0, 2.0 * grid.column_width * sheet.width, sheet.height)
   for side in Side.all {
@@ -85,27 +83,7 @@ fn draw_margin(sheet: Sheet, game: Game, instant: Instant) {
       hand = Hand { side, arm }
       strength = if side == side_on(instant.beat) { "58" } else { "1c" }
       fill_cell(sheet, grid.cell(hand, 0.0), "{colors.of_side(side)}{strength}")
-      name = if sheet.width < 1100.0 {
-        "{arm.initial}"
-      } else {
-        "{words.whose(game.rival, side)} {arm.name}"
-      }
-
-      ink.label(sheet.pen, name, on(sheet, grid.cell(hand, -1.0)), 12.0, colors.of_side(side))
     }
-  }
-}
-
-fn draw_ruler(sheet: Sheet) {
-  for ahead in 0..=rack.highest {
-    center = on(sheet, Point(grid.column_x(F64(ahead)), grid.ruler_height * 0.55))
-    ink.label(
-      sheet.pen,
-      if ahead == 0 { "now" } else { "+{ahead}" },
-      center,
-      12.0,
-      "{colors.cream}b0",
-    )
   }
 }
 

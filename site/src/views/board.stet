@@ -11,6 +11,7 @@ import ../ink
 import ../outlook
 import ../session
 import ../words
+import ./labels { Labels }
 import ./move_button { MoveButton }
 
 pub view Board() {
@@ -30,6 +31,7 @@ pub view Board() {
 
   <div class="board">
     <canvas id="board" role="img" aria-label="The next nine beats"></canvas>
+    if @size is some(size) { <Labels board_width={size.width}/> }
     <ul class="sr-only">
       for club in clubs.all {
         <li>{commentary.whereabouts(session.game.rival, session.bout, club)}</li>
