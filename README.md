@@ -78,6 +78,7 @@ These are proved for every bout and every legal move, short of a count so large 
 - **A move is said to win just when it ends the bout in the mover's favor,** and such a move is never rated as risky. Any other move is warned of a drop just when one is forecast.
 - **The number of clubs that a move is said to make due in a hand is the number that are due there once it's made.** It's given for every pass onto another landing, unless there's a win or a drop to tell of. With the same exceptions, a double booking is warned of just when you throw onto a landing of your own.
 - A cell is rated red just when two or more clubs are due in it, or one is due on a full hand's very next beat.
+- **The club that's named as next to be kicked up is the one that the rules would pick from those on the floor now,** with the hand above it. A juggler has one just when they have a club on the floor, and no other club ever comes back on the next beat.
 
 ### Where the proofs stop
 

@@ -114,8 +114,23 @@ fn place_on(places: Places, club: Club, beat: Int) -> Place {
   if is_missed(places, club, beat) { :floor(flight.to) } else { :held(flight.to) }
 }
 
-// A juggler with two empty hands kicks up one dropped club, so that a bout never runs short. Of
-// several, it's the one with the lowest number.
+// Of the clubs at a juggler's feet, the one with the lowest number, and the hand that it would
+// fill.
+pub fn next_kick_up(places: Places, side: Side) -> (Club, Hand)? {
+  spec first = places.find_where(place => place is :floor(hand) and hand.side == side)
+  claim match result {
+    some((club, hand)) => first == club and places[club] == :floor(hand) and hand.side == side
+    none => first is none
+  }
+
+  for club in all {
+    if places[club] is :floor(hand) and hand.side == side { return (club, hand) }
+  }
+
+  none
+}
+
+// A juggler with two empty hands kicks up one dropped club, so that a bout never runs short.
 pub fn kick_up(edit places: Places, side: Side) {
   claim every club in 0..club_count {
     places[club] == (old places)[club]
@@ -140,10 +155,5 @@ pub fn kick_up(edit places: Places, side: Side) {
   claim if is_one_to_a_hand(old places) { is_one_to_a_hand(places) }
 
   if places.any(place => place is :held(hand) and hand.side == side) { return }
-  for club in 0..club_count {
-    if places[club] is :floor(hand) and hand.side == side {
-      places[club] = :held(hand)
-      return
-    }
-  }
+  if next_kick_up(places, side) is some((club, hand)) { places[club] = :held(hand) }
 }

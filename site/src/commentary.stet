@@ -42,6 +42,8 @@ fn reward(bout: Bout) -> Text {
 pub fn whereabouts(rival: Rival, bout: Bout, club: Club) -> Text {
   place = match bout.places[club] {
     :held(hand) => "is in {hand_name(rival, hand)}"
+    :floor(hand) if clubs.next_kick_up(bout.places, hand.side) == (club, hand) =>
+      "is on the floor below {hand_name(rival, hand)}, and is next to be kicked up"
     :floor(hand) => "is on the floor below {hand_name(rival, hand)}"
     :flying(flight) => {
       beats = (flight.lands_on() - bout.beat).with_noun("beat", "beats")

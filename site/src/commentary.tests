@@ -19,3 +19,12 @@ test "a fifth steal opens the last height, and a sixth isn't said to earn one" {
   expect report(game, 26) == "Gold stole green, and earned the 4."
   expect report(game, 30) == "Gold stole orange."
 }
+
+test "of the clubs at a juggler's feet, just one is said to be next" {
+  game =
+    Game.from_code("friend-7-02l-35r-14r-27r-05r-49r-36l") else panic("its moves should be legal")
+  expect whereabouts(:friend, game.latest(), 1)
+    == "The pink club is on the floor below Gold’s right hand, and is next to be kicked up."
+  expect whereabouts(:friend, game.latest(), 5)
+    == "The violet club is on the floor below Gold’s left hand."
+}

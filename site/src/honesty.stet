@@ -1,6 +1,6 @@
-// The proof that what the page says of a move or a cell is what would happen.
+// The proof that what the page says of a move, a cell or a dropped club is what would happen.
 import ./bout { Bout, Move }
-import ./clubs
+import ./clubs { Club }
 import ./hands { Hand }
 import ./outlook { drops_risked, landing_count, verdict }
 import ./promises { leads_to }
@@ -101,4 +101,20 @@ pub proof fn a_cell_is_red_just_when_a_drop_is_coming(bout: Bout, hand: Hand, be
   )
   claim outlook.is_in_trouble(bout, hand, beat)
     == (due >= 2 or (due == 1 and beat - bout.beat <= 2 and not rulebook.is_empty(bout, hand)))
+}
+
+// A club comes back just when it's marked as next and its juggler is left empty-handed.
+pub proof fn the_marked_club_is_the_one_kicked_up(before: Bout, move: Move, after: Bout, club: Club) {
+  require leads_to(before, move, after)
+
+  spec is_marked = clubs.next_kick_up(before.places, after.mover()) is some((next, _)) and next == club
+  claim rulebook.is_kicked_up(before, move, club)
+    == (is_marked and rulebook.is_left_empty_handed(before, move))
+
+  // No hand is ever filled from the floor unless the mark showed that club at that hand.
+  claim if before.places[club] is :floor(_) and after.places[club] is :held(hand) {
+    clubs.next_kick_up(before.places, hand.side) == (club, hand)
+  }
+
+  promises.a_club_at_rest_never_jumps(before, move, after, club)
 }
