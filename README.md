@@ -93,6 +93,7 @@ These are only tested too:
 - Which color each club's number stands for, and so the kick-up's order in colors.
 - That the timeline and the floor give each club its own spot, that a click on a club picks it, and which club is picked for you.
 - That each lane is named for its own hand, and each column for its distance from now.
+- That the kick-up's mark has the proved club's color and lies at its hand's lane, and that a screen reader is told of that club.
 - The commentary's words. That it has as many dropped clubs to name as were charged is proved.
 - That a rival who looks further ahead plays better.
 - That the animation has no jumps, and shows each club where the rules put it on every beat.

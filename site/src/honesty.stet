@@ -104,10 +104,16 @@ pub proof fn a_cell_is_red_just_when_a_drop_is_coming(bout: Bout, hand: Hand, be
 }
 
 // A club comes back just when it's marked as next and its juggler is left empty-handed.
-pub proof fn the_marked_club_is_the_one_kicked_up(before: Bout, move: Move, after: Bout, club: Club) {
+pub proof fn the_marked_club_is_the_one_kicked_up(
+  before: Bout,
+  move: Move,
+  after: Bout,
+  club: Club,
+) {
   require leads_to(before, move, after)
 
-  spec is_marked = clubs.next_kick_up(before.places, after.mover()) is some((next, _)) and next == club
+  spec is_marked =
+    clubs.next_kick_up(before.places, after.mover()) is some((next, _)) and next == club
   claim rulebook.is_kicked_up(before, move, club)
     == (is_marked and rulebook.is_left_empty_handed(before, move))
 

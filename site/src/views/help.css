@@ -35,5 +35,5 @@ h3 { margin: 0 0 0.2rem; color: var(--gold); font-size: 1.25rem }
 .legend .pickable { border-style: dotted; border-radius: 1rem }
 
 @media (orientation: landscape) and (max-height: 34rem) {
-  .legend { grid-column: 1 / -1; margin-top: 0.2rem }
+  .legend { grid-column: 1 / -1; column-gap: 1vw; margin-top: 0.2rem; font-size: min(0.78rem, 1.65vw) }
 }

@@ -1,7 +1,9 @@
 // The rules, as a player reads them.
 import widgets/dialog
 import widgets/shortcuts
+import ../colors
 import ../commands
+import ./labels { KickUpMark }
 
 pub view Help(on.close) {
   <dialog.Dialog class="help" aria-label="How to play" on.close={on.close()}>
@@ -29,7 +31,8 @@ pub view Help(on.close) {
       </Rule>
       <Rule title="Kick up">
         "When your beat finds both your hands empty, you get back a club that you dropped, in the hand "
-        "that dropped it. Of several, it’s the first in the order orange, pink, blue, green, white, violet."
+        "that dropped it. Of several, it’s the first in the order orange, pink, blue, green, white, violet. "
+        "The board shows that one with an arrow, under the name of the hand that it would fill."
       </Rule>
       <Rule title="A tip">
         "Stack up landings for your rival with high passes, and then finish with a 3. "
@@ -38,7 +41,9 @@ pub view Help(on.close) {
     </div>
     <details>
       <summary>"Keyboard"</summary>
-      <p>"On a slot or the wait, Enter and Space play the move that the line under the board names."</p>
+      <p>
+        "On a slot or the wait, Enter and Space play the move that the line under the board names."
+      </p>
       <shortcuts.Sheet commands={commands.all}/>
     </details>
   </dialog.Dialog>
@@ -55,5 +60,6 @@ pub view Legend() {
     <li><i class="drops_self"></i>"risky for you"</li>
     <li><i class="trouble"></i>"drop coming"</li>
     <li><i class="pickable"></i>"club you can pick"</li>
+    <li><KickUpMark color={colors.cream}/>"next to be kicked up"</li>
   </ul>
 }

@@ -1,4 +1,6 @@
 .labels { font: 700 12px / 1 system-ui, sans-serif; white-space: nowrap; user-select: none }
 .labels > span { position: absolute; translate: -50% -50% }
 .column { color: #fdf3dfb0 }
-.lane { color: var(--side) }
+.lane { display: flex; flex-direction: column; align-items: center; gap: 1px; color: var(--side) }
+.kick-up { flex: none; width: 1.6rem }
+.lane .kick-up { width: clamp(1.6rem, 4vw, 2.5rem) }

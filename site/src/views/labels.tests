@@ -1,5 +1,7 @@
 import test_tabs { BoundingBox, BrowserTab, css, wait }
-import ../page_helpers { open_bout }
+import ../colors
+import ../game { Game }
+import ../page_helpers { board_color, make_move, open_bout }
 import ../point { Point }
 
 with test_tabs
@@ -58,5 +60,72 @@ test "a throw's slot lies under its height, in the lane that's named for its han
       slot = middle(tab.bounding_box("Throw {article} {height} to {whose} {arm} hand"))
       expect (slot - crossing(tab, "+{height}", lane)).length() < 1.0
     }
+  }
+}
+
+// Gold has dropped violet on the left, and then pink on the right.
+const two_on_the_floor = "friend-7-02l-35r-14r-27r-05r-49r-36l"
+
+// Each lane that has a mark, with the mark's color.
+fn marks(tab: BrowserTab) -> List<(Text, Text)> {
+  var found = List<(Text, Text)>()
+  for lane, name in tab.texts(css(".lane")) {
+    club = css(".lane:nth-last-child({4 - lane}) .kick-up path:first-child")
+    if tab.count(club) > 0 { found.push((name, tab.attribute(club, "fill") else "")) }
+  }
+
+  found
+}
+
+test "the next club to be kicked up is marked at its hand's lane, and then the one after it" {
+  tab = open_bout(two_on_the_floor)
+  expect marks(tab) == [("Gold’s right", "#ff7ac3")]
+  expect tab.texts(css(".board li", showing: "next to be kicked up"))
+    == ["The pink club is on the floor below Gold’s right hand, and is next to be kicked up."]
+  expect tab.texts(css(".legend li:has(.kick-up)")) == ["next to be kicked up"]
+
+  make_move(tab, "Wait a beat")
+  expect board_color(tab, 3, 0) == "#ff7ac3"
+  expect marks(tab) == [("Gold’s left", "#b38bff")]
+}
+
+test "a replay marks each juggler's next club on every beat, in the Rules' order of colors" {
+  set_time_limit(120s)
+  code = "friend-111-13l-33l-5sr-28l-06l-46r-55l-17r-37l-w-4sr-25l-43l-59l-02r"
+  linked = Game.from_code(code) else panic("its moves should be legal")
+  tab = open_bout(code)
+  var most = 0
+  for bout in linked.bouts {
+    var expected = List<(Text, Text)>()
+    for (side, whose) in [(Side.away, "Teal’s"), (Side.home, "Gold’s")] {
+      for color in ["orange", "pink", "blue", "green", "white", "violet"] {
+        club = clubs.all.first_where(club => words.color(club) == color) else panic("it's a club's")
+        if bout.places[club] is :floor(hand) and hand.side == side {
+          expected.push(("{whose} {hand.arm.name}", colors.of_club(club)))
+          break
+        }
+      }
+    }
+
+    tab.type("Beat", "{bout.beat}")
+    expect marks(tab) == expected
+    expect tab.count(css(".board li"), showing: "next to be kicked up") == expected.size
+    most = max(most, expected.size)
+  }
+
+  expect most == 2
+}
+
+test "at every size, a mark is inside its lane, and clear of the cells where clubs are held or due" {
+  set_time_limit(120s)
+  (code, lane) = each((two_on_the_floor, 0.88), ("pip-{page_helpers.finished}", 0.43))
+  tab = open_bout(code)
+  for (width, height) in [(320, 700), (390, 800), (667, 375), (844, 390), (900, 900), (1280, 800)] {
+    tab.resize(width, height)
+    (board, mark) = (tab.bounding_box(css("#board")), tab.bounding_box(css(".lane .kick-up")))
+    expect mark.width >= 24.0 and mark.height >= 12.0
+    expect board.x <= mark.x and mark.x + mark.width <= board.x + board.width / 11.0
+    expect (middle(mark).y - board.y - lane * board.height).abs() + mark.height / 2.0
+      < 0.105 * board.height
   }
 }
