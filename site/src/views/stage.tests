@@ -1,5 +1,5 @@
-import test_tabs { css, wait }
-import ../page_helpers { open_bout, stage_color }
+import test_tabs { BoundingBox, BrowserTab, css, wait }
+import ../page_helpers { finished, hex, open_bout, stage_color }
 
 with test_tabs
 
@@ -26,4 +26,39 @@ test "a drop or a steal is shouted over the juggler who made it" {
   (code, x, color) =
     each(("friend-7-19l-28l-04r", 190.0, "#ff5d5d"), ("friend-7-19l-28l-4sr", -25.0, "#ffc247"))
   expect stage_color(open_bout(code), x, -260.0) == color
+}
+
+fn is_inside(inner: BoundingBox, outer: BoundingBox) -> Bool {
+  outer.x <= inner.x
+    and inner.x + inner.width <= outer.x + outer.width
+    and outer.y <= inner.y
+    and inner.y + inner.height <= outer.y + outer.height
+}
+
+// The burst is 136 by 64 in the ring's own coordinates, above a loser who stands at `loser_x`.
+fn expect_banner_clear_of_burst(tab: BrowserTab, loser_x: F64) {
+  (stage, banner) = (tab.bounding_box(css("#stage")), tab.bounding_box(css(".banner")))
+  scale = min(stage.width / 640.0, stage.height / 410.0)
+  (x, y) = (stage.width / 2.0 + loser_x * scale, stage.height - 284.0 * scale)
+  expect hex(tab.color_at(css("#stage"), x + 12.0 * scale, y + 17.0 * scale)) == "#ff5d5d"
+
+  burst = BoundingBox {
+    x: stage.x + x - 68.0 * scale,
+    y: stage.y + y - 32.0 * scale,
+    width: 136.0 * scale,
+    height: 64.0 * scale,
+  }
+
+  expect not banner.overlaps(burst)
+  expect is_inside(banner, stage) and is_inside(burst, stage)
+  expect not tab.overflows_horizontally(css(".banner"))
+}
+
+test "on a phone, the winner's banner and the last DROP! are both whole" {
+  tab = open_bout("pip-{finished}")
+  expect tab.texts(css(".banner strong")) == ["You win!"]
+  (width, height) = each((667, 375), (844, 390), (390, 800))
+  tab.resize(width, height)
+  wait(200ms)
+  expect_banner_clear_of_burst(tab, 190.0)
 }
