@@ -62,3 +62,18 @@ test "on a phone, the winner's banner and the last DROP! are both whole" {
   wait(200ms)
   expect_banner_clear_of_burst(tab, 190.0)
 }
+
+test "at any size, whoever wins, the banner is whole and clear of DROP!" {
+  set_time_limit(120s)
+
+  // These have the longest name that each side's banner can show.
+  (code, loser_x) =
+    each(("friend-{finished}", 190.0), ("vesper-997-14l-37r-02l-48r-55l-23r-03l-w", -190.0))
+  tab = open_bout(code)
+  for width in [320, 390, 568, 667, 844, 900, 1100, 1400] {
+    for height in [320, 375, 544, 550, 800, 1100] {
+      tab.resize(width, height)
+      expect_banner_clear_of_burst(tab, loser_x)
+    }
+  }
+}
