@@ -38,7 +38,7 @@ For each juggler with a club on the floor, the one that's next to be kicked up l
 
 ### On a small screen
 
-In a window that's wider than it's tall and at most 544 pixels high, such as a phone held sideways, the scores and the ring go beside the board, so that a duel or a replay needs no scrolling. The lobby still does. In a narrow or squarish window, the scores go above the ring, clear of the clubs.
+In a window that's wider than it's tall and at most 544 pixels high, such as a phone held sideways, the scores and the ring go beside the board, so that a duel or a replay needs no scrolling. The lobby still does. In a narrow or squarish window, the scores go above the ring, clear of the clubs. The winner's banner keeps clear of the last "DROP!" at every size, by moving toward the winner's side in a small picture.
 
 ### Where the brief was silent
 
@@ -98,6 +98,7 @@ These are only tested too:
 - That a rival who looks further ahead plays better.
 - That the animation has no jumps, and shows each club where the rules put it on every beat.
 - That every club stays whole in the ring's picture and clear of the scores, and that a higher throw goes higher.
+- That the winner's banner is whole and clear of "DROP!", in windows from 320 by 320 to 1400 by 1100.
 - That a duel and a replay fit a phone held sideways, at 667 by 375, 844 by 390 and 932 by 430.
 - That the page puts the proved words and marks on the right cell, slot, wait or hint, however the keys and the pointer are mixed, and that Enter and Space play the move that the line names.
 - That a held key takes back only once.

@@ -47,6 +47,7 @@ canvas { position: absolute; inset: 0; width: 100%; height: 100% }
 }
 
 .stage { position: relative; flex: 1; min-height: 12rem }
+.captions { position: absolute; inset: 0; container-type: size }
 .table { background: var(--panel); border-radius: 0 0 1rem 1rem; outline: none }
 
 .commentary {
@@ -115,9 +116,11 @@ canvas { position: absolute; inset: 0; width: 100%; height: 100% }
 .desk button:not(.primary, .ghost) { background: #ffffff12 }
 .desk .choices [aria-pressed="true"] { border-color: var(--cream); background: #ffffff24 }
 
+/* In scene.stet's units, DROP! begins 252 above the picture's foot, and 122 from its middle. */
 .banner {
+  --unit: min(100cqw / 640, 100cqh / 410);
   position: absolute;
-  bottom: 22%;
+  bottom: min(22%, 250 * var(--unit) - 5.5em);
   left: 50%;
   translate: -50%;
   padding: 0.6em 1.4em;
@@ -151,7 +154,6 @@ canvas { position: absolute; inset: 0; width: 100%; height: 100% }
   .turn .prompt { flex: 1; min-height: 0; font-size: 0.85rem }
   .choices { max-width: none }
   .choices button { padding-inline: 0.5rem; font-size: 0.8rem }
-  .banner { top: 4%; bottom: auto }
   .stamp { top: 0.5rem; bottom: auto }
 }
 
@@ -184,6 +186,20 @@ canvas { position: absolute; inset: 0; width: 100%; height: 100% }
   .turn .prompt { flex: 1 }
   .choices { gap: 0.25rem; max-width: none }
   .choices button { gap: 0.35em; padding-inline: 0.5em; font-size: min(0.8rem, 1.65vw) }
-  .banner { top: 4%; bottom: auto; width: max-content }
   .stamp { top: 0.5rem; bottom: auto }
+}
+
+/* In a small picture the banner is level with DROP!, so it gives way toward the winner's side. */
+@media (max-width: 56rem), (orientation: landscape) and (max-height: 34rem) {
+  .banner {
+    --reach: calc(116 * var(--unit));
+    top: 4%;
+    bottom: auto;
+    width: max-content;
+    max-width: calc(49% + var(--reach));
+    padding-inline: 1em;
+  }
+
+  .banner.away-lost { translate: min(-50%, var(--reach) - 100%) }
+  .banner.home-lost { translate: max(-50%, -1 * var(--reach)) }
 }

@@ -22,6 +22,6 @@ pub view Stage(children: view()) {
 
   <div class="stage">
     <canvas id="stage" role="img" aria-label="Two jugglers passing clubs in a ring"></canvas>
-    children()
+    <div class="captions">children()</div>
   </div>
 }
