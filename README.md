@@ -73,7 +73,7 @@ These are proved for every bout and every legal move, short of a count so large 
 - A game's code, which is what a link or a save holds, reads back as that very game.
 - Reading a code always ends, however damaged it is, and only a beat that overflowed could make it panic.
 
-**The board's warnings** (honesty.stet)
+**The board's warnings and marks** (honesty.stet, clubs.stet)
 
 - **A move is said to win just when it ends the bout in the mover's favor,** and such a move is never rated as risky. Any other move is warned of a drop just when one is forecast.
 - **The number of clubs that a move is said to make due in a hand is the number that are due there once it's made.** It's given for every pass onto another landing, unless there's a win or a drop to tell of. With the same exceptions, a double booking is warned of just when you throw onto a landing of your own.
