@@ -27,7 +27,7 @@ test "a drop is marked against the juggler who made it, and the board is told in
     "The pink club is due in Teal’s left hand in 6 beats.",
     "The blue club is due in Teal’s left hand in 6 beats.",
     "The green club is in Teal’s right hand.",
-    "The white club is on the floor below Teal’s right hand.",
+    "The white club is on the floor below Teal’s right hand, and is next to be kicked up.",
     "The violet club is due in Gold’s left hand in 1 beat.",
   ]
 }
