@@ -36,9 +36,29 @@ Each lane is named for its hand, by just L or R on a board under 1,100 pixels wi
 
 For each juggler with a club on the floor, the one that's next to be kicked up lies under the name of the lane that it would fill, with an arrow. It's picked from the clubs that are on the floor at the beat on show, whether or not a kick-up is due, so a later drop can take its place. It shows in a duel and a replay, at every size. The key explains it, and a screen reader is told along with where that club is.
 
+### The review
+
+Every finished bout has a review, old links and saves included. It has an entry for each beat on which either juggler dropped, in order.
+
+- An entry's **goal** is to get through that beat with fewer drops in all than the juggler then had, and fewer than three. Winning earlier, while still under that number, meets it too.
+- A move **saves** if its juggler can then be sure of the goal, whatever legal moves the rival makes.
+- The **slip** is the latest of that juggler's four beats before the drop on which a saving move existed. Without one, there was no sure way out in the eight beats before. Entries may share a slip.
+
+**Show me** pauses the replay at the slip, or at the drop if there's none. At a slip, the line names the move that was made and one that saves, always the same one, and the board labels both until the replay moves on. The replay's slider has a mark for every drop and slip, and its key explains them.
+
+### Trying again
+
+A person's slip offers **Try again**, and the computer's doesn't. A try starts at the slip's beat, with the same rival and its goal on show. It stops as soon as the goal is met or missed, and starts no replay.
+
+- On the trying juggler's beats, the hint is a saving move whenever there is one, and it still takes a win on the next beat. If nothing saves any more, it says so and gives a duel's hint.
+- Take back works even once the try has stopped, but never goes before the slip.
+- **Back to the review** returns to the finished bout, paused at the slip, with its review open.
+- Nothing in a try changes the finished bout, the save or the address, so a reload ends it.
+- Once it has stopped, **Play on** makes it an ordinary duel, unless the bout is over. Like a linked bout, that replaces the saved one at your next move, and any link stays in the address until it's saved.
+
 ### On a small screen
 
-In a window that's wider than it's tall and at most 544 pixels high, such as a phone held sideways, the scores and the ring go beside the board, so that a duel or a replay needs no scrolling. The lobby still does. In a narrow or squarish window, the scores go above the ring, clear of the clubs. The winner's banner keeps clear of the last "DROP!" at every size, by moving toward the winner's side in a small picture.
+In a window that's wider than it's tall and at most 544 pixels high, such as a phone held sideways, the scores and the ring go beside the board, so that a duel, a replay or a try needs no scrolling. The lobby still does, and the review may. In a narrow or squarish window, the scores go above the ring, clear of the clubs. The winner's banner keeps clear of the last "DROP!" at every size, by moving toward the winner's side in a small picture.
 
 ### Where the brief was silent
 
