@@ -79,7 +79,7 @@ pub proof fn the_forecast_comes_true(bout: Bout, move: Move, reply: Move) {
   a_reply_adds_no_drops(next, reply)
 }
 
-proof fn the_beat_between_adds_no_drops(bout: Bout, move: Move) {
+pub proof fn the_beat_between_adds_no_drops(bout: Bout, move: Move) {
   require has_beats_left(bout, 11) and bout.allows(move)
 
   spec beat = bout.beat + 2

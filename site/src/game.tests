@@ -1,4 +1,4 @@
-import ./helpers { played }
+import ./helpers { linked, played }
 
 test "a game is read back from its code" (rival: Rival, seed: u32, picks: List<u8>) {
   game = played(rival, seed, picks)
@@ -29,8 +29,6 @@ test "the computer moves only on its own beat, and never for a friend" {
   expect played(:pip, 7, [0]).computer_move() is not none
   expect played(:friend, 7, [0]).computer_move() is none
 }
-
-fn linked(code: Str) -> Game { Game.from_code(code) else panic("its moves should be legal") }
 
 test "a wait that wins is chosen over a steal that's as safe, but would spare the rival" {
   home_to_win = linked("friend-63-05r-22r-18r-5sl")

@@ -1,6 +1,8 @@
+import ./bout { Bout }
 import ./clubs { Flight, Place }
 import ./game { Game, Rival }
-import ./hands { Hand }
+import ./goal { Goal }
+import ./hands { Hand, Side }
 import ./outlook
 import ./rack { Height }
 
@@ -22,4 +24,21 @@ pub fn played(rival: Rival, seed: u32, picks: [u8]) -> Game {
   }
 
   game
+}
+
+pub fn linked(code: Str) -> Game { Game.from_code(code) else panic("its moves should be legal") }
+
+// A slow model of the search, which plays every line to its end.
+pub fn is_sure_by_trying_everything(bout: Bout, goal: Goal) -> Bool {
+  side: Side = if goal.beat % 2 == 1 { :home } else { :away }
+  if bout.beat == goal.beat or bout.is_over() {
+    return bout.juggler(side).drops <= goal.allowed_drops
+  }
+
+  moves = outlook.legal_moves(bout)
+  if bout.mover() == side {
+    moves.any(move => is_sure_by_trying_everything(bout.after(move), goal))
+  } else {
+    moves.all(move => is_sure_by_trying_everything(bout.after(move), goal))
+  }
 }
