@@ -42,3 +42,17 @@ pub fn is_sure_by_trying_everything(bout: Bout, goal: Goal) -> Bool {
     moves.all(move => is_sure_by_trying_everything(bout.after(move), goal))
   }
 }
+
+// The bouts of the cases for the review and its tries. Bout A has a slip of each juggler's.
+pub const bout_a = "marlo-3308-03l-34l-14l-25r-1sr-43l-56l-4sr-17l-36r-25r-5sl-w-58l-w"
+pub const double_drop = "marlo-1669-07l-39l-18l-27l-55r-48r-0sr-5sl-04l-53l-0sr-4sl"
+
+pub const four_entries =
+  "vesper-84-05l-36r-13r-27r-0sr-45r-06l-33r-59r-12l-22r-2sr-05r-29r-34r-18l-3sl-55r-36r-03r-2sl-w"
+
+pub const saved_by_a_steal = "marlo-55-03l-39r-16l-44l-57l-27r-1sr-45r-3sl-03r-19l-56r-28l-w-35l-5sl-5sl-3sr-56r-37l-24r-19r-5sl-5sl"
+
+pub const saved_by_a_wait =
+  "marlo-635-13r-33l-5sr-26l-06l-47l-54r-18l-39r-25l-05l-4sr-57r-44l-23r-16r-4sr"
+
+pub const shared_slip = "friend-8-13r-22l-07r-24r-55r-37l-w-29l-w"
