@@ -5,11 +5,13 @@ import ./aiming
 import ./commands
 import ./commentary
 import ./game { Game }
+import ./reviewing
 import ./session
 import ./sound
 import ./views/help { Help, Legend }
 import ./views/lobby { Lobby }
 import ./views/replay { Outcome, Replay }
+import ./views/review { Review }
 import ./views/score { Score }
 import ./views/stage { Stage }
 import ./views/turn { Turn }
@@ -36,6 +38,7 @@ view Page() {
       }
     </div>
     if session.is_contested { <Legend/> }
+    if reviewing.is_open and session.finished is some(finished) { <Review game={finished}/> }
     if @shows_help { <Help on.close={@shows_help = false}/> }
     <toasts.ToastList/>
   </main>

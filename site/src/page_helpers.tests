@@ -18,6 +18,14 @@ pub fn open_slowly(address: Str) -> BrowserTab {
   tab
 }
 
+pub fn open_review(code: Str) -> BrowserTab {
+  tab = open_bout(code)
+  tab.click("Review")
+  tab
+}
+
+pub fn entry_parts(tab: BrowserTab, tag: Str) -> List<Text> { tab.texts(css(".review li {tag}")) }
+
 pub fn make_move(tab: BrowserTab, target: Str) {
   tab.click(target)
   wait(1200ms)

@@ -34,6 +34,7 @@ pub live bout = @game.bouts[@beat - 1]
 pub live has_caught_up = @beat == @game.bouts.size
 
 pub live is_contested = @mode == :duel and not @bout.is_over()
+pub live finished: Game? = if @mode != :lobby and @game.latest().is_over() { @game } else { none }
 pub live is_running = not @has_caught_up and not @is_paused
 
 pub live awaits_person =

@@ -1,9 +1,11 @@
 // What the page says about a game.
 import ./bout { Bout, Move }
 import ./clubs { Club }
-import ./game { Rival }
+import ./game { Game, Rival }
+import ./goal { Goal }
 import ./hands { Hand, Side }
 import ./outlook
+import ./review { Entry }
 
 pub table color(club: Club) -> Str {
   0    => "orange"
@@ -61,4 +63,34 @@ pub fn remark(bout: Bout, move: Move) -> Text {
 
 pub fn winner_line(rival: Rival, winner: Side) -> Text {
   if rival != :friend and winner == :home { "You win!" } else { "{name(rival, winner)} wins!" }
+}
+
+// A move as a thing that's done, such as "pink as a 4 to your left hand".
+pub fn deed(rival: Rival, bout: Bout, move: Move) -> Text {
+  (club, flight) = bout.flight_of(move) else return "waiting"
+  if move is :steal(_, _) { return "stealing {color(club)} with {hand_name(rival, flight.to)}" }
+
+  "{color(club)} as {with_article(flight.height)} to {hand_name(rival, flight.to)}"
+}
+
+pub fn drop_line(rival: Rival, entry: Entry) -> Text {
+  fallen = entry.fallen.map(color).join(" and ")
+  "Beat {entry.goal.beat}: {name(rival, entry.goal.side())} dropped {fallen}."
+}
+
+pub fn slip_line(game: Game, entry: Entry) -> Text {
+  slip = entry.slip else return "There was no sure way out in the eight beats before."
+  made = deed(game.rival, game.bouts[slip.beat - 1], game.moves[slip.beat - 1])
+  "The slip was {made}, on beat {slip.beat}."
+}
+
+pub fn goal_line(rival: Rival, goal: Goal) -> Text {
+  owner = if name(rival, goal.side()) == "You" { "Your" } else { whose(rival, goal.side()) }
+  limit = match goal.allowed_drops {
+    0 => "without a drop"
+    1 => "with at most one drop in all"
+    else => "with at most two drops in all"
+  }
+
+  "{owner} goal: get through beat {goal.beat} {limit}."
 }

@@ -3,6 +3,7 @@ import browser
 import icons { Icon }
 import widgets/toasts
 import ../hands { side_on }
+import ../reviewing
 import ../session { Tempo }
 import ../words
 
@@ -30,6 +31,7 @@ pub view Replay() {
       </select>
     </div>
     <div class="row">
+      <button aria-haspopup="dialog" on.click={reviewing.open()}>"Review"</button>
       <button on.click={await copy_link()}>"Copy link"</button>
       <button class="primary" on.click={session.start(session.game.rival)}>"Rematch"</button>
     </div>
