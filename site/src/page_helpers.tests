@@ -26,6 +26,11 @@ pub fn open_review(code: Str) -> BrowserTab {
 
 pub fn entry_parts(tab: BrowserTab, tag: Str) -> List<Text> { tab.texts(css(".review li {tag}")) }
 
+// Entries count from 1.
+pub fn click_in_entry(tab: BrowserTab, position: Int, button: Str) {
+  tab.click(css(".review li:nth-child({position}) button", text: button))
+}
+
 pub fn make_move(tab: BrowserTab, target: Str) {
   tab.click(target)
   wait(1200ms)

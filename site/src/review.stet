@@ -17,6 +17,8 @@ pub data Slip { beat: Size, saving: Move }
 // The clubs that fell on the goal's beat.
 pub data Entry { goal: Goal, fallen: List<Club>, slip: Slip? }
 
+pub fn Entry.beat_to_show(self) -> Int { @slip?.beat else @goal.beat }
+
 pub fn entries(game: Game) -> List<Entry> {
   claim terminates
   claim result.map(entry => Int(entry.goal.beat))

@@ -7,15 +7,29 @@ import ./session
 pub var entries: List<Entry>? = none
 pub var is_open = false
 
+var shown: Entry? = none
+
+// The entry that Show me was pressed for, while the replay is paused on its beat.
+pub live lesson: Entry? = if @shown is some(entry) and session.is_paused_on(entry.beat_to_show()) { entry } else { none }
+
 pub fn open() { @is_open = true }
 
 pub fn close() { @is_open = false }
+
+// The focus goes to the line that explains it, so that a screen reader reads that out.
+pub fn show(entry: Entry) {
+  close()
+  session.seek(entry.beat_to_show())
+  @shown = entry
+  Window.focus("replay-line")
+}
 
 // The search runs in a worker, so that the replay doesn't stall. If none loads, it runs here.
 task work_out_entries {
   restart on session.finished
 
   @entries = none
+  @shown = none
   game = session.finished else return
   @entries = await worker.run(() => review.entries(game)) else review.entries(game)
 }

@@ -118,6 +118,10 @@ pub fn seek(new_beat: Int) {
   @is_paused = true
 }
 
+pub fn is_paused_on(wanted: Int) -> Bool {
+  @mode == :replay and @is_paused and @clock == F64(wanted)
+}
+
 pub fn set_tempo(choice: Tempo) { @tempo = choice }
 
 task run_clock {

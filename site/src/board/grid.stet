@@ -1,7 +1,7 @@
 // Where things go on the timeline, as shares of its width and height. The canvas and the buttons
 // that lie over it both use this, so they line up at any size.
 import ../clubs { Club, Places }
-import ../hands { Hand }
+import ../hands { Hand, Side }
 import ../point { Point }
 
 // One column has the names, one is for now, and nine are for the coming beats.
@@ -17,6 +17,10 @@ pub fn cell(hand: Hand, beats_ahead: F64) -> Point {
   top = ruler_height
     + (if hand.side == :home { 2.0 * lane_height + gap_between_sides } else { 0.0 })
   Point(column_x(beats_ahead), top + lane_height * (F64(Int(hand.arm)) + 0.5))
+}
+
+pub fn between_hands(side: Side) -> Point {
+  cell(Hand { side, arm: :left }, 0.0).toward(cell(Hand { side, arm: :right }, 0.0), 0.5)
 }
 
 // Clubs that are due in one cell stand side by side in it. A club on the floor isn't on the board.

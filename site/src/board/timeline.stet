@@ -29,7 +29,7 @@ pub fn draw(sheet: Sheet, game: Game, time: F64) {
   }
 }
 
-pub fn draw_preview(sheet: Sheet, bout: Bout, move: Move) {
+pub fn draw_preview(sheet: Sheet, bout: Bout, move: Move, is_solid: Bool = false) {
   (club, flight) = bout.flight_of(move) else return
   start = grid.token(bout.places, club, bout.beat) else return
   end = grid.token(bout.booked(move), club, bout.beat) else return
@@ -39,7 +39,12 @@ pub fn draw_preview(sheet: Sheet, bout: Bout, move: Move) {
     arc(sheet, flight, F64(bout.beat), end)
   }
 
-  ink.dotted_line(sheet.pen, path, 3.5, colors.of_club(club))
+  if is_solid {
+    ink.line(sheet.pen, path, 3.5, colors.of_club(club))
+  } else {
+    ink.dotted_line(sheet.pen, path, 3.5, colors.of_club(club))
+  }
+
   sheet.pen.global_alpha = 0.65
   draw_token(sheet, club, end)
   sheet.pen.global_alpha = 1

@@ -9,9 +9,11 @@ import ../clubs
 import ../commentary
 import ../ink
 import ../outlook
+import ../reviewing
 import ../session
 import ../words
 import ./labels { Labels }
+import ./lesson { SlipFrames }
 import ./move_button { MoveButton }
 
 pub view Board() {
@@ -20,18 +22,23 @@ pub view Board() {
   task measure { await page.watch_rect("#board", rect => @size = rect) }
 
   task paint {
-    restart on session.clock, session.game, aiming.preview, @size
+    restart on session.clock, session.game, aiming.preview, reviewing.lesson, @size
 
     if @size is none { return }
     canvas = document.element("canvas#board")
     sheet = ink.fresh_sheet(canvas) else return
     timeline.draw(sheet, session.game, session.clock)
     if aiming.preview is some(move) { timeline.draw_preview(sheet, session.bout, move) }
+    if reviewing.lesson?.slip is some(slip) {
+      timeline.draw_preview(sheet, session.bout, session.game.moves[slip.beat - 1])
+      timeline.draw_preview(sheet, session.bout, slip.saving, is_solid: true)
+    }
   }
 
   <div class="board">
     <canvas id="board" role="img" aria-label="The next nine beats"></canvas>
     if @size is some(size) { <Labels board_width={size.width}/> }
+    if reviewing.lesson?.slip is some(slip) { <SlipFrames slip={slip}/> }
     <ul class="sr-only">
       for club in clubs.all {
         <li>{commentary.whereabouts(session.game.rival, session.bout, club)}</li>

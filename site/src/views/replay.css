@@ -1,3 +1,4 @@
+#replay-line { outline: none }
 .transport { display: flex; flex: 2 1 18rem; align-items: center; gap: 0.75rem }
 .transport input { flex: 1; min-width: 0 }
 .transport select { width: auto }
@@ -25,6 +26,7 @@
 
 /* On a phone held sideways, a long bout mustn't push the ring out of the window. */
 @media (orientation: landscape) and (max-height: 34rem) {
+  #replay-line { flex-basis: 100% }
   .transport { flex-basis: 15rem; gap: 0.5rem }
   .notation { max-height: 2lh; overflow-y: auto }
 }

@@ -6,10 +6,13 @@ import ../hands { side_on }
 import ../reviewing
 import ../session { Tempo }
 import ../words
+import ./lesson { Lesson }
 
 pub view Replay() {
   <div class="desk">
-    <p class="prompt"><Outcome/></p>
+    <p class="prompt" id="replay-line" tabindex="-1">
+      if reviewing.lesson is some(entry) { <Lesson entry={entry}/> } else { <Outcome/> }
+    </p>
     <div class="transport">
       <button
         class="icon"

@@ -27,11 +27,16 @@ pub view Review(game: Game) {
 }
 
 view Item(game: Game, entry: Entry) {
+  heading: HtmlName = "drop-{entry.goal.beat}"
+
   <li class={entry.goal.side().name}>
     <div>
-      <h3>{words.drop_line(game.rival, entry)}</h3>
+      <h3 id={heading}>{words.drop_line(game.rival, entry)}</h3>
       <p>{words.slip_line(game, entry)}</p>
       <small>{words.goal_line(game.rival, entry.goal)}</small>
+    </div>
+    <div class="row">
+      <button aria-describedby={heading} on.click={reviewing.show(entry)}>"Show me"</button>
     </div>
   </li>
 }
