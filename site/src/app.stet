@@ -37,7 +37,7 @@ view Page() {
         if session.is_contested { <Turn/> } else { <Replay/> }
       }
     </div>
-    if session.is_contested { <Legend/> }
+    if session.mode != :lobby { <Legend/> }
     if reviewing.is_open and session.finished is some(finished) { <Review game={finished}/> }
     if @shows_help { <Help on.close={@shows_help = false}/> }
     <toasts.ToastList/>

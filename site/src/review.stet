@@ -57,6 +57,13 @@ fn find_slip(game: Game, goal: Goal) -> Slip? {
   none
 }
 
+// In order, and just once if entries share a slip.
+pub fn slip_beats(all: [Entry]) -> List<Size> {
+  var beats = all.filter_map(entry => entry.slip?.beat).sorted()
+  beats.dedup()
+  beats
+}
+
 spec fn has_a_drop(game: Game, beat: Int) -> Bool {
   2 <= beat <= game.bouts.size and any side: Side {
     game.bouts[beat - 1].juggler(side).drops > game.bouts[beat - 2].juggler(side).drops

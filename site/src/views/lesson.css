@@ -1,3 +1,4 @@
+.drop { --mark: var(--alarm) }
 .slip { --mark: #ff9d4d }
 .saving { --mark: #a4e84f }
 .sign { color: var(--mark); font-weight: bold }

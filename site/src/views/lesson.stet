@@ -6,6 +6,7 @@ import ../session
 import ../words
 
 pub table Mark | sign: Str {
+  drop         | "✕"
   slip         | "◆"
   saving       | "✓"
 }

@@ -1,6 +1,8 @@
-#replay-line { outline: none }
+/* There's room for two lines, so that the slider stays put when it leaves a slip. */
+#replay-line { align-content: center; min-height: 2lh; outline: none }
 .transport { display: flex; flex: 2 1 18rem; align-items: center; gap: 0.75rem }
-.transport input { flex: 1; min-width: 0 }
+.track { position: relative; display: flex; flex: 1; min-width: 0 }
+.track input { flex: 1; min-width: 0; margin: 0 }
 .transport select { width: auto }
 
 .notation {
@@ -24,9 +26,13 @@
 
 .notation .current { background: var(--side); color: var(--night) }
 
+@media (max-width: 56rem) {
+  #replay-line { font-size: 0.85rem }
+}
+
 /* On a phone held sideways, a long bout mustn't push the ring out of the window. */
 @media (orientation: landscape) and (max-height: 34rem) {
-  #replay-line { flex-basis: 100% }
+  #replay-line { flex-basis: 100%; min-height: 0 }
   .transport { flex-basis: 15rem; gap: 0.5rem }
   .notation { max-height: 2lh; overflow-y: auto }
 }

@@ -7,6 +7,7 @@ import ../reviewing
 import ../session { Tempo }
 import ../words
 import ./lesson { Lesson }
+import ./marks { Marks }
 
 pub view Replay() {
   <div class="desk">
@@ -21,14 +22,17 @@ pub view Replay() {
       >
         <Icon name={if session.is_running { icons.pause } else { icons.play }}/>
       </button>
-      <input
-        type="range"
-        aria-label="Beat"
-        min="1"
-        max={session.game.bouts.size}
-        value={session.beat}
-        on.input={session.seek(value)}
-      />
+      <div class="track">
+        <input
+          type="range"
+          aria-label="Beat"
+          min="1"
+          max={session.game.bouts.size}
+          value={session.beat}
+          on.input={session.seek(value)}
+        />
+        if reviewing.entries is some(entries) { <Marks entries={entries}/> }
+      </div>
       <select aria-label="Tempo" value={session.tempo} on.change={session.set_tempo(value)}>
         for tempo in Tempo.all { <option value={tempo.name}>{tempo.label}</option> }
       </select>
