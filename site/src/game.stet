@@ -136,6 +136,14 @@ pub fn Game.take_back(edit self) {
   }
 }
 
+// The game as it was after its first `count` moves.
+pub fn Game.cut_short(self, count: Int) -> Game {
+  require 0 <= count <= @moves.size
+  claim result.rival == @rival and result.seed == @seed and result.moves == @moves[..count]
+
+  Game { rival: @rival, seed: @seed, moves: @moves[..count], bouts: @bouts[..=count] }
+}
+
 // A code such as "pip-7-05l-3sr-w" has the rival, the seed and each move.
 pub fn Game.code(self) -> Text {
   claim spells(result, self)
