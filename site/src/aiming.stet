@@ -9,6 +9,7 @@ var chosen_club: Club? = none
 var pointed_move: Move? = none
 var focused_move: Move? = none
 pub var hint: Move? = none
+pub var is_hopeless = false
 
 pub live moves = if session.awaits_person {
   outlook.legal_moves(session.bout)
@@ -37,6 +38,7 @@ pub fn choose(choice: Club?) {
   @chosen_club = choice
   @pointed_move = none
   @hint = none
+  @is_hopeless = false
 
   // A slot that's removed gets no blur.
   if @focused_move is some(move) and not has_button(move) { lose_focus() }
@@ -74,10 +76,11 @@ fn go_to(move: Move) {
 
 pub fn show_hint() {
   if not session.awaits_person { return }
-  move = session.game.hint() else return
-  choose(move.club())
-  @hint = move
-  go_to(move)
+  given = session.hint() else return
+  choose(given.move.club())
+  @hint = given.move
+  @is_hopeless = given.is_hopeless
+  go_to(given.move)
 }
 
 pub fn step_slot(step: Int) {

@@ -14,6 +14,7 @@ import ./views/replay { Outcome, Replay }
 import ./views/review { Review }
 import ./views/score { Score }
 import ./views/stage { Stage }
+import ./views/trying { Trying }
 import ./views/turn { Turn }
 
 // Short of reading a link or a save, nothing on the page can choose the computer's move for it.
@@ -34,7 +35,13 @@ view Page() {
       } else {
         <Commentary/>
         <Board/>
-        if session.is_contested { <Turn/> } else { <Replay/> }
+        if session.practice is some(practice) {
+          <Trying entry={practice.entry}/>
+        } else if session.is_contested {
+          <Turn/>
+        } else {
+          <Replay/>
+        }
       }
     </div>
     if session.mode != :lobby { <Legend/> }
@@ -71,7 +78,7 @@ view Tools() {
     <Tool label="Hint" disabled={not session.awaits_person} on.click={aiming.show_hint()}>
       <Icon name={icons.lightbulb}/>
     </Tool>
-    <Tool label="Take back" disabled={session.game.moves.is_empty()} on.click={session.take_back()}>
+    <Tool label="Take back" disabled={not session.can_take_back} on.click={session.take_back()}>
       <Icon name={icons.undo_2}/>
     </Tool>
     <Tool label="New bout" on.click={session.open_lobby()}><Icon name={icons.tent}/></Tool>

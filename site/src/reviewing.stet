@@ -14,14 +14,29 @@ pub live lesson: Entry? = if @shown is some(entry) and session.is_paused_on(entr
 
 pub fn open() { @is_open = true }
 
-pub fn close() { @is_open = false }
+// The button that opened the review may have been a try's, and have gone.
+pub fn close() {
+  @is_open = false
+  Window.focus("open-review")
+}
 
 // The focus goes to the line that explains it, so that a screen reader reads that out.
 pub fn show(entry: Entry) {
-  close()
+  @is_open = false
   session.seek(entry.beat_to_show())
   @shown = entry
   Window.focus("replay-line")
+}
+
+pub fn try_again(entry: Entry) {
+  @is_open = false
+  session.start_try(entry)
+  Window.focus("goal")
+}
+
+pub fn come_back() {
+  session.leave_try()
+  open()
 }
 
 // The search runs in a worker, so that the replay doesn't stall. If none loads, it runs here.

@@ -4,6 +4,8 @@ import storage
 import widgets/toasts
 import ./bout { Move }
 import ./game { Game, Rival, play_exhibition }
+import ./practice { Hint, Practice }
+import ./review { Entry }
 
 const duel_beat_seconds = 0.7
 const thinking_time = 450ms
@@ -24,7 +26,10 @@ pub var mode = Mode.lobby
 pub var tempo = Tempo.steady
 var is_paused = false
 
-pub var game = exhibition
+// A try is shown in place of the real game, which is the only one that's ever saved.
+var real_game = exhibition
+pub var practice: Practice? = none
+pub live game = if @practice is some(practice) { practice.game } else { @real_game }
 
 // The time that's on show, in beats. It trails the game while a move plays out.
 pub var clock = 1.0
@@ -33,12 +38,25 @@ pub live beat = @clock.floor().to_int_clamped(1, @game.bouts.size)
 pub live bout = @game.bouts[@beat - 1]
 pub live has_caught_up = @beat == @game.bouts.size
 
-pub live is_contested = @mode == :duel and not @bout.is_over()
-pub live finished: Game? = if @mode != :lobby and @game.latest().is_over() { @game } else { none }
+pub live is_contested = @practice is not none or (@mode == :duel and not @bout.is_over())
+
+pub live has_try_stopped =
+  @practice is some(practice) and practice.entry.goal.standing(@bout) != :open
+
+pub live finished: Game? = if @mode != :lobby and @real_game.latest().is_over() {
+  @real_game
+} else {
+  none
+}
+
 pub live is_running = not @has_caught_up and not @is_paused
 
-pub live awaits_person =
-  @has_caught_up and not @bout.is_over() and not @game.is_computer(@bout.mover())
+pub live awaits_person = @has_caught_up
+  and not @bout.is_over()
+  and not @has_try_stopped
+  and not @game.is_computer(@bout.mover())
+
+pub live can_take_back = @game.moves.size > (@practice?.kept else 0)
 
 live saved_code = storage.slot("bout", "")
 pub live saved_game = Game.from_code(@saved_code.value)
@@ -46,7 +64,7 @@ pub live saved_game = Game.from_code(@saved_code.value)
 fn new_seed() -> u32 { u32(Random.below(1_000_000)) }
 
 pub fn start(rival: Rival) {
-  @game = Game(rival, new_seed())
+  set_game(Game(rival, new_seed()))
   show(:duel, 1)
   leave_link()
 }
@@ -57,7 +75,7 @@ pub fn open_lobby() {
 }
 
 fn show_exhibition() {
-  @game = exhibition
+  set_game(exhibition)
   show(:lobby, 1)
   @is_paused = Window.matches_media("(prefers-reduced-motion: reduce)")
 }
@@ -73,7 +91,12 @@ task open_first_screen {
 
 pub fn resume(take earlier: Game) {
   show(:duel, earlier.bouts.size)
-  @game = earlier
+  set_game(earlier)
+}
+
+fn set_game(take new_game: Game) {
+  @real_game = new_game
+  @practice = none
 }
 
 fn show(new_mode: Mode, new_beat: Int) {
@@ -84,22 +107,55 @@ fn show(new_mode: Mode, new_beat: Int) {
 
 // A person's own move is all that can replace one saved bout with another.
 pub fn play(move: Move) {
-  if not @awaits_person or not @game.play_for_person(move) { return }
-  @saved_code.set(@game.code())
-  leave_link()
+  if not @awaits_person { return }
+  if edit @practice is some(practice) {
+    practice.play_for_person(move)
+  } else if @real_game.play_for_person(move) {
+    @saved_code.set(@real_game.code())
+    leave_link()
+  }
+}
+
+fn play_for_computer() {
+  if edit @practice is some(practice) {
+    practice.play_for_computer()
+  } else {
+    earlier = @real_game.code()
+    if @real_game.play_for_computer() { update_save(earlier) }
+  }
 }
 
 pub fn take_back() {
-  if @game.moves.is_empty() { return }
-  earlier = @game.code()
-  @game.take_back()
+  if not @can_take_back { return }
+  if edit @practice is some(practice) {
+    practice.take_back()
+  } else {
+    earlier = @real_game.code()
+    @real_game.take_back()
+    update_save(earlier)
+  }
+
   show(:duel, @game.bouts.size)
-  update_save(earlier)
 }
+
+pub fn hint() -> Hint? {
+  if @practice is some(practice) { practice.hint() } else { Hint { move: try @game.hint() } }
+}
+
+pub fn start_try(entry: Entry) {
+  @practice = Practice(@real_game, entry)
+  show(:duel, entry.beat_to_show())
+}
+
+pub fn leave_try() {
+  if @practice.take() is some(left) { seek(left.entry.beat_to_show()) }
+}
+
+pub fn play_on() { set_game(@game) }
 
 // Saves a change to the game whose code was `earlier`, unless that would lose some other bout.
 fn update_save(earlier: Str) {
-  latest = @game.code()
+  latest = @real_game.code()
   @saved_code.change(it => if it == earlier or it.is_empty() { it = latest })
   if @saved_code.value == latest { leave_link() }
 }
@@ -143,12 +199,11 @@ task answer {
   run while @mode == :duel and @has_caught_up and @game.is_computer(@bout.mover())
 
   await sleep(if @game.fallen_on(@beat).is_empty() { thinking_time } else { sulking_time })
-  earlier = @game.code()
-  if @game.play_for_computer() { update_save(earlier) }
+  play_for_computer()
 }
 
 task replay_when_over {
-  run while @mode == :duel and @bout.is_over()
+  run while @mode == :duel and not @is_contested
 
   await sleep(applause_time)
   show(:replay, 1)

@@ -38,7 +38,7 @@ pub view Replay() {
       </select>
     </div>
     <div class="row">
-      <button aria-haspopup="dialog" on.click={reviewing.open()}>"Review"</button>
+      <button id="open-review" aria-haspopup="dialog" on.click={reviewing.open()}>"Review"</button>
       <button on.click={await copy_link()}>"Copy link"</button>
       <button class="primary" on.click={session.start(session.game.rival)}>"Rematch"</button>
     </div>

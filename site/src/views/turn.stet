@@ -8,7 +8,12 @@ import ./move_button { MoveButton }
 
 pub view Turn() {
   <div class="desk turn">
-    <p class="prompt"><Prompt/></p>
+    <p class="prompt">
+      <strong role="status">
+        if aiming.is_hopeless { "Nothing saves any more. " }
+      </strong>
+      <Prompt/>
+    </p>
     <div class="row choices">
       // This row may scroll. The wait comes first, since the clubs can be picked on the board too.
       if aiming.moves.has(:wait) {

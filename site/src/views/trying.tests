@@ -1,0 +1,145 @@
+import test_tabs { BrowserTab, css, wait }
+import ../helpers { bout_a, double_drop, shared_slip }
+import ../page_helpers { click_in_entry, entry_parts, make_move, open_review, prompt, saved_game }
+
+with test_tabs
+
+const other_save = "friend-7-05l"
+
+fn start_try(code: Str, position: Int) -> BrowserTab {
+  tab = open_review(code)
+  tab.store(:local, "bout", "\"{other_save}\"")
+  click_in_entry(tab, position, "Try again")
+  tab
+}
+
+// Picks a club and a slot, and waits for the computer's reply to play out. The pointer moves off
+// the board, where it would take over the line.
+fn play(tab: BrowserTab, club: Str, slot: Str) {
+  tab.click(club)
+  tab.click(slot)
+  tab.hover(css("h1"))
+  wait(4s)
+}
+
+fn goal(tab: BrowserTab) -> Text { tab.texts(css("#goal strong")).join("") }
+
+fn save_bout_a(tab: BrowserTab) {
+  play(tab, "Throw pink", "Throw a 7 to Marlo’s left hand")
+  play(tab, "Throw violet", "Throw a 5 to Marlo’s left hand")
+  tab.click("Wait a beat")
+  wait(4s)
+}
+
+test "Try again is offered for a person's slips, and not for the computer's" {
+  tab = open_review(bout_a)
+  expect entry_parts(tab, ".row") == ["Show me", "Show me Try again", "Show me"]
+  expect entry_parts(open_review(shared_slip), ".row") == ["Show me Try again", "Show me Try again"]
+  expect entry_parts(open_review(shared_slip.replace("friend", "pip")), ".row")
+    == ["Show me", "Show me"]
+}
+
+test "a try that meets its goal stops, and nothing is saved until a move after Play on" {
+  tab = start_try(bout_a, 2)
+  expect goal(tab) == "Your goal: get through beat 9 without a drop."
+  expect tab.has_text(css("#goal"), "It’s beat 3.")
+  expect tab.is_focused(css("#goal")) and tab.is_disabled("Take back")
+  tab.press("h")
+  expect prompt(tab).starts_with("Hint: Throw a 7 to Marlo’s left hand.")
+  expect tab.texts(css(".choices [aria-pressed=true]")) == ["Throw pink"]
+
+  save_bout_a(tab)
+  expect prompt(tab) == "Goal met! The try stopped on beat 9."
+  expect tab.count(css(".target, .ring")) == 0 and tab.is_disabled("Hint") and goal(tab) != ""
+  expect saved_game(tab).code() == other_save and tab.address() == "/?bout={bout_a}"
+
+  tab.click("Play on")
+  wait(3s)
+  expect saved_game(tab).code() == other_save and goal(tab) == ""
+  play(tab, "Throw white", "Throw a 6 to your left hand")
+  expect saved_game(tab).code().starts_with("marlo-3308-03l-34l-17l-25r-55l-43l-w-1sr-46l")
+  expect tab.address() == "/"
+}
+
+test "a try that misses its goal can be taken back to its slip, and left for the review" {
+  tab = start_try(bout_a, 2)
+  play(tab, "Throw pink", "Throw a 4 to your left hand")
+  expect not prompt(tab).contains("Nothing saves")
+  tab.click("Hint")
+  expect prompt(tab).starts_with("Nothing saves any more. Hint: ")
+  play(tab, "Steal pink", "Steal pink with your right hand")
+  expect prompt(tab).starts_with("It’s your beat.")
+  play(tab, "Throw violet", "Throw a 6 to your left hand")
+  expect prompt(tab) == "Goal missed. The try stopped on beat 9."
+  expect tab.texts(css(".choices button")) == ["Try again", "Play on"]
+
+  for last_move in [
+    "Marlo passed white at height 3.",
+    "Marlo passed blue at height 5.",
+    "Marlo threw green as a self at height 4.",
+    "Marlo threw green as a self at height 4.",
+  ] {
+    tab.press("u")
+    expect tab.texts(css(".commentary")) == [last_move]
+  }
+
+  expect tab.is_disabled("Take back")
+  tab.click("Back to the review")
+  expect entry_parts(tab, "h3").size == 3
+  tab.press("escape")
+  expect tab.value("Beat") == "3" and tab.is_focused("Review")
+  tab.click("Copy link")
+  expect (tab.copied() else "").ends_with("/?bout={bout_a}")
+  expect saved_game(tab).code() == other_save
+}
+
+test "a try may meet its goal with a drop, and Try again starts it afresh" {
+  tab = start_try(double_drop, 1)
+  play(tab, "Throw pink", "Throw a 5 to Marlo’s left hand")
+  play(tab, "Throw violet", "Throw an 8 to your left hand")
+  play(tab, "Steal orange", "Steal orange with your left hand")
+  play(tab, "Throw orange", "Throw a 6 to your left hand")
+  expect tab.texts(css(".commentary")) == ["Marlo waited. You dropped blue!"]
+  expect prompt(tab) == "Goal met! The try stopped on beat 11."
+  tab.click("Try again")
+  expect tab.texts(css(".commentary")) == ["Marlo passed green at height 9."]
+  expect tab.is_disabled("Take back") and tab.is_focused(css("#goal"))
+}
+
+test "a friend's try is played by hand, and if it ends the bout there's no replay or Play on" {
+  tab = start_try(shared_slip, 2)
+  expect goal(tab) == "Teal’s goal: get through beat 10 with at most two drops in all."
+  expect prompt(tab).starts_with("It’s Teal’s beat.")
+  play(tab, "Throw blue", "Throw a 2 to Teal’s left hand")
+  expect prompt(tab).starts_with("It’s Gold’s beat.")
+  play(tab, "Throw orange", "Throw a 7 to Teal’s right hand")
+  play(tab, "Throw blue", "Throw a 4 to Teal’s right hand")
+  play(tab, "Throw violet", "Throw a 5 to Teal’s right hand")
+  play(tab, "Throw green", "Throw a 7 to Gold’s left hand")
+  make_move(tab, "Wait a beat")
+  play(tab, "Throw blue", "Throw a 9 to Gold’s left hand")
+  tab.click("Wait a beat")
+  wait(6s)
+  expect prompt(tab) == "Goal missed. The try stopped on beat 10."
+  expect tab.texts(css(".choices button")) == ["Try again"] and tab.count(css(".banner")) == 1
+  tab.hover(css("h1"))
+  tab.press("u")
+  expect prompt(tab).starts_with("It’s Gold’s beat.")
+}
+
+test "leaving while the computer thinks, or reloading, ends a try and changes nothing" {
+  tab = start_try(bout_a, 2)
+  tab.click("Throw a 7 to Marlo’s left hand")
+  wait(1200ms)
+  expect prompt(tab) == "It’s Marlo’s beat."
+  if each(true, false) {
+    tab.click("Back to the review")
+    tab.click("Close")
+  } else {
+    tab.reload()
+  }
+
+  wait(2s)
+  expect goal(tab) == "" and tab.count(css(".notation li")) == 15
+  expect saved_game(tab).code() == other_save and tab.address() == "/?bout={bout_a}"
+}
