@@ -1,7 +1,8 @@
 import test_tabs { BoundingBox, BrowserTab, css, open_blank_tab, wait }
 import ./game { Game }
+import ./helpers { four_entries }
 import ./outlook
-import ./page_helpers { finished, open_bout }
+import ./page_helpers { click_in_entry, finished, open_bout, prompt }
 
 with test_tabs
 
@@ -82,6 +83,51 @@ test "sideways, a replay's ring and controls are in view, however long the bout 
   tab.store(:local, "bout", "\"{game.code()}\"")
   tab.click("Replay your last bout")
   expect_in_view(tab, screen, ".drops, #stage, #board, .prompt, .transport > *, .row button")
+
+  // The marks are all at the end of so long a bout, and still mustn't cover each other.
+  wait(100ms)
+  expect_in_view(tab, screen, ".marks .sign, .notation, .legend")
+}
+
+const replay_parts = "header button, .corner, #stage, .commentary, #board, .prompt, .transport > *, .row button, .notation, .legend"
+const try_parts = "header button, .corner, #stage, .commentary, #board, .goal > *, .prompt, .choices button, .legend"
+
+test "every entry of a review can be reached and read, on a desktop and on a phone" {
+  set_time_limit(120s)
+  (width, height) = each((1280, 800), (390, 800), (844, 390), (667, 375))
+  screen = Screen { width, height }
+  tab = open_on_phone(screen, "/?bout={four_entries}")
+  for position, beat in ["6", "5", "18", "15"] {
+    tab.click("Review")
+    entry = ".review li:nth-child({position + 1})"
+    tab.focus(css("{entry} button", text: "Show me"))
+    expect_in_view(tab, screen, "{entry} :is(h3, p, small, button)")
+    expect not tab.overflows_horizontally(css(".review"))
+    tab.press("enter")
+    expect tab.value("Beat") == beat
+    if height < 400 { expect_in_view(tab, screen, replay_parts) }
+  }
+}
+
+test "sideways, a replay and a try are in view, during the try and once it has stopped" {
+  set_time_limit(120s)
+  screen = sideways_phones[each(0..2)]
+  tab = open_on_phone(screen, "/?bout={four_entries}")
+  expect_in_view(tab, screen, replay_parts)
+  tab.click("Review")
+  click_in_entry(tab, 4, "Try again")
+
+  // The first slot doesn't save, so the hints that follow have the longest line.
+  tab.press("right")
+  for _ in 0..4 {
+    expect_in_view(tab, screen, try_parts)
+    tab.press("enter")
+    wait(4s)
+    tab.press("h")
+  }
+
+  expect prompt(tab).starts_with("Goal missed.")
+  expect_in_view(tab, screen, try_parts)
 }
 
 test "the scores never cover the part of the ring that clubs fly through" {

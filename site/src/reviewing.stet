@@ -10,7 +10,11 @@ pub var is_open = false
 var shown: Entry? = none
 
 // The entry that Show me was pressed for, while the replay is paused on its beat.
-pub live lesson: Entry? = if @shown is some(entry) and session.is_paused_on(entry.beat_to_show()) { entry } else { none }
+pub live lesson: Entry? = if @shown is some(entry) and session.is_paused_on(entry.beat_to_show()) {
+  entry
+} else {
+  none
+}
 
 pub fn open() { @is_open = true }
 

@@ -68,7 +68,9 @@ pub fn winner_line(rival: Rival, winner: Side) -> Text {
 // A move as a thing that's done, such as "pink as a 4 to your left hand".
 pub fn deed(rival: Rival, bout: Bout, move: Move) -> Text {
   (club, flight) = bout.flight_of(move) else return "waiting"
-  if move is :steal(_, _) { return "stealing {color(club)} with {hand_name(rival, flight.to)}" }
+  if move is :steal(_, _) {
+    return "stealing {color(club)} with {hand_name(rival, flight.to)}"
+  }
 
   "{color(club)} as {with_article(flight.height)} to {hand_name(rival, flight.to)}"
 }

@@ -1,6 +1,9 @@
+import random
 import test_tabs { BrowserTab, css, wait }
-import ../helpers { bout_a, double_drop, shared_slip }
-import ../page_helpers { click_in_entry, entry_parts, make_move, open_review, prompt, saved_game }
+import ../helpers { bout_a, double_drop, four_entries, shared_slip }
+import ../page_helpers {
+  click_in_entry, entry_parts, make_move, open_bout, open_review, prompt, saved_game,
+}
 
 with test_tabs
 
@@ -142,4 +145,87 @@ test "leaving while the computer thinks, or reloading, ends a try and changes no
   wait(2s)
   expect goal(tab) == "" and tab.count(css(".notation li")) == 15
   expect saved_game(tab).code() == other_save and tab.address() == "/?bout={bout_a}"
+}
+
+type Step = hint | first_slot | take_back | try_again | show_me
+
+// An empty save and the bout's own are the two that a duel's take-back or reply would write to.
+test "whatever is done in a review and its tries, the bout, the save and the address stay put" {
+  set_time_limit(120s)
+  (code, saved) =
+    each<(Str, Text?)>((bout_a, none), (bout_a, some("\"{bout_a}\"")), (shared_slip, none))
+  tab = open_review(code)
+  tab.store(:local, "bout", saved)
+  entries = entry_parts(tab, "p")
+  click_in_entry(tab, 2, "Try again")
+
+  var rng = random.new(1), steps = Step.all.repeat(3)
+  rng.shuffle(edit steps)
+  for step in steps {
+    match step {
+      :hint => for key in ["h", "enter"] { tab.press(key) }
+      :first_slot => for key in ["right", "enter"] { tab.press(key) }
+      :take_back => tab.press("u")
+      :try_again | :show_me => {
+        tab.click("Back to the review")
+        expect entry_parts(tab, "p") == entries
+        if step == :show_me {
+          click_in_entry(tab, 2, "Show me")
+          tab.click("Review")
+        }
+
+        click_in_entry(tab, 2, "Try again")
+      }
+    }
+
+    if step is :hint | :first_slot { wait(3s) }
+    expect tab.stored(:local, "bout") == saved and tab.address() == "/?bout={code}"
+  }
+
+  tab.click("Back to the review")
+  tab.click("Close")
+  tab.click("Copy link")
+  expect (tab.copied() else "").ends_with("/?bout={code}")
+}
+
+test "by the keys alone, a try that follows its hints meets its goal" {
+  set_time_limit(120s)
+  tab = open_bout(four_entries)
+  tab.press_in("Review", "enter")
+
+  // That's past Close, and the five buttons before the last entry's Try again.
+  for _ in 0..6 { tab.press("tab") }
+  tab.press("enter")
+  expect goal(tab) == "Your goal: get through beat 23 with at most two drops in all."
+  for _ in 0..4 {
+    if prompt(tab).starts_with("Goal") { break }
+    tab.press("h")
+    expect prompt(tab).starts_with("Hint: ")
+    tab.press("enter")
+    wait(4s)
+  }
+
+  expect tab.texts(css(".prompt[role=alert] strong")) == ["Goal met!"]
+}
+
+test "after Play on, a take-back may go before the slip, and the new ending gets its own review" {
+  set_time_limit(120s)
+  tab = start_try(shared_slip, 1)
+  play(tab, "Throw blue", "Throw a 2 to Teal’s left hand")
+  play(tab, "Throw orange", "Throw a 7 to Teal’s right hand")
+  tab.click("Play on")
+  for _ in 0..3 { tab.click("Take back") }
+  expect tab.texts(css(".commentary")) == ["Six clubs, four hands. Three drops lose."]
+  expect saved_game(tab).code() == other_save
+
+  while tab.count(css(".banner")) == 0 {
+    for key in ["right", "enter", "w"] { tab.press(key) }
+    wait(1200ms)
+  }
+
+  tab.click("Review")
+  ending = saved_game(tab)
+  expect ending.code() != shared_slip
+  expect entry_parts(tab, "p")
+    == review.entries(ending).map(entry => words.slip_line(ending, entry))
 }
