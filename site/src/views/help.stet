@@ -37,6 +37,20 @@ pub view Help(on.close) {
         "that dropped it. Of several, it’s the first in the order orange, pink, blue, green, white, violet. "
         "The board shows that one with an arrow, under the name of the hand that it would fill."
       </Rule>
+      <Rule title="Review">
+        "A finished bout’s review lists each drop. Its goal is to get through that beat with fewer drops in all "
+        "than the juggler then had, and fewer than three, or to win earlier while still under that number. "
+        "A move saves if it makes the goal sure, whatever the rival does. The slip is the latest of the "
+        "juggler’s four beats before the drop that had a saving move. Show me pauses the replay there, with "
+        "the move that was made dashed and marked ◆, and one that saves solid and marked ✓. "
+        "Along the replay’s slider, ✕ is a drop and ◆ a slip."
+      </Rule>
+      <Rule title="Try again">
+        "You can play a slip of your own again, until its goal is met or missed. The hint is then a saving "
+        "move if there is one, and Take back goes no further than the slip. A try is only practice, and "
+        "isn’t saved. Back to the review leaves it. Once it has stopped, Play on makes it an ordinary duel, "
+        "which replaces your saved bout at your next move."
+      </Rule>
       <Rule title="A tip">
         "Stack up landings for your rival with high passes, and then finish with a 3. "
         "It’s still rising on their beat, so they can’t steal it."

@@ -11,3 +11,11 @@ test "the rules say which club is caught, and give the kick-up's order as the cl
   expect tab.has_text(role(:dialog), "An empty hand catches the one that was thrown first.")
   expect tab.has_text(role(:dialog), "in the order {clubs.all.map(words.color).join(", ")}.")
 }
+
+test "the rules describe the review and trying again" {
+  tab = open_bout("pip-7")
+  tab.click("Rules")
+  for term in ["Its goal is", "A move saves if", "The slip is", "Show me", "Try again", "Play on"] {
+    expect tab.has_text(role(:dialog), term)
+  }
+}
