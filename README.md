@@ -1,6 +1,6 @@
 # Stolen in Midair
 
-A turn-based juggling duel, in a web page. The board is the next nine beats, with a lane for each of the four hands. Book more landings for your rival than they have hands, and then watch the whole bout again as continuous juggling.
+A turn-based juggling duel, in a web page. The board is the next nine beats, with a lane for each of the four hands. Book more landings for your rival than they have hands, and then watch the whole bout again as continuous juggling, see where each drop was decided, and try it again.
 
 It's written in Stet, whose pages are experimental. It has only been tried in Chromium.
 
@@ -38,13 +38,13 @@ For each juggler with a club on the floor, the one that's next to be kicked up l
 
 ### The review
 
-Every finished bout has a review, old links and saves included. It has an entry for each beat on which either juggler dropped, in order.
+Every finished bout has a review, old links and saves included, which the replay's Review button opens. It has an entry for each beat on which either juggler dropped, in order.
 
 - An entry's **goal** is to get through that beat with fewer drops in all than the juggler then had, and fewer than three. Winning earlier, while still under that number, meets it too.
 - A move **saves** if its juggler can then be sure of the goal, whatever legal moves the rival makes.
 - The **slip** is the latest of that juggler's four beats before the drop on which a saving move existed. Without one, there was no sure way out in the eight beats before. Entries may share a slip.
 
-**Show me** pauses the replay at the slip, or at the drop if there's none. At a slip, the line names the move that was made and one that saves, always the same one, and the board labels both until the replay moves on. The replay's slider has a mark for every drop and slip, and its key explains them.
+**Show me** pauses the replay at the slip, or at the drop if there's none. At a slip, the line names the move that was made and one that saves, always the same one, and the board frames and labels both, for as long as the replay is paused there. Of several saving moves, it's a win on the next beat, or else one that the board warns of least. The replay's slider has a mark for every drop and slip, and its key explains them.
 
 ### Trying again
 
@@ -78,7 +78,7 @@ These are proved for every bout and every legal move, short of a count so large 
 - A club leaves the floor just when a kick-up is due. It's the lowest-numbered of that juggler's, and goes to the hand above it.
 - A queue has each height once, and starts with three choices. A throw sends its height to the back, and a steal adds one choice unless all eight are open. Nothing else changes either.
 
-**The computer and the hint** (game.stet, opponent.stet, foresight.stet, finishing.stet)
+**The computer and a duel's hint** (game.stet, opponent.stet, foresight.stet, finishing.stet)
 
 - **The computer never accepts a drop on its next beat when a legal move would avoid it.** It doesn't count on your stealing the club for it.
 - Its move and the hint are legal, and no legal move is forecast fewer drops. No reply can make a forecast worse, and only a steal can make it better.
@@ -93,6 +93,17 @@ These are proved for every bout and every legal move, short of a count so large 
 - A game's code, which is what a link or a save holds, reads back as that very game.
 - Reading a code always ends, however damaged it is, and only a beat that overflowed could make it panic.
 
+**The review and its tries** (goal.stet, rescue.stet, certainty.stet, review.stet, practice.stet)
+
+certainty.stet says what being sure of a goal means, by playing out every legal move of both jugglers, and the search is proved to give the same answer.
+
+- There's one entry for each beat on which either juggler dropped, in order, with the goal that's given above.
+- **A move that's said to save does so against every reply. No later slip is overlooked, and there's said to be no sure way out only if there was none** on any of the four beats.
+- The move that was made at a slip didn't save.
+- **Following the hint from the start of a try always meets its goal,** whatever the rival does.
+- On the trying juggler's beats, the hint saves whenever a move does, and otherwise it's a duel's hint, flagged as saving nothing. It always takes a win on the next beat.
+- A slip can be tried just when it's a person's. The try starts from the bout's own moves up to the slip, and no move or take-back changes those or the rival. No move is made once its goal is met or missed.
+
 **The board's warnings and marks** (honesty.stet, clubs.stet)
 
 - **A move is said to win just when it ends the bout in the mover's favor,** and such a move is never rated as risky. Any other move is warned of a drop just when one is forecast.
@@ -103,8 +114,8 @@ These are proved for every bout and every legal move, short of a count so large 
 ### Where the proofs stop
 
 - They say nothing of what the page shows, or when it acts. That it gives the computer its turn, shows the hint and offers every legal move is only tested.
-- Apart from starting a bout, making a move and reading a code, they cover the calls that return. That the computer's search doesn't panic is only tested.
-- That the search and the line under the board try only legal moves is checked at run time, on every call.
+- Apart from starting a bout, making a move and reading a code, they cover the calls that return. That the computer's search and the review's don't panic is only tested.
+- That the searches and the line under the board try only legal moves is checked at run time, on every call.
 
 These are only tested too:
 
@@ -119,11 +130,16 @@ These are only tested too:
 - That the animation has no jumps, and shows each club where the rules put it on every beat.
 - That every club stays whole in the ring's picture and clear of the scores, and that a higher throw goes higher.
 - That the winner's banner is whole and clear of "DROP!", in windows from 320 by 320 to 1400 by 1100.
-- That a duel and a replay fit a phone held sideways, at 667 by 375, 844 by 390 and 932 by 430.
+- That a duel and a replay fit a phone held sideways, at 667 by 375, 844 by 390 and 932 by 430, and that a try does at the first two.
 - That the page puts the proved words and marks on the right cell, slot, wait or hint, however the keys and the pointer are mixed, and that Enter and Space play the move that the line names.
 - That a held key takes back only once.
+- **That reviewing and trying never change the finished bout, the save or the address, until Play on.** A try plays on a copy, which the code that saves never reads.
+- That a try takes a person's moves and the computer's replies, and takes back as a duel does.
+- The review's words, which clubs an entry names, the marks on the slider, the frames on the board, and that the page offers a try and shows its hint and its ending.
 - That the save follows the last bout that you moved in, across links and tabs, and that a link leaves the address when you leave its bout.
 - The rest of the page: the canvases, other words, keys, storage, and the controls for take-backs, links and replay. A link's moves are checked against the rules, but not against what the computer would have chosen.
+
+The review's speed was only measured by hand, in Chromium on a desktop. It was ready in 0.2 seconds for the hardest of 7,000 generated bouts, most of them with every height open, and in 0.5 seconds for a bout of 10,000 beats. It's worked out in a worker, so the replay doesn't wait for it.
 
 A test runs a replay with the sound on, but nothing checks what's heard. Nor does anything check the jugglers' faces, or the words in the ring's picture.
 
@@ -135,10 +151,11 @@ It's all in site/src.
 |-|-|
 | The rules | hands, rack, clubs, bout, game |
 | The computer | outlook, opponent |
-| The rules again, for proofs | rulebook |
+| The review and its tries | goal, rescue, review, practice |
+| The rules again, for proofs | rulebook, certainty |
 | Proofs that span several calls | promises, foresight, finishing, history, honesty |
 | Drawing | stage/ for the ring, board/ for the timeline, and ink |
-| State and input | session, aiming, commands, sound |
+| State and input | session, aiming, reviewing, commands, sound |
 | Words and markup | words, commentary, app, views/ |
 
-The page uses Stet's look, icons, dialog, toasts and shortcuts. It leaves out extra/undo, since a game already keeps every beat for its replay, and tooltips, since one would cover the neighboring slots. A slot is explained in the line below the board.
+The page uses Stet's look, icons, dialog, toasts and shortcuts. It leaves out extra/undo, since a game already keeps every beat for its replay, and tooltips, since one would cover the neighboring slots. A slot is explained in the line below the board. The review is a list of at most five entries, in sentences, and not a table.

@@ -1,5 +1,6 @@
 // What a juggler who dropped could have aimed for, and how a bout stands against that.
 import ./bout { Bout, drops_to_lose }
+import ./certainty
 import ./hands { Side, side_on }
 
 pub type AllowedDrops = Int where 0 <= it < drops_to_lose
@@ -13,6 +14,12 @@ pub fn Goal.side(self) -> Side { side_on(@beat) }
 pub type Standing = open | met | missed
 
 pub fn Goal.standing(self, bout: Bout) -> Standing {
+  spec side = certainty.whose_goal(self)
+  spec is_within = bout.juggler(side).drops <= @allowed_drops
+  spec has_won = bout.juggler(side.other()).drops >= 3
+  claim (result == :missed) == not is_within
+  claim (result == :met) == (is_within and (bout.beat >= @beat or has_won))
+
   if bout.juggler(@side()).drops > @allowed_drops { return :missed }
   if bout.beat >= @beat or bout.is_over() { :met } else { :open }
 }
