@@ -53,6 +53,7 @@ pub proof fn the_last_reply_changes_nothing(bout: Bout, goal: Goal) {
     foresight.a_reply_adds_no_drops(bout, reply)
   }
 
+  // A plain move is no steal, so it spares nothing.
   finishing.a_plain_move_is_allowed(bout)
   foresight.a_reply_adds_no_drops(bout, finishing.plain_move(bout))
   prove can_be_sure(bout.after(finishing.plain_move(bout)), goal) == (drops <= goal.allowed_drops)
@@ -65,7 +66,6 @@ pub proof fn a_high_throw_is_as_good(bout: Bout, club: Club, other: Move, goal: 
   claim saves(bout, high_throw(bout, club), goal)
 
   high = high_throw(bout, club)
-  prove bout.allows(high) and high is not :throw(_, 2, _)
 
   // Both throws leave the rival with the same drops on the beat between.
   foresight.a_reply_adds_no_drops(bout, high)

@@ -107,6 +107,8 @@ pub proof fn a_slip_was_a_mistake(game: Game, entry: Entry, slip: Slip) {
   claim not saves(game.bouts[slip.beat - 1], game.moves[slip.beat - 1], entry.goal)
 
   (between, next) = (game.bouts[slip.beat], game.bouts[slip.beat + 1])
+
+  // The juggler's next beat was the drop itself, or a later one of the four.
   prove not can_be_sure(next, entry.goal)
   prove leads_to(between, game.moves[slip.beat], next)
   prove not saves(between, game.moves[slip.beat], entry.goal)
