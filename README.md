@@ -8,6 +8,10 @@ It's written in Stet, whose pages are experimental. It has only been tried in Ch
     stet test           # needs Node 22.15 or later, and Chromium
     stet prove
 
+## An open question
+
+**In the finish, should a full hand collect a second club?** The finish was asked to bring every club to the hand that it's due in, but no hand ever holds two, and two that are due in one hand force a drop. Those rules were kept, so such a club falls to the floor below that hand, and isn't counted.
+
 ## Playing
 
 Choose one of three computer rivals, or a friend at the same screen. On your beat, pick a club, and then the slot on the timeline where it should land. The arrow keys and Enter do the same. There are hints and take-backs, the last bout that you moved in is saved, and a finished one has a link to its replay. Only a move of your own replaces one saved bout with another, so a take-back or the computer's reply in some other bout doesn't. Leaving a linked bout, by Rematch or New bout, takes it out of the address and leaves the save alone, so a reload shows the lobby.
@@ -35,6 +39,18 @@ The line adds the first of these that applies.
 Each lane is named for its hand, by just L or R on a board under 1,100 pixels wide, and each column for its distance from now.
 
 For each juggler with a club on the floor, the one that's next to be kicked up lies under the name of the lane that it would fill, with an arrow. It's picked from the clubs that are on the floor at the beat on show, whether or not a kick-up is due, so a later drop can take its place. It shows in a duel and a replay, at every size. The key explains it, and a screen reader is told along with where that club is.
+
+### The finish
+
+After the last drop, each club that's still in the air carries on to the hand that it's due in, and comes down on its own beat. Nobody throws, steals or kicks up. A hand still has room for just one club, so any other falls to the floor below it, but isn't counted, shouted or reviewed as a drop.
+
+The board, its kick-up marks and what a screen reader is told of each club follow the ring. The scores, the commentary, the slider and the last "DROP!" stay as they were at the last drop, which is when the banner and the buttons come.
+
+- It plays wherever a bout ends: in a duel, a replay, a try and the lobby's show. A finished link or save opens as a duel that has just ended. A try that stops before its bout is over has no finish.
+- In a duel or a try it keeps the duel's pace, or goes faster if that would take over two seconds. A duel's replay starts two and a half seconds after the last drop, or at once if you press Play.
+- In a replay it goes at the chosen tempo, and Pause holds it. The lobby's show starts again a second after it.
+- The slider ends at the last drop. Moving it there, or a Show me for that beat, pauses on the drop with the clubs still up, and Play then runs the finish. Once that's over, or if nothing was in the air, Play starts again from beat 1.
+- Take back, Try again, Back to the review, Rematch and New bout all cut it short.
 
 ### The review
 
