@@ -165,3 +165,10 @@ pub fn Bout.after(self, move: Move) -> Bout {
   (home, away) = if @mover() == :home { (mover, catcher) } else { (catcher, mover) }
   Bout { beat, places, home, away }
 }
+
+// Goes on to the next beat of the finish. Clubs only come down, and nobody is charged for one.
+pub fn Bout.after_collecting(self) -> Bout {
+  require @is_over()
+
+  Bout { ..self, beat: @beat + 1, places: clubs.landed(@places, @beat + 1) }
+}

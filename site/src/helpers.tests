@@ -26,6 +26,18 @@ pub fn played(rival: Rival, seed: u32, picks: [u8]) -> Game {
   game
 }
 
+// The same, but played on to its end by the move that risks most.
+pub fn played_out(seed: u32, picks: [u8]) -> Game {
+  var game = played(:friend, seed, picks)
+  while not game.latest().is_over() {
+    bout = copy game.latest()
+    move = outlook.legal_moves(bout).max_by(move => outlook.drops_risked(bout, move))
+    _ = game.play(move else panic("an unfinished bout has a move"))
+  }
+
+  game
+}
+
 pub fn linked(code: Str) -> Game { Game.from_code(code) else panic("its moves should be legal") }
 
 // A slow model of the search, which plays every line to its end.
@@ -56,3 +68,12 @@ pub const saved_by_a_wait =
   "marlo-635-13r-33l-5sr-26l-06l-47l-54r-18l-39r-25l-05l-4sr-57r-44l-23r-16r-4sr"
 
 pub const shared_slip = "friend-8-13r-22l-07r-24r-55r-37l-w-29l-w"
+
+// The bouts of the cases for the finish.
+pub const one_in_the_air = "pip-21-15r-38r-09r-43r-57r-26l-42r-3sl-43l-37r-w"
+pub const three_in_the_air = "vesper-62-13r-35l-06r-43l-59l-27l-37l-0sl-45l-09l-w-14r-28r"
+pub const a_steal_from_winning = "marlo-139-13r-33l-5sr-46r-59r-29l-07r-4sl-35r-47l-w-14l"
+pub const none_in_the_air = "marlo-194-13r-36r-05r-29l-52l-43l-54l-38l-47l-5sl-2sr-04l-23l-3sr-w"
+
+pub const empty_handed =
+  "marlo-148-05l-36r-19r-29l-57r-44l-3sl-07r-33r-43r-w-15r-44l-36r-25l-4sl-02r-49r-06l"
