@@ -25,6 +25,9 @@ pub fn draw(sheet: Sheet, game: Game, time: F64, preview: Move?) {
   pen.scale(scale, scale)
 
   instant = Instant(game, time)
+
+  // All through the finish, the faces and the shout are those of the last drop.
+  scored = Instant(game, min(time, F64(game.bouts.size)))
   tent.draw(pen)
   for side in Side.all {
     tent.draw_spotlight(pen, -motion.mark_x(side), instant.body_x(side))
@@ -36,11 +39,11 @@ pub fn draw(sheet: Sheet, game: Game, time: F64, preview: Move?) {
       instant,
       side,
       figure.costume_for(side, game.rival),
-      mood(game, instant.beat, side),
+      mood(game, scored.beat, side),
     )
   }
 
-  draw_shouts(pen, game, instant)
+  draw_shouts(pen, game, instant, scored)
   if preview is some(move) { draw_preview(pen, game.latest(), move) }
   draw_trails(pen, game, time)
   for club in clubs.all { props.draw_club(pen, club, instant.pose(club)) }
@@ -83,13 +86,13 @@ fn draw_trails(pen: Pen, game: Game, time: F64) {
   pen.restore()
 }
 
-fn draw_shouts(pen: Pen, game: Game, instant: Instant) {
+fn draw_shouts(pen: Pen, game: Game, instant: Instant, scored: Instant) {
   if instant.retreating is some(hand) {
     draw_shout(pen, "STOLEN!", instant, hand.side, colors.of_side(hand.side))
   }
 
-  if not game.fallen_on(instant.beat).is_empty() {
-    draw_shout(pen, "DROP!", instant, hands.side_on(instant.beat), colors.danger)
+  if not game.fallen_on(scored.beat).is_empty() {
+    draw_shout(pen, "DROP!", scored, hands.side_on(scored.beat), colors.danger)
   }
 }
 

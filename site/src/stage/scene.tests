@@ -1,6 +1,7 @@
 import ../clubs { Flight }
+import ../collecting
 import ../hands { Hand }
-import ../helpers { away_left, away_right, home_left, home_right, played }
+import ../helpers { away_left, away_right, home_left, home_right, played_out }
 import ../rack { Height }
 import ./motion { Pose, flight_pose }
 
@@ -42,9 +43,12 @@ test "every throw is whole all through its flight, and a higher one goes higher"
   }
 }
 
-test "a club is whole while it's stolen, dropped or kicked up too" (seed: u32, picks: [u8; 30]) {
-  game = played(:friend, seed, picks)
-  for step in 20..=20 * game.bouts.size {
+test "a club is whole while it's stolen, dropped, kicked up or collected too" (
+  seed: u32,
+  picks: [u8; 30],
+) {
+  game = played_out(seed, picks)
+  for step in 20..=20 * collecting.last_beat(game) {
     instant = Instant(game, F64(step) / 20.0)
     for club in clubs.all { expect is_whole(instant.pose(club)) }
   }
