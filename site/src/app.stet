@@ -52,8 +52,8 @@ view Page() {
 }
 
 view Commentary() {
-  // A running replay goes by too fast to be read aloud.
-  is_quiet = session.mode == :replay and session.is_running
+  // Until its last drop, a running replay goes by too fast to be read aloud.
+  is_quiet = session.is_replaying and not session.has_caught_up
 
   <p class="commentary" aria-live={if is_quiet { "off" } else { "polite" }}>
     {commentary.report(session.game, session.beat)}

@@ -3,6 +3,7 @@ import router
 import storage
 import widgets/toasts
 import ./bout { Move }
+import ./collecting
 import ./game { Game, Rival, play_exhibition }
 import ./practice { Hint, Practice }
 import ./review { Entry }
@@ -11,6 +12,9 @@ const duel_beat_seconds = 0.7
 const thinking_time = 450ms
 const sulking_time = 1200ms
 const applause_time = 2500ms
+
+// A duel's finish has to be over before the applause is.
+const longest_finish = 2s
 
 pub type Mode = lobby | duel | replay
 
@@ -31,12 +35,18 @@ var real_game = exhibition
 pub var practice: Practice? = none
 pub live game = if @practice is some(practice) { practice.game } else { @real_game }
 
-// The time that's on show, in beats. It trails the game while a move plays out.
+// The time that's on show, in beats. It trails the game while a move plays out, and runs on past
+// it in the finish.
 pub var clock = 1.0
 
-pub live beat = @clock.floor().to_int_clamped(1, @game.bouts.size)
-pub live bout = @game.bouts[@beat - 1]
+live last_beat = collecting.last_beat(@game)
+live clock_beat = @clock.floor().to_int_clamped(1, @last_beat)
+pub live bout = collecting.bout_on(@game, @clock_beat)
+
+// This stays at the last drop, while `bout` follows the clubs through the finish.
+pub live beat = min(@clock_beat, @game.bouts.size)
 pub live has_caught_up = @beat == @game.bouts.size
+live has_played_out = @clock_beat == @last_beat
 
 pub live is_contested = @practice is not none or (@mode == :duel and not @bout.is_over())
 
@@ -49,7 +59,8 @@ pub live finished: Game? = if @mode != :lobby and @real_game.latest().is_over() 
   none
 }
 
-pub live is_running = not @has_caught_up and not @is_paused
+pub live is_running = not @has_played_out and not @is_paused
+pub live is_replaying = @mode == :replay and @is_running
 
 pub live awaits_person = @has_caught_up
   and not @bout.is_over()
@@ -165,8 +176,9 @@ fn leave_link() {
   if router.query("bout") is not none { router.replace("/") }
 }
 
+// A duel's finish can't be paused, and Play goes straight to its replay.
 pub fn play_or_pause() {
-  if @has_caught_up { show(:replay, 1) } else { @is_paused = not @is_paused }
+  if @mode == :duel or @has_played_out { show(:replay, 1) } else { @is_paused = not @is_paused }
 }
 
 pub fn seek(new_beat: Int) {
@@ -180,6 +192,12 @@ pub fn is_paused_on(wanted: Int) -> Bool {
 
 pub fn set_tempo(choice: Tempo) { @tempo = choice }
 
+fn beat_seconds() -> F64 {
+  if @mode != :duel { return @tempo.beat_seconds }
+  if not @has_caught_up { return duel_beat_seconds }
+  min(duel_beat_seconds, F64(longest_finish.ms()) / 1000.0 / F64(@last_beat - @beat))
+}
+
 task run_clock {
   run while @is_running
 
@@ -190,8 +208,7 @@ task run_clock {
     // A hidden tab gets no frames, so a long gap counts as a short one.
     seconds = min(now - last_frame, 250.0) / 1000.0
     last_frame = now
-    beat_seconds = if @mode == :duel { duel_beat_seconds } else { @tempo.beat_seconds }
-    @clock = min(@clock + seconds / beat_seconds, F64(@game.bouts.size))
+    @clock = min(@clock + seconds / beat_seconds(), F64(@last_beat))
   }
 }
 
@@ -202,6 +219,14 @@ task answer {
   play_for_computer()
 }
 
+// The clock falls behind when frames are slow or the tab is hidden, and the replay won't wait.
+task end_finish_on_time {
+  run while @mode == :duel and not @is_contested
+
+  await sleep(longest_finish)
+  @clock = F64(@last_beat)
+}
+
 task replay_when_over {
   run while @mode == :duel and not @is_contested
 
@@ -210,7 +235,7 @@ task replay_when_over {
 }
 
 task loop_exhibition {
-  run while @mode == :lobby and @has_caught_up
+  run while @mode == :lobby and @has_played_out
 
   await sleep(1s)
   @clock = 1.0

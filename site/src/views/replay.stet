@@ -17,10 +17,10 @@ pub view Replay() {
     <div class="transport">
       <button
         class="icon"
-        aria-label={if session.is_running { "Pause" } else { "Play" }}
+        aria-label={if session.is_replaying { "Pause" } else { "Play" }}
         on.click={session.play_or_pause()}
       >
-        <Icon name={if session.is_running { icons.pause } else { icons.play }}/>
+        <Icon name={if session.is_replaying { icons.pause } else { icons.play }}/>
       </button>
       <div class="track">
         <input

@@ -14,6 +14,10 @@ test "the third drop ends the bout, which then replays from its first beat to it
   expect becomes_true(3s, () => tab.value("Beat") == "1")
   expect tab.count(css(".dropped")) == 0 and tab.count(css(".target")) == 0
   wait(4s)
+  expect tab.value("Beat") == "10" and tab.count(css(".banner")) == 1 and tab.is_visible("Pause")
+
+  // Its finish takes seven beats more.
+  wait(2500ms)
   expect tab.value("Beat") == "10" and tab.count(css(".banner")) == 1 and tab.is_visible("Play")
 }
 
