@@ -37,6 +37,10 @@ pub view Help(on.close) {
         "that dropped it. Of several, it’s the first in the order orange, pink, blue, green, white, violet. "
         "The board shows that one with an arrow, under the name of the hand that it would fill."
       </Rule>
+      <Rule title="The finish">
+        "After the last drop, the jugglers collect the clubs that are still in the air. One that comes down "
+        "in a full hand falls to the floor, but doesn’t count as a drop."
+      </Rule>
       <Rule title="Review">
         "A finished bout’s review lists each drop. Its goal is to get through that beat with fewer drops in all "
         "than the juggler then had, and fewer than three, or to win earlier while still under that number. "

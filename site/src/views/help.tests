@@ -19,3 +19,9 @@ test "the rules describe the review and trying again" {
     expect tab.has_text(role(:dialog), term)
   }
 }
+
+test "the rules say that a club that falls in the finish doesn't count" {
+  tab = open_bout("pip-7")
+  tab.click("Rules")
+  expect tab.has_text(role(:dialog), "falls to the floor, but doesn’t count as a drop.")
+}
