@@ -167,8 +167,9 @@ pub fn Bout.after(self, move: Move) -> Bout {
 }
 
 // Goes on to the next beat of the finish. Clubs only come down, and nobody is charged for one.
-pub fn Bout.after_collecting(self) -> Bout {
+pub fn Bout.collect(edit self) {
   require @is_over()
 
-  Bout { ..self, beat: @beat + 1, places: clubs.landed(@places, @beat + 1) }
+  @beat += 1
+  @places = clubs.landed(@places, @beat)
 }

@@ -12,7 +12,13 @@ pub fn last_beat(game: Game) -> Int {
   claim last.beat <= result <= last.beat + 8
   claim if last.loser() is none { result == last.beat }
 
-  // The finish ends with its last landing, and no later.
+  // The finish ends with its last landing, and no sooner or later.
+  claim every club: Club {
+    if last.loser() is not none and last.places[club] is :flying(flight) {
+      due_beat(flight) <= result
+    }
+  }
+
   claim result == last.beat or any club in clubs.all {
     last.places[club] is :flying(flight) and due_beat(flight) == result
   }
@@ -45,7 +51,16 @@ pub fn bout_on(game: Game, beat: Int) -> Bout {
 
   if beat <= game.bouts.size { return game.bouts[beat - 1] }
   var bout = copy game.latest()
-  while bout.beat < beat { bout = bout.after_collecting() }
+  while bout.beat < beat {
+    invariant last.beat <= bout.beat <= beat and is_in_the_finish(last, bout)
+    invariant has_filled_each_hand_reached(last, bout)
+
+    spec earlier = bout
+    bout.collect()
+    prove every club: Club { bout.places[club] == place_by(last, club, bout.beat) } by {
+      the_club_keeps_its_course(last, earlier, bout, club)
+    }
+  }
 
   bout
 }
@@ -71,4 +86,23 @@ spec fn finds_room(last: Bout, flight: Flight) -> Bool {
         or (due_beat(flight) == due_beat(other) and flight.thrown_on <= other.thrown_on)
     }
   }
+}
+
+spec fn has_filled_each_hand_reached(last: Bout, later: Bout) -> Bool {
+  every club: Club {
+    if last.places[club] is :flying(flight) and due_beat(flight) <= later.beat {
+      not rulebook.is_empty(later, flight.to)
+    }
+  }
+}
+
+proof fn the_club_keeps_its_course(last: Bout, earlier: Bout, later: Bout, club: Club) {
+  require last.beat <= earlier.beat and is_in_the_finish(last, earlier)
+  require has_filled_each_hand_reached(last, earlier) and later.beat == earlier.beat + 1
+  require later.places == clubs.landed(earlier.places, later.beat)
+  claim later.places[club] == place_by(last, club, later.beat)
+
+  :flying(flight) = last.places[club] else return
+  if due_beat(flight) != later.beat { return }
+  prove clubs.is_missed(earlier.places, club, later.beat) == not finds_room(last, flight)
 }
