@@ -53,6 +53,8 @@ pub fn bout_on(game: Game, beat: Int) -> Bout {
   var bout = copy game.latest()
   while bout.beat < beat {
     invariant last.beat <= bout.beat <= beat and is_in_the_finish(last, bout)
+
+    // Nobody throws, so a hand that one club has reached is full for all that come after.
     invariant has_filled_each_hand_reached(last, bout)
 
     spec earlier = bout
