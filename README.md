@@ -90,9 +90,16 @@ These are proved for every bout and every legal move, short of a count so large 
 - **A throw lands precisely its stated number of beats later,** even if it's stolen. It comes down in the hand that it was thrown to, or else in the last one that stole it.
 - A move is allowed just when the rules above allow it. Making one never panics, and there's always one until the bout is over.
 - A club drops just when its hand is full, or one that was thrown before it comes down there too. It then lies below that hand. So two that are due in one hand force a drop, unless one of those two is stolen.
-- The catcher is charged once for each club that falls, and a bout has a loser just when someone has three drops.
-- A club leaves the floor just when a kick-up is due. It's the lowest-numbered of that juggler's, and goes to the hand above it.
+- Up to the last drop, the catcher is charged once for each club that falls, and a bout has a loser just when someone has three drops.
+- Up to the last drop, a club leaves the floor just when a kick-up is due. It's the lowest-numbered of that juggler's, and goes to the hand above it.
 - A queue has each height once, and starts with three choices. A throw sends its height to the back, and a steal adds one choice unless all eight are open. Nothing else changes either.
+
+**The finish** (collecting.stet)
+
+- **Once the finish is over, no club is left in the air.** It ends with its last landing, at most eight beats after the last drop. A bout that isn't over has none.
+- Each club that was in the air keeps its flight, and comes down on its own beat at the hand that it was due in. It's collected just when that hand was empty and it's the first to get there, or the first thrown of several that come together. Otherwise it lies below that hand, so no hand holds two.
+- A club that was in a hand or on the floor stays there.
+- **Both jugglers' drops and heights, and so the winner, stay as they were at the last drop,** and every beat up to it is the game's own.
 
 **The computer and a duel's hint** (game.stet, opponent.stet, foresight.stet, finishing.stet)
 
@@ -143,7 +150,9 @@ These are only tested too:
 - That the kick-up's mark has the proved club's color and lies at its hand's lane, and that a screen reader is told of that club.
 - The commentary's words. That it has as many dropped clubs to name as were charged is proved.
 - That a rival who looks further ahead plays better.
-- That the animation has no jumps, and shows each club where the rules put it on every beat.
+- That the animation has no jumps, and shows each club where the rules put it on every beat, the finish's included.
+- That the page plays the finish to its end, where and how fast it does, that a duel's is over before its replay, and that the controls pause it or cut it short.
+- **That the finish changes no review, link or save.** Its beats are worked out from a game, and never stored in one.
 - That every club stays whole in the ring's picture and clear of the scores, and that a higher throw goes higher.
 - That the winner's banner is whole and clear of "DROP!", in windows from 320 by 320 to 1400 by 1100.
 - That a duel and a replay fit a phone held sideways, at 667 by 375, 844 by 390 and 932 by 430, and that a try does at the first two.
@@ -165,7 +174,7 @@ It's all in site/src.
 
 | | |
 |-|-|
-| The rules | hands, rack, clubs, bout, game |
+| The rules | hands, rack, clubs, bout, game, and collecting for the finish |
 | The computer | outlook, opponent |
 | The review and its tries | goal, rescue, review, practice |
 | The rules again, for proofs | rulebook, certainty |

@@ -59,6 +59,8 @@ test "a replay goes on to bring green down, in the ring, on the board and for a 
     "The violet club is on the floor below Pip’s right hand.",
   ]
   expect verdict(tab) == at_the_drop and prompt(tab) == "You win! 0 drops to 3, in 11 beats."
+  tab.click("Copy link")
+  expect (tab.copied() else "").ends_with("/?bout={one_in_the_air}")
   tab.click("Review")
   expect entry_parts(tab, "h3").size == 1
 }
