@@ -82,46 +82,51 @@ The jugglers alternate beats, as in four-handed siteswap, which is why a throw's
 
 ## The rules that it keeps
 
-These are proved for every bout and every legal move, short of a count so large that it overflows an Int. rulebook.stet states the rules of moves, drops and kick-ups a second time, without the code's helpers, and the code is proved against it.
+These are proved for every bout and every legal move, unless a count of beats or drops grows too large for an Int. They're about the game's rules and answers. How the page shows them is only tested, as "Where the proofs stop" explains.
 
-**The clubs** (bout.stet, rack.stet, promises.stet)
+rulebook.stet states the rules of moves, drops and kick-ups a second time, without the code's helpers, and the code is proved against it.
 
-- **Every club is in exactly one hand, flight or place on the floor.** A bout has one entry for each club, and no hand holds two. A club leaves a hand only by a throw.
+**The clubs, up to the last drop** (bout.stet, rack.stet, promises.stet)
+
+- **Every club is in exactly one hand, flight or place on the floor.** No hand holds two, and a club leaves a hand only by a throw.
 - **A throw lands precisely its stated number of beats later,** even if it's stolen. It comes down in the hand that it was thrown to, or else in the last one that stole it.
 - A move is allowed just when the rules above allow it. Making one never panics, and there's always one until the bout is over.
 - A club drops just when its hand is full, or one that was thrown before it comes down there too. It then lies below that hand. So two that are due in one hand force a drop, unless one of those two is stolen.
-- Up to the last drop, the catcher is charged once for each club that falls, and a bout has a loser just when someone has three drops.
-- Up to the last drop, a club leaves the floor just when a kick-up is due. It's the lowest-numbered of that juggler's, and goes to the hand above it.
+- Each club that falls counts as one drop for the juggler who missed it, and a bout has a loser just when someone has three drops.
+- A club leaves the floor just when a kick-up is due. It's the first of that juggler's in the clubs' fixed order, and goes to the hand above it.
 - A queue has each height once, and starts with three choices. A throw sends its height to the back, and a steal adds one choice unless all eight are open. Nothing else changes either.
 
 **The finish** (collecting.stet)
 
 - **Once the finish is over, no club is left in the air.** It ends with its last landing, at most eight beats after the last drop. A bout that isn't over has none.
-- Each club that was in the air keeps its flight, and comes down on its own beat at the hand that it was due in. It's collected just when that hand was empty and it's the first to get there, or the first thrown of several that come together. Otherwise it lies below that hand, so no hand holds two.
+- Each club that was in the air keeps its flight, and comes down on its own beat at the hand that it was due in. An empty hand collects the first club to reach it, or of several that come together, the first thrown. Any other club falls below that hand, so no hand holds two.
 - A club that was in a hand or on the floor stays there.
-- **Both jugglers' drops and heights, and so the winner, stay as they were at the last drop,** and every beat up to it is the game's own.
+- **Both jugglers' drops and heights, and so the winner, stay as they were at the last drop.** The finish changes no earlier beat.
 
 **The computer and a duel's hint** (game.stet, opponent.stet, foresight.stet, finishing.stet)
 
+These hold for the moves that the computer chooses. A link's moves only have to be legal, so a link that was written by hand can show it making others.
+
 - **The computer never accepts a drop on its next beat when a legal move would avoid it.** It doesn't count on your stealing the club for it.
-- Its move and the hint are legal, and no legal move is forecast fewer drops. No reply can make a forecast worse, and only a steal can make it better.
+- A move's **forecast** is how many clubs its juggler stands to drop on their next beat. No reply can make them drop more, and only a steal can make them drop fewer.
+- The computer's move and the hint are legal, and no legal move has a lower forecast.
 - Both take a win on the very next beat, whenever there is one, and their search always ends.
 - The computer has a move just when it's its beat in an unfinished bout.
-- The page can play no other move for it, short of reading a link or a save. A person's move is refused on its beat, and the compiler checks that nothing goes around that (app.stet).
+- Nothing on the page can choose its move for it, and a person's move is refused on its beat (app.stet).
 
 **Replays, take-backs and links** (game.stet, history.stet)
 
-- A game starts from its seed's opening, and each beat follows from the one before by the legal move that's recorded for it. An illegal move changes nothing.
+- A game's seed settles how it starts, and each beat follows from the one before by the legal move that's recorded for it. An illegal move changes nothing.
 - A take-back undoes the last move that a person made and any reply by the computer, and nothing more.
 - A game's code, which is what a link or a save holds, reads back as that very game.
-- Reading a code always ends, however damaged it is, and only a beat that overflowed could make it panic.
+- Reading a code never hangs or panics, however damaged it is.
 
 **The review and its tries** (goal.stet, rescue.stet, certainty.stet, review.stet, practice.stet)
 
 certainty.stet says what being sure of a goal means, by playing out every legal move of both jugglers, and the search is proved to give the same answer.
 
 - There's one entry for each beat on which either juggler dropped, in order, with the goal that's given above.
-- **A move that's said to save does so against every reply. No later slip is overlooked, and there's said to be no sure way out only if there was none** on any of the four beats.
+- **After a move that's said to save, its juggler can reach the goal whatever the rival does. No later slip is overlooked, and there's said to be no sure way out only if there was none** on any of the four beats.
 - The move that was made at a slip didn't save.
 - **Following the hint from the start of a try always meets its goal,** whatever the rival does.
 - On the trying juggler's beats, the hint saves whenever a move does, and otherwise it's a duel's hint, flagged as saving nothing. It always takes a win on the next beat.
@@ -130,14 +135,15 @@ certainty.stet says what being sure of a goal means, by playing out every legal 
 **The board's warnings and marks** (honesty.stet, clubs.stet)
 
 - **A move is said to win just when it ends the bout in the mover's favor,** and such a move is never rated as risky. Any other move is warned of a drop just when one is forecast.
-- **The number of clubs that a move is said to make due in a hand is the number that are due there once it's made.** It's given for every pass onto another landing, unless there's a win or a drop to tell of. With the same exceptions, a double booking is warned of just when you throw onto a landing of your own.
+- **When the line says that a move makes so many clubs due in one hand, that number is right.**
+- Unless there's a win or a drop to tell of, every pass onto another landing gets that number, and a double booking is warned of just when you throw onto a landing of your own.
 - A cell is rated red just when two or more clubs are due in it, or one is due on a full hand's very next beat.
 - **The club that's named as next to be kicked up is the one that the rules would pick from those on the floor now,** with the hand above it. A juggler has one just when they have a club on the floor, and no other club ever comes back on the next beat.
 
 ### Where the proofs stop
 
 - They say nothing of what the page shows, or when it acts. That it gives the computer its turn, shows the hint and offers every legal move is only tested.
-- Apart from starting a bout, making a move and reading a code, they cover the calls that return. That the computer's search and the review's don't panic is only tested.
+- Starting a bout, making a move and reading a code are proved not to panic. For the rest, such as the computer's search, the review and the finish, the rules above hold for any answer that's given, but that there's no panic is only tested.
 - That the searches and the line under the board try only legal moves is checked at run time, on every call.
 
 These are only tested too:
@@ -162,7 +168,7 @@ These are only tested too:
 - That a try takes a person's moves and the computer's replies, and takes back as a duel does.
 - The review's words, which clubs an entry names, the marks on the slider, the frames on the board, and that the page offers a try and shows its hint and its ending.
 - That the save follows the last bout that you moved in, across links and tabs, and that a link leaves the address when you leave its bout.
-- The rest of the page: the canvases, other words, keys, storage, and the controls for take-backs, links and replay. A link's moves are checked against the rules, but not against what the computer would have chosen.
+- The rest of the page: the canvases, other words, keys, storage, and the controls for take-backs, links and replay.
 
 The review's speed was only measured by hand, in Chromium on a desktop. It was ready in 0.2 seconds for the hardest of 7,000 generated bouts, most of them with every height open, and in 0.5 seconds for a bout of 10,000 beats. It's worked out in a worker, so the replay doesn't wait for it.
 
