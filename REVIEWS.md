@@ -39,3 +39,36 @@ Three bugs, all in the layout. None was found in the rules, the computer, the re
 - Double clicks on the buttons that change the screen, damaged links, full or blocked storage, no worker, keys under the Rules, and a bout of 3,006 beats with every height open all behaved.
 - In a copy, a planted move for the computer was refused by the compiler, as README.md says.
 - Not tried: a real phone, a screen reader, another browser, or listening to the sound.
+
+## 2027-01-08, second review, of 100c90b
+
+This one looked where the first didn't. It found two more bugs, both small and both in what the page shows. None was found in the rules or the save. The code hasn't changed, so the three above still stand.
+
+### Bugs, worst first
+
+**1. With high contrast on, both scores always show three crosses.**
+
+- Input: `friend-7-05l-25l-14l-37l`, with forced colors, as a Windows contrast theme sets. In Chromium's DevTools, that's Rendering, and `forced-colors: active`.
+- Right: Gold has no drops and Teal has one, and a player can see that. Three drops lose, so it's the number that matters most.
+- Seen: in the dark theme, both corners show the same "✕ ✕ ✕", which reads as three drops each. In the light one, Teal's drop differs only by a faint disc behind its cross. The picked club's button, "Throw violet", can't be read either: it's black on near black, or white on white.
+
+**2. Where clubs share a cell, a click on one's head picks its neighbor.**
+
+- Input: the same code at 1280 by 800. Pink and blue are both due in Gold's left hand, at +2. Click pink's head, at 421, 611 in the window, where the pixel is pink.
+- Right: pink is picked. README.md says that "a click on a club picks it".
+- Seen: blue is picked, and the slot that's offered steals blue. Of pink's colored pixels, 17% pick blue at that size, 29% at 1024 by 768, and 38% at 768 by 1024. A click on a club's middle is right. Unlike the first review's bug 2, it needs no slot in the cell: it also happens among the four clubs in Teal's left hand in `friend-7-15l-25r-09r-38l-52r-16l-26r-44l-53l-w`.
+
+### For the owner to decide
+
+- **A screen reader isn't given the line's warnings as it moves from slot to slot.** With the code of bug 1, press the right arrow. The line says "Careful: you’d drop on your next beat", but the slot is named only "Throw a 2 to Gold’s left hand", and the line is neither announced nor tied to it. Nor does that name say which club is thrown. This was read from the markup and Chromium's accessibility tree.
+- **A winning steal with nothing left in the air freezes the winner in mid-lunge,** under "STOLEN!" and mostly behind the banner, since there's no finish in which to step back. See `friend-7-19l-37r-04r-46r-55r-28l-02r-w-4sl-59l-33l-2sr-46r-22r-2sl-15r-24l-33r-02l-1sr` at 1280 by 800.
+
+### What was tried
+
+- The ring, frame by frame, in 48 random replays at 40 frames to a beat. No club jumped or left the picture, and every finish brought them all down.
+- The save, after the browser's Back restored an older bout or the lobby from its cache, and in a tab that was frozen while another saved. A take-back never replaced the other bout, and the lobby offered the latest one.
+- 274 taps with a finger's width on the middles of clubs and slots, at 390 by 800. The only miss was the first review's bug 2.
+- The notes that the sound asks for, which matched one replay's moves and drops, and stopped when it was turned off.
+- Enter held on Take back, Ctrl+U, a capital U, keys after the focused button is disabled, dragging the slider past both ends, and Copy link with no clipboard all behaved. A hint with every height open took 0.3 seconds on a processor slowed six times.
+- The lobby, the Rules, duels, reviews and Show me were measured for overflow at 19 sizes from 320 by 568 to 3440 by 1400, with every height open, six clubs to steal, five drops for one juggler, and 180 beats. Nothing worse turned up than a slight sideways scroll at 320 wide, beside a desktop's scroll bar.
+- Not tried: a real phone, screen reader or contrast theme, another browser, or listening to the sound.
