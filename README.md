@@ -8,10 +8,6 @@ It's written in Stet, whose pages are experimental. It has only been tried in Ch
     stet test           # needs Node 22.15 or later, and Chromium
     stet prove
 
-## An open question
-
-**In the finish, should a full hand collect a second club?** The finish was asked to bring every club to the hand that it's due in, but no hand ever holds two, and two that are due in one hand force a drop. Those rules were kept, so such a club falls to the floor below that hand, and isn't counted.
-
 ## Playing
 
 Choose one of three computer rivals, or a friend at the same screen. On your beat, pick a club, and then the slot on the timeline where it should land. The arrow keys and Enter do the same. There are hints and take-backs, the last bout that you moved in is saved, and a finished one has a link to its replay. Only a move of your own replaces one saved bout with another, so a take-back or the computer's reply in some other bout doesn't. Leaving a linked bout, by Rematch or New bout, takes it out of the address and leaves the save alone, so a reload shows the lobby.
@@ -75,6 +71,13 @@ A person's slip offers **Try again**, and the computer's doesn't. A try starts a
 ### On a small screen
 
 In a window that's wider than it's tall and at most 544 pixels high, such as a phone held sideways, the scores and the ring go beside the board, so that a duel, a replay or a try needs no scrolling. The lobby still does, and the review may. In a narrow or squarish window, the scores go above the ring, clear of the clubs. The winner's banner keeps clear of the last "DROP!" at every size, by moving toward the winner's side in a small picture.
+
+### Limits
+
+- A link's moves only have to be legal, so one that was written by hand can show the computer making moves that it wouldn't choose.
+- U doesn't take back once a duel is over, though the Take back button does.
+- Once the finish has begun, the slider has to leave its end and come back to show the last drop.
+- A screen reader isn't told the line's warning as it moves between slots.
 
 ### Where the brief was silent
 
