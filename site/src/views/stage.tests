@@ -1,5 +1,10 @@
 import test_tabs { BoundingBox, BrowserTab, css, wait }
+import ../clubs
+import ../collecting
+import ../helpers { linked, one_in_the_air }
 import ../page_helpers { finished, hex, open_bout, stage_color }
+import ../point { Point }
+import ../stage/motion { Instant }
 
 with test_tabs
 
@@ -76,4 +81,58 @@ test "at any size, whoever wins, the banner is whole and clear of DROP!" {
       expect_banner_clear_of_burst(tab, loser_x)
     }
   }
+}
+
+// The window's box for a part of the ring, which is given in the ring's own coordinates.
+fn box_around(stage: BoundingBox, center: Point, width: F64, height: F64) -> BoundingBox {
+  scale = min(stage.width / 640.0, stage.height / 410.0)
+  BoundingBox {
+    x: stage.x + stage.width / 2.0 + (center.x - width / 2.0) * scale,
+    y: stage.y + stage.height + (center.y - height / 2.0 - 42.0) * scale,
+    width: width * scale,
+    height: height * scale,
+  }
+}
+
+const won_by_vesper =
+  "vesper-871303-19l-33l-05l-49l-54l-0sr-33r-06l-1sr-37l-56l-24r-17r-03l-45l-25r"
+
+const won_in_a_lunge =
+  "friend-7-19l-37r-04r-46r-55r-28l-02r-w-4sl-59l-33l-2sr-46r-22r-2sl-15r-24l-33r-02l-1sr"
+
+test "the banner hides no club, from the last drop until they're all down" {
+  set_time_limit(120s)
+  (code, result, sizes) = each(
+    (
+      one_in_the_air,
+      "You win! 0 drops to 3, in 11 beats.",
+      [(1280, 720), (1366, 650), (390, 800), (844, 390)].list(),
+    ),
+    (won_by_vesper, "Vesper wins! 0 drops to 3, in 16 beats.", [(1280, 800)].list()),
+  )
+  (game, tab) = (linked(code), open_bout(code))
+  tab.type("Beat", "1")
+  tab.type("Beat", "{game.bouts.size}")
+  for (width, height) in sizes {
+    tab.resize(width, height)
+    expect tab.texts(css(".banner[role=alert]")) == [result]
+    (stage, banner) = (tab.bounding_box(css("#stage")), tab.bounding_box(css(".banner")))
+    for step in 10 * game.bouts.size..=10 * collecting.last_beat(game) {
+      for club in clubs.all {
+        center = Instant(game, F64(step) / 10.0).pose(club).center
+        expect not banner.overlaps(box_around(stage, center, 64.0, 64.0))
+      }
+    }
+  }
+}
+
+test "the banner hides no part of a winner who's left in a lunge, or of STOLEN!" {
+  (game, tab) = (linked(won_in_a_lunge), open_bout(won_in_a_lunge))
+  (width, height) = each((1280, 800), (390, 800))
+  tab.resize(width, height)
+  expect tab.texts(css(".banner strong")) == ["Teal wins!"]
+  (stage, banner) = (tab.bounding_box(css("#stage")), tab.bounding_box(css(".banner")))
+  x = Instant(game, F64(game.bouts.size)).body_x(:away)
+  expect not banner.overlaps(box_around(stage, Point(x, -137.0), 160.0, 274.0))
+  expect_banner_clear_of_burst(tab, -190.0)
 }
