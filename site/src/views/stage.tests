@@ -1,10 +1,12 @@
 import test_tabs { BoundingBox, BrowserTab, css, wait }
 import ../clubs
 import ../collecting
-import ../helpers { linked, one_in_the_air }
-import ../page_helpers { finished, hex, open_bout, stage_color }
+import ../game { move_code }
+import ../helpers { linked, one_in_the_air, shared_slip }
+import ../page_helpers { click_in_entry, finished, hex, make_move, open_bout, stage_color }
 import ../point { Point }
 import ../stage/motion { Instant }
+import ../words
 
 with test_tabs
 
@@ -55,7 +57,7 @@ fn expect_banner_clear_of_burst(tab: BrowserTab, loser_x: F64) {
   }
 
   expect not banner.overlaps(burst)
-  expect is_inside(banner, stage) and is_inside(burst, stage)
+  expect is_inside(banner, tab.bounding_box(css(".arena"))) and is_inside(burst, stage)
   expect not tab.overflows_horizontally(css(".banner"))
 }
 
@@ -135,4 +137,44 @@ test "the banner hides no part of a winner who's left in a lunge, or of STOLEN!"
   x = Instant(game, F64(game.bouts.size)).body_x(:away)
   expect not banner.overlaps(box_around(stage, Point(x, -137.0), 160.0, 274.0))
   expect_banner_clear_of_burst(tab, -190.0)
+}
+
+// Whatever happens in a bout is drawn on the two canvases, so this holds for every finish.
+test "in a duel, a replay or a try, at any size, the banner covers no picture, words or control" {
+  set_time_limit(120s)
+  ending = each("duel", "replay", "try")
+  tab = open_bout(if ending == "try" { shared_slip } else { won_by_vesper })
+  if ending == "replay" {
+    for beat in ["1", "17"] { tab.type("Beat", beat) }
+  }
+
+  if ending == "try" {
+    tab.click("Review")
+    click_in_entry(tab, 1, "Try again")
+    for move in linked(shared_slip).moves[1..] {
+      if move.club() is some(club) { tab.click("Throw {words.color(club)}") }
+      make_move(tab, css("#slot-{move_code(move)}"))
+    }
+  }
+
+  for width in [320, 568, 844, 900, 1400] {
+    for height in [304, 544, 550, 1100] {
+      tab.resize(width, height)
+      banner = tab.bounding_box(css(".banner"))
+      others = tab.bounding_boxes(css("canvas, .corner, .commentary, .desk, header"))
+      expect not others.any(other => other.overlaps(banner))
+      expect tab.bounding_boxes(css(".banner strong")).all(winner => is_inside(winner, banner))
+      expect not tab.overflows_horizontally(css(".banner"))
+    }
+  }
+}
+
+test "a replay's ring and board stay put when the banner comes" {
+  tab = open_bout(one_in_the_air)
+  (width, height) = each((1280, 720), (390, 800), (844, 390))
+  tab.resize(width, height)
+  tab.type("Beat", "11")
+  before = tab.bounding_boxes(css("canvas"))
+  tab.type("Beat", "12")
+  expect tab.count(css(".banner")) == 1 and tab.bounding_boxes(css("canvas")) == before
 }
