@@ -40,7 +40,7 @@ For each juggler with a club on the floor, the one that's next to be kicked up l
 
 After the last drop, each club that's still in the air carries on to the hand that it's due in, and comes down on its own beat. Nobody throws, steals or kicks up. A hand still has room for just one club, so any other falls to the floor below it, but isn't counted, shouted or reviewed as a drop.
 
-The board, its kick-up marks and what a screen reader is told of each club follow the ring. The scores, the commentary, the slider and the last "DROP!" stay as they were at the last drop, which is when the banner and the buttons come.
+The board, its kick-up marks and what a screen reader is told of each club follow the ring. The scores, the commentary, the slider and the last "DROP!" stay as they were at the last drop, which is when the banner and the buttons come. The winner's banner has a line of its own below the ring's picture, so it never hides a club, or anything else.
 
 - It plays wherever a bout ends: in a duel, a replay, a try and the lobby's show. A finished link or save opens as a duel that has just ended. A try that stops before its bout is over has no finish.
 - In a duel or a try it keeps the duel's pace, or goes faster if that would take over two seconds. A duel's replay starts two and a half seconds after the last drop, or at once if you press Play.
@@ -70,7 +70,7 @@ A person's slip offers **Try again**, and the computer's doesn't. A try starts a
 
 ### On a small screen
 
-In a window that's wider than it's tall and at most 544 pixels high, such as a phone held sideways, the scores and the ring go beside the board, so that a duel, a replay or a try needs no scrolling. The lobby still does, and the review may. In a narrow or squarish window, the scores go above the ring, clear of the clubs. The winner's banner keeps clear of the last "DROP!" at every size, by moving toward the winner's side in a small picture.
+In a window that's wider than it's tall and at most 544 pixels high, such as a phone held sideways, the scores and the ring go beside the board, so that a duel, a replay or a try needs no scrolling. The lobby still does, and the review may. In a narrow or squarish window, the scores go above the ring, clear of the clubs.
 
 ### Limits
 
@@ -163,7 +163,7 @@ These are only tested too:
 - That the page plays the finish to its end, where and how fast it does, that a duel's is over before its replay, and that the controls pause it or cut it short.
 - **That the finish changes no review, link or save.** Its beats are worked out from a game, and never stored in one.
 - That every club stays whole in the ring's picture and clear of the scores, and that a higher throw goes higher.
-- That the winner's banner is whole and clear of "DROP!", in windows from 320 by 320 to 1400 by 1100.
+- That the winner's banner is whole, and covers none of the ring, the scores, the commentary, the board or the controls, in windows from 320 by 304 to 1400 by 1100.
 - That a duel and a replay fit a phone held sideways, at 667 by 375, 844 by 390 and 932 by 430, and that a try does at the first two.
 - That the page puts the proved words and marks on the right cell, slot, wait or hint, however the keys and the pointer are mixed, and that Enter and Space play the move that the line names.
 - That a held key takes back only once.

@@ -46,8 +46,8 @@ canvas { position: absolute; inset: 0; width: 100%; height: 100% }
   border-radius: 1rem 1rem 0 0;
 }
 
-.stage { position: relative; flex: 1; min-height: 12rem }
-.captions { position: absolute; inset: 0; container-type: size }
+.stage { display: flex; flex: 1; flex-direction: column; min-height: 12rem }
+.picture { position: relative; flex: 1 }
 .table { background: var(--panel); border-radius: 0 0 1rem 1rem; outline: none }
 
 .commentary {
@@ -116,31 +116,11 @@ canvas { position: absolute; inset: 0; width: 100%; height: 100% }
 .desk button:not(.primary, .ghost) { background: #ffffff12 }
 .desk .choices [aria-pressed="true"] { border-color: var(--cream); background: #ffffff24 }
 
-/* In scene.stet's units, DROP! begins 252 above the picture's foot, and 122 from its middle. */
-.banner {
-  --unit: min(100cqw / 640, 100cqh / 410);
-  position: absolute;
-  bottom: min(22%, 250 * var(--unit) - 5.5em);
-  left: 50%;
-  translate: -50%;
-  padding: 0.6em 1.4em;
-  border-radius: 1rem;
-  background: #170d24e0;
-  font-size: clamp(0.7rem, 1.4vw, 1rem);
-  text-align: center;
-}
-
-.banner strong { display: block; color: var(--side); font: bold 2.2em var(--font-heading) }
-
-.stamp {
-  position: absolute;
-  bottom: 0.5rem;
-  left: 1rem;
-  font-size: 0.8rem;
-  font-weight: bold;
-  letter-spacing: 0.2em;
-  text-transform: uppercase;
-}
+/* Clubs fly all over the picture, so words go below it. Either caption takes the same room. */
+.caption { background: #120a1c; line-height: 1.2; text-align: center }
+.caption p { align-content: center; width: fit-content; min-height: 2.4em; margin-inline: auto }
+.banner strong { margin-inline-end: 0.2em; color: var(--side); font: bold 1.8em / 1 var(--font-heading) }
+.stamp { font-weight: bold; letter-spacing: 0.2em; text-transform: uppercase }
 
 @media (max-width: 56rem) {
   main { padding-inline: 0.4rem }
@@ -154,7 +134,6 @@ canvas { position: absolute; inset: 0; width: 100%; height: 100% }
   .turn .prompt { flex: 1; min-height: 0; font-size: 0.85rem }
   .choices { max-width: none }
   .choices button { padding-inline: 0.5rem; font-size: 0.8rem }
-  .stamp { top: 0.5rem; bottom: auto }
 }
 
 /* A phone held sideways has the ring beside the board, and a bout fills the window exactly. */
@@ -186,20 +165,11 @@ canvas { position: absolute; inset: 0; width: 100%; height: 100% }
   .turn .prompt { flex: 1 }
   .choices { gap: 0.25rem; max-width: none }
   .choices button { gap: 0.35em; padding-inline: 0.5em; font-size: min(0.8rem, 1.65vw) }
-  .stamp { top: 0.5rem; bottom: auto }
 }
 
-/* In a small picture the banner is level with DROP!, so it gives way toward the winner's side. */
+/* A small picture can spare only a line. */
 @media (max-width: 56rem), (orientation: landscape) and (max-height: 34rem) {
-  .banner {
-    --reach: calc(116 * var(--unit));
-    top: 4%;
-    bottom: auto;
-    width: max-content;
-    max-width: calc(49% + var(--reach));
-    padding-inline: 1em;
-  }
-
-  .banner.away-lost { translate: min(-50%, var(--reach) - 100%) }
-  .banner.home-lost { translate: max(-50%, -1 * var(--reach)) }
+  .caption { font-size: 0.8rem }
+  .caption p { min-height: 1.7em }
+  .banner strong { font-size: 1.3em }
 }

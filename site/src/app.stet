@@ -64,8 +64,8 @@ view Arena() {
   <div class="arena">
     if session.mode != :lobby { <Score/> }
     <Stage>
-      if session.mode != :lobby and session.bout.loser() is some(loser) {
-        <p class="banner {loser.name}-lost" role="alert"><Outcome/></p>
+      if session.mode != :lobby and session.bout.is_over() {
+        <p class="banner" role="alert"><Outcome/></p>
       } else if session.mode == :replay {
         <p class="stamp">"Replay"</p>
       }

@@ -1,4 +1,4 @@
-// The ring's canvas.
+// The ring's canvas, and a caption below it.
 import browser
 import page
 import ../aiming
@@ -21,7 +21,9 @@ pub view Stage(children: view()) {
   }
 
   <div class="stage">
-    <canvas id="stage" role="img" aria-label="Two jugglers passing clubs in a ring"></canvas>
-    <div class="captions">children()</div>
+    <div class="picture">
+      <canvas id="stage" role="img" aria-label="Two jugglers passing clubs in a ring"></canvas>
+    </div>
+    <div class="caption">children()</div>
   </div>
 }

@@ -5,6 +5,7 @@ import ../game { move_code }
 import ../helpers { linked, one_in_the_air, shared_slip }
 import ../page_helpers { click_in_entry, finished, hex, make_move, open_bout, stage_color }
 import ../point { Point }
+import ../review
 import ../stage/motion { Instant }
 import ../words
 
@@ -121,8 +122,10 @@ test "the banner hides no club, from the last drop until they're all down" {
     (stage, banner) = (tab.bounding_box(css("#stage")), tab.bounding_box(css(".banner")))
     for step in 10 * game.bouts.size..=10 * collecting.last_beat(game) {
       for club in clubs.all {
-        center = Instant(game, F64(step) / 10.0).pose(club).center
-        expect not banner.overlaps(box_around(stage, center, 64.0, 64.0))
+        pose = Instant(game, F64(step) / 10.0).pose(club)
+        (across, down) =
+          (20.0 + 44.0 * pose.angle.sin().abs(), 20.0 + 44.0 * pose.angle.cos().abs())
+        expect not banner.overlaps(box_around(stage, pose.center, across, down))
       }
     }
   }
@@ -150,8 +153,9 @@ test "in a duel, a replay or a try, at any size, the banner covers no picture, w
 
   if ending == "try" {
     tab.click("Review")
-    click_in_entry(tab, 1, "Try again")
-    for move in linked(shared_slip).moves[1..] {
+    click_in_entry(tab, 2, "Try again")
+    game = linked(shared_slip)
+    for move in game.moves[review.entries(game)[1].beat_to_show() - 1..] {
       if move.club() is some(club) { tab.click("Throw {words.color(club)}") }
       make_move(tab, css("#slot-{move_code(move)}"))
     }
