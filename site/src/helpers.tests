@@ -69,6 +69,9 @@ pub const saved_by_a_wait =
 
 pub const shared_slip = "friend-8-13r-22l-07r-24r-55r-37l-w-29l-w"
 
+// Gold holds violet, and may steal pink or blue, which are both due in Gold's left hand.
+pub const two_in_a_cell = "friend-7-05l-25l-14l-37l"
+
 // The bouts of the cases for the finish.
 pub const one_in_the_air = "pip-21-15r-38r-09r-43r-57r-26l-42r-3sl-43l-37r-w"
 pub const three_in_the_air = "vesper-62-13r-35l-06r-43l-59l-27l-37l-0sl-45l-09l-w-14r-28r"

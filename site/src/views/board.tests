@@ -1,7 +1,11 @@
 import test_tabs { BrowserTab, css, wait }
+import ../board/grid
+import ../clubs { Club }
 import ../colors
 import ../game { Game }
-import ../page_helpers { board_color, board_spot, make_move, open_bout, prompt }
+import ../helpers { linked, two_in_a_cell }
+import ../page_helpers { board_color, board_spot, hex, make_move, open_bout, prompt }
+import ../point { Point }
 
 with test_tabs
 
@@ -43,7 +47,10 @@ fn click_club(tab: BrowserTab, color: Str, lane: Int, ahead: Int) {
   shares = List
     .filled_by(25, step => F64(step) / 25.0)
     .filter(across => board_color(tab, lane, ahead, across: across) == color)
-  spot = board_spot(tab, lane, ahead, shares[shares.size / 2])
+  click_board(tab, board_spot(tab, lane, ahead, shares[shares.size / 2]))
+}
+
+fn click_board(tab: BrowserTab, spot: Point) {
   tab.point_at(css(".board"), spot.x, spot.y)
   tab.pointer_down()
   tab.pointer_up()
@@ -83,6 +90,39 @@ test "every club that can be picked is picked by a click on its color, however f
       expect tab.has_text(css(".choices [aria-pressed=true]"), words.color(club))
     }
   }
+}
+
+// On a wide board, a club's parts are this many pixels from its center.
+const head = Point(20.5, -13.0)
+const belly = Point(4.0, -2.0)
+const handle = Point(-13.0, 7.5)
+
+fn expect_click_picks(tab: BrowserTab, code: Str, club: Club, part: Point) {
+  (bout, box) = (linked(code).latest(), tab.bounding_box(css("#board")))
+  middle = grid.token(bout.places, club, bout.beat) else panic("the club should be on the board")
+  spot = Point(middle.x * box.width, middle.y * box.height) + part
+  color = if part == handle { colors.cream } else { colors.of_club(club) }
+  expect hex(tab.color_at(css("#board"), spot.x, spot.y)) == color
+  click_board(tab, spot)
+  tab.hover(css("h1"))
+  expect prompt(tab).ends_with("Pick the slot of the hand that steals {words.color(club)}.")
+  expect tab.stored(:local, "bout") is none
+}
+
+test "of two clubs in a cell, each is picked by its head, its middle or its handle" {
+  tab = open_bout(two_in_a_cell)
+  (width, height) = each((1280, 800), (1024, 768), (768, 1024))
+  tab.resize(width, height)
+  wait(400ms)
+  for part in [head, belly, handle] {
+    for club in [Club(1), Club(2)] { expect_click_picks(tab, two_in_a_cell, club, part) }
+  }
+}
+
+test "of four clubs in a cell, each is picked by its head" {
+  code = "friend-7-15l-25r-09r-38l-52r-16l-26r-44l-53l-w"
+  tab = open_bout(code)
+  for club in [Club(1), Club(3), Club(4), Club(5)] { expect_click_picks(tab, code, club, head) }
 }
 
 test "each slot has the mark that goes with its line" {
