@@ -1,0 +1,110 @@
+#!/usr/bin/env node
+// A click or a tap on the board does what the pixel under it shows.
+import { inChromium } from "./support/chromium.mjs";
+
+// These have two, four and five clubs in a cell, and then one that can't be picked beside one that can.
+const bouts = [
+  "friend-7-05l-25l-14l-37l",
+  "friend-7-15l-25r-09r-38l-52r-16l-26r-44l-53l-w",
+  "friend-282-19l-28l-07l-36l-55l-43r-w",
+  "friend-1423-07l-25l-16l-34r-53l-43l",
+];
+
+const screens = [
+  { width: 1280, height: 800 },
+  { width: 768, height: 1024 },
+  { width: 390, height: 800, isTouch: true },
+  { width: 568, height: 320, isTouch: true },
+];
+
+// Runs in the page. It sorts every pixel of the board by what it shows, and then by the element
+// that would get its click, and returns the first, middle and last of each sort.
+function survey() {
+  const all = selector => [...document.querySelectorAll(selector)];
+  const canvas = document.querySelector("#board"), board = canvas.getBoundingClientRect();
+  const { data } = canvas.getContext("2d").getImageData(0, 0, canvas.width, canvas.height);
+  const colorAt = (x, y) => {
+    const at = 4 * (y * canvas.width + x);
+    return data[at + 3] === 255 ? `rgb(${data[at]}, ${data[at + 1]}, ${data[at + 2]})` : "";
+  };
+
+  const clubs = new Map(all(".swatch").map(swatch => [swatch.style.backgroundColor, swatch.parentNode.textContent]));
+
+  // How far a point is inside a box with rounded corners. Pixels on an edge may go either way.
+  const depthIn = element => {
+    const box = element.getBoundingClientRect();
+    const radius = Math.min(parseFloat(getComputedStyle(element).borderRadius), box.width / 2, box.height / 2);
+    return ({ x, y }) => {
+      const across = Math.abs(x - box.x - box.width / 2) - box.width / 2 + radius;
+      const down = Math.abs(y - box.y - box.height / 2) - box.height / 2 + radius;
+      return radius - Math.hypot(Math.max(across, 0), Math.max(down, 0)) - Math.min(Math.max(across, down), 0);
+    };
+  };
+
+  const rings = all(".ring").map(depthIn);
+  const slots = all(".target").map(slot => ({ number: depthIn(slot.querySelector("b")) }));
+
+  const meaningOf = (x, y, point) => {
+    if (slots.some(slot => slot.number(point) > -1)) return;
+    if (clubs.has(colorAt(x, y))) return clubs.get(colorAt(x, y));
+    if (rings.some(ring => ring(point) > 1)) return "any club";
+  };
+
+  const sorts = new Map();
+  for (let y = 0; y < canvas.height; y++) {
+    for (let x = 0; x < canvas.width; x++) {
+      const point = { x: Math.round(board.x) + x + 0.5, y: Math.round(board.y) + y + 0.5 };
+      const meaning = meaningOf(x, y, point);
+      if (!meaning) continue;
+      const element = document.elementFromPoint(point.x, point.y);
+      if (!sorts.has(meaning)) sorts.set(meaning, new Map());
+      if (!sorts.get(meaning).has(element)) sorts.get(meaning).set(element, []);
+      sorts.get(meaning).get(element).push({ ...point, meaning });
+    }
+  }
+
+  return [...sorts.values()].flatMap(sort => [...sort.values()])
+    .flatMap(points => [points[0], points[points.length >> 1], points.at(-1)]);
+}
+
+const clubsToPick = () =>
+  [...document.querySelectorAll(".choices [aria-pressed]")].map(button => button.textContent);
+
+const pickedClub = () => document.querySelector(".choices [aria-pressed=true]")?.textContent;
+
+// Returns what came of the click, and takes back any move that it made.
+async function outcomeOf(tab, point, isTouch) {
+  await (isTouch ? tab.tap(point) : tab.click(point));
+  const picked = await tab.run(pickedClub);
+  if (picked) return picked;
+  await tab.press("Take back");
+  return "a move";
+}
+
+await inChromium(async (tab, report) => {
+  for (const { width, height, isTouch = false } of screens) {
+    await tab.setTouchScreen(isTouch);
+    await tab.resize(width, height);
+    for (const code of bouts) {
+      await tab.openBout(code);
+      const where = `${code} at ${width} by ${height}`;
+      const clubs = await tab.run(clubsToPick), seen = new Set();
+
+      // The first is a club to throw, if there is one, and the last is one to steal.
+      for (const picked of [clubs[0], clubs.at(-1)]) {
+        await tab.press(picked);
+        for (const { meaning, ...point } of await tab.run(survey)) {
+          seen.add(meaning);
+          const outcome = await outcomeOf(tab, point, isTouch);
+          if (meaning === "any club" ? !clubs.includes(outcome) : outcome !== meaning) {
+            report(`${where}, after ${picked}: ${point.x}, ${point.y} shows ${meaning}, but gave ${outcome}`);
+          }
+
+          await tab.press(picked);
+        }
+      }
+
+      for (const club of clubs) if (!seen.has(club)) report(`${where}: nothing shows for ${club}`);
+    }
+  }
+});
