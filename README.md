@@ -36,6 +36,8 @@ Each lane is named for its hand, by just L or R on a board under 1,100 pixels wi
 
 For each juggler with a club on the floor, the one that's next to be kicked up lies under the name of the lane that it would fill, with an arrow. It's picked from the clubs that are on the floor at the beat on show, whether or not a kick-up is due, so a later drop can take its place. It shows in a duel and a replay, at every size. The key explains it, and a screen reader is told along with where that club is.
 
+A click or a tap on any part of a club that you may pick picks it, and where two overlap, it's the one in front. Those clubs are drawn in front of any others. A near miss inside a club's dotted ring picks it too.
+
 ### The finish
 
 After the last drop, each club that's still in the air carries on to the hand that it's due in, and comes down on its own beat. Nobody throws, steals or kicks up. A hand still has room for just one club, so any other falls to the floor below it, but isn't counted, shouted or reviewed as a drop.

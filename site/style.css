@@ -92,8 +92,16 @@ canvas { position: absolute; inset: 0; width: 100%; height: 100% }
 
 .ring { max-width: 4rem; height: 17%; border: 2px dotted #fdf3dfb0; border-radius: 2rem }
 .hinted { box-shadow: 0 0 14px 4px var(--gold) }
-.ring:hover { background: #ffffff1c }
+.club:hover .ring { background: #ffffff1c }
 .ring.picked { border: 2px solid white; box-shadow: 0 0 12px #ffffff90 }
+
+/* A club leans out of its ring, so its own shape lies unseen over every ring and slot. */
+.club svg { position: absolute; z-index: 1; inset: 0; width: 100%; height: 100%; pointer-events: none }
+.club path { fill: none; stroke-linejoin: round; cursor: pointer; pointer-events: all }
+
+/* Chromium moves a tap to whichever target fits the finger best. As the canvas fits any finger,
+   making it a target too keeps a tap where it fell. */
+#board:active { cursor: default }
 
 .desk {
   display: flex;

@@ -14,7 +14,7 @@ import ../stage/motion { Instant, Pose }
 import ../stage/props
 import ./grid
 
-pub fn draw(sheet: Sheet, game: Game, time: F64) {
+pub fn draw(sheet: Sheet, game: Game, time: F64, pickable: [Club]) {
   instant = Instant(game, time)
   draw_cells(sheet, game, instant)
   for club in clubs.all {
@@ -25,7 +25,9 @@ pub fn draw(sheet: Sheet, game: Game, time: F64) {
   }
 
   draw_margin(sheet, instant)
-  for club in clubs.all {
+
+  // A club that can't be picked takes no clicks, so it mustn't hide one that does.
+  for club in clubs.all.sorted_by(club => pickable.has(club)) {
     if token_at(instant, club) is some(center) { draw_token(sheet, club, center) }
   }
 }
@@ -99,8 +101,13 @@ fn token_at(instant: Instant, club: Club) -> Point? {
   from.toward(to, instant.progress)
 }
 
+// A canvas knows its width only to the nearest pixel.
+pub fn token_angle_and_scale(board_width: F64) -> (F64, F64) {
+  if board_width.round() < 700.0 { (0.25, 0.62) } else { (1.05, 0.9) }
+}
+
 fn draw_token(sheet: Sheet, club: Club, center: Point) {
-  (angle, scale) = if sheet.width < 700.0 { (0.25, 0.62) } else { (1.05, 0.9) }
+  (angle, scale) = token_angle_and_scale(sheet.width)
   props.draw_club(sheet.pen, club, Pose { center: on(sheet, center), angle }, scale: scale)
 }
 

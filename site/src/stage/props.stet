@@ -6,6 +6,12 @@ import ../ink { Pen }
 import ../point { Point }
 import ./motion { Pose }
 
+const belly = "M-2.5 8C-5-2-12.5-10-4-29H4C12.5-10 5-2 2.5 8Z"
+pub const edge_width = 2.5
+
+// With its edge, this SVG path covers just what's drawn of a club: its belly, handle and knob.
+pub const outline = "{belly}M-2 8H2V27H-2ZM0 25.65a2.35 2.35 0 1 1 0 4.7a2.35 2.35 0 1 1 0-4.7"
+
 pub fn draw_club(pen: Pen, club: Club, pose: Pose, scale: F64 = 1.0) {
   pen.save()
   pen.translate(pose.center.x, pose.center.y)
@@ -22,15 +28,10 @@ pub fn draw_club(pen: Pen, club: Club, pose: Pose, scale: F64 = 1.0) {
 }
 
 fn draw_belly(pen: Pen, color: Str) {
-  pen.begin_path()
-  pen.move_to(-2.5, 8)
-  pen.bezier_curve_to(-5, -2, -12.5, -10, -4, -29)
-  pen.line_to(4, -29)
-  pen.bezier_curve_to(12.5, -10, 5, -2, 2.5, 8)
-  pen.close_path()
-  pen.line_width = 2.5
+  path = Path2D(belly)
+  pen.line_width = edge_width
   pen.stroke_style = colors.night
-  pen.stroke()
+  pen.stroke(path)
   pen.fill_style = color
-  pen.fill()
+  pen.fill(path)
 }

@@ -5,12 +5,13 @@ import ../aiming
 import ../board/grid
 import ../board/timeline
 import ../bout { Move }
-import ../clubs
+import ../clubs { Club }
 import ../commentary
 import ../ink
 import ../outlook
 import ../reviewing
 import ../session
+import ../stage/props
 import ../words
 import ./labels { Labels }
 import ./lesson { SlipFrames }
@@ -22,12 +23,17 @@ pub view Board() {
   task measure { await page.watch_rect("#board", rect => @size = rect) }
 
   task paint {
-    restart on session.clock, session.game, aiming.preview, reviewing.lesson, @size
+    restart on session.clock,
+      session.game,
+      aiming.usable_clubs,
+      aiming.preview,
+      reviewing.lesson,
+      @size
 
     if @size is none { return }
     canvas = document.element("canvas#board")
     sheet = ink.fresh_sheet(canvas) else return
-    timeline.draw(sheet, session.game, session.clock)
+    timeline.draw(sheet, session.game, session.clock, aiming.usable_clubs)
     if aiming.preview is some(move) { timeline.draw_preview(sheet, session.bout, move) }
     if reviewing.lesson?.slip is some(slip) {
       timeline.draw_preview(sheet, session.bout, session.game.moves[slip.beat - 1])
@@ -45,22 +51,37 @@ pub view Board() {
       }
     </ul>
     for move in aiming.targets key move { <Target move={move}/> }
-    for club in aiming.usable_clubs {
-      (center, width) = grid.ring(session.bout.places, club, session.beat) else continue
-
-      // This is a shortcut for the pointer. The keyboard has the buttons below the board.
-      <span
-        class="ring"
-        class.picked={aiming.club == club}
-        data-club={words.color(club)}
-        role="presentation"
-        style.left="{100.0 * center.x}%"
-        style.top="{100.0 * center.y}%"
-        style.width="{100.0 * width}%"
-        on.click={aiming.choose(club)}
-      ></span>
+    if @size is some(size) {
+      // These are in the order that they're drawn, so that the one in front gets a click.
+      for club in aiming.usable_clubs.sorted() { <Pickable club={club} board={size}/> }
     }
   </div>
+}
+
+// This is a shortcut for the pointer. The keyboard has the buttons below the board.
+view Pickable(club: Club, board: page.Rect) {
+  token = grid.token(session.bout.places, club, session.beat) else return
+  (center, width) = grid.ring(session.bout.places, club, session.beat) else return
+  (angle, scale) = timeline.token_angle_and_scale(board.width)
+  (x, y) = (token.x * board.width, token.y * board.height)
+
+  <span class="club" role="presentation" on.click={aiming.choose(club)}>
+    <span
+      class="ring"
+      class.picked={aiming.club == club}
+      data-club={words.color(club)}
+      style.left="{100.0 * center.x}%"
+      style.top="{100.0 * center.y}%"
+      style.width="{100.0 * width}%"
+    ></span>
+    <svg aria-hidden="true">
+      <path
+        d={props.outline}
+        stroke-width={props.edge_width}
+        transform="translate({x} {y}) rotate({angle.to_degrees()}) scale({scale})"
+      />
+    </svg>
+  </span>
 }
 
 view Target(move: Move) {
