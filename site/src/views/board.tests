@@ -4,7 +4,7 @@ import ../clubs { Club }
 import ../colors
 import ../game { Game }
 import ../helpers { linked, two_in_a_cell }
-import ../page_helpers { board_color, board_spot, hex, make_move, open_bout, prompt }
+import ../page_helpers { board_color, board_spot, hex, make_move, open_bout, prompt, saved_game }
 import ../point { Point }
 
 with test_tabs
@@ -123,6 +123,26 @@ test "of four clubs in a cell, each is picked by its head" {
   code = "friend-7-15l-25r-09r-38l-52r-16l-26r-44l-53l-w"
   tab = open_bout(code)
   for club in [Club(1), Club(3), Club(4), Club(5)] { expect_click_picks(tab, code, club, head) }
+}
+
+test "a slot's number throws, though clubs that can be stolen are due there" {
+  tab = open_bout(two_in_a_cell)
+  (width, is_tap) = each((1280, false), (390, false), (390, true))
+  tab.resize(width, 800)
+  wait(400ms)
+  tab.click("Throw violet")
+  (board, number) = (tab.bounding_box(css("#board")), tab.bounding_box(css("#slot-52l b")))
+  spot = Point(number.x - board.x, number.y - board.y) + Point(number.width, number.height) * 0.6
+  if is_tap {
+    tab.finger_down(css(".board"), spot.x, spot.y)
+    tab.finger_up()
+  } else {
+    click_board(tab, spot)
+  }
+
+  wait(1200ms)
+  expect tab.texts(css(".commentary"))[0].starts_with("Gold threw violet as a self at height 2.")
+  expect saved_game(tab).code() == "{two_in_a_cell}-52l"
 }
 
 test "each slot has the mark that goes with its line" {
