@@ -30,10 +30,13 @@ function survey() {
 
   const clubs = new Map(all(".swatch").map(swatch => [swatch.style.backgroundColor, swatch.parentNode.textContent]));
 
-  // How far a point is inside a box with rounded corners. Pixels on an edge may go either way.
-  const depthIn = element => {
+  // Chromium snaps a box to whole pixels, and counts a pixel that only touches it as inside.
+  const edge = 1.5;
+
+  // How far a point is inside a box with rounded corners.
+  const depthIn = (element, rounding) => {
     const box = element.getBoundingClientRect();
-    const radius = Math.min(parseFloat(getComputedStyle(element).borderRadius), box.width / 2, box.height / 2);
+    const radius = Math.min(rounding, box.width / 2, box.height / 2);
     return ({ x, y }) => {
       const across = Math.abs(x - box.x - box.width / 2) - box.width / 2 + radius;
       const down = Math.abs(y - box.y - box.height / 2) - box.height / 2 + radius;
@@ -41,20 +44,36 @@ function survey() {
     };
   };
 
-  const rings = all(".ring").map(depthIn);
-  const slots = all(".target").map(slot => ({ number: depthIn(slot.querySelector("b")) }));
+  const rings = all(".ring").map(ring => depthIn(ring, Infinity));
+  const slots = all(".target").map(slot => ({
+    id: slot.id,
+    whole: depthIn(slot, 10),
+    number: depthIn(slot.querySelector("b"), 8),
+    aroundNumber: depthIn(slot.querySelector("b"), 0),
+  }));
+
+  // A club's edge, band and glint are never far from its own color or its handle's.
+  const reach = [-4, -3, -2, -1, 0, 1, 2, 3, 4], handle = "rgb(253, 243, 223)";
+  const isNearClub = (x, y) => reach.some(across => reach.some(down => {
+    const color = colorAt(x + across, y + down);
+    return clubs.has(color) || color === handle;
+  }));
 
   const meaningOf = (x, y, point) => {
-    if (slots.some(slot => slot.number(point) > -1)) return;
+    const numbered = slots.find(slot => slot.aroundNumber(point) > -edge);
+    if (numbered) return numbered.number(point) > edge ? numbered.id : undefined;
     if (clubs.has(colorAt(x, y))) return clubs.get(colorAt(x, y));
-    if (rings.some(ring => ring(point) > 1)) return "any club";
+    const inRing = Math.max(...rings.map(ring => ring(point)));
+    if (inRing > -edge) return inRing > edge ? "any club" : undefined;
+    const slot = slots.find(slot => slot.whole(point) > edge);
+    if (slot && !isNearClub(x, y)) return slot.id;
   };
 
   const sorts = new Map();
   for (let y = 0; y < canvas.height; y++) {
     for (let x = 0; x < canvas.width; x++) {
-      const point = { x: Math.round(board.x) + x + 0.5, y: Math.round(board.y) + y + 0.5 };
-      const meaning = meaningOf(x, y, point);
+      const point = { x: Math.round(board.x) + x, y: Math.round(board.y) + y };
+      const meaning = meaningOf(x, y, { x: point.x + 0.5, y: point.y + 0.5 });
       if (!meaning) continue;
       const element = document.elementFromPoint(point.x, point.y);
       if (!sorts.has(meaning)) sorts.set(meaning, new Map());
@@ -67,44 +86,52 @@ function survey() {
     .flatMap(points => [points[0], points[points.length >> 1], points.at(-1)]);
 }
 
+const nowhere = { x: 1, y: 1 };
+
 const clubsToPick = () =>
   [...document.querySelectorAll(".choices [aria-pressed]")].map(button => button.textContent);
 
 const pickedClub = () => document.querySelector(".choices [aria-pressed=true]")?.textContent;
 
-// Returns what came of the click, and takes back any move that it made.
+// Returns the club that's then picked, or the slot that was played, which it takes back.
 async function outcomeOf(tab, point, isTouch) {
   await (isTouch ? tab.tap(point) : tab.click(point));
   const picked = await tab.run(pickedClub);
   if (picked) return picked;
+  const move = await tab.run(() => JSON.parse(localStorage.bout).split("-").at(-1));
   await tab.press("Take back");
-  return "a move";
+
+  // Otherwise the next tap on this slot would be dropped, as the second half of a double tap.
+  await tab.click(nowhere);
+  return `slot-${move}`;
 }
 
-await inChromium(async (tab, report) => {
-  for (const { width, height, isTouch = false } of screens) {
-    await tab.setTouchScreen(isTouch);
-    await tab.resize(width, height);
-    for (const code of bouts) {
-      await tab.openBout(code);
-      const where = `${code} at ${width} by ${height}`;
-      const clubs = await tab.run(clubsToPick), seen = new Set();
+// A tap is mostly waiting, so each screen has a browser of its own.
+await Promise.all(screens.map(({ width, height, isTouch = false }) => inChromium(async (tab, report) => {
+  await tab.setTouchScreen(isTouch);
+  await tab.resize(width, height);
+  for (const code of bouts) {
+    await tab.openBout(code);
+    const where = `${code} at ${width} by ${height}`;
+    const clubs = await tab.run(clubsToPick), seen = new Set();
 
-      // The first is a club to throw, if there is one, and the last is one to steal.
-      for (const picked of [clubs[0], clubs.at(-1)]) {
-        await tab.press(picked);
-        for (const { meaning, ...point } of await tab.run(survey)) {
-          seen.add(meaning);
-          const outcome = await outcomeOf(tab, point, isTouch);
-          if (meaning === "any club" ? !clubs.includes(outcome) : outcome !== meaning) {
-            report(`${where}, after ${picked}: ${point.x}, ${point.y} shows ${meaning}, but gave ${outcome}`);
-          }
-
-          await tab.press(picked);
+    // The first is a club to throw, if there is one, and the last is one to steal.
+    for (const picked of [clubs[0], clubs.at(-1)]) {
+      // A pointer that's left on a slot would draw its path, in the club's color.
+      await tab.click(nowhere);
+      await tab.press(picked);
+      await tab.settle();
+      for (const { meaning, ...point } of await tab.run(survey)) {
+        seen.add(meaning);
+        const outcome = await outcomeOf(tab, point, isTouch);
+        if (meaning === "any club" ? !clubs.includes(outcome) : outcome !== meaning) {
+          report(`${where}, after ${picked}: ${point.x}, ${point.y} shows ${meaning}, but gave ${outcome}`);
         }
-      }
 
-      for (const club of clubs) if (!seen.has(club)) report(`${where}: nothing shows for ${club}`);
+        await tab.press(picked);
+      }
     }
+
+    for (const club of clubs) if (!seen.has(club)) report(`${where}: nothing shows for ${club}`);
   }
-});
+})));

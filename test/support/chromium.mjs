@@ -104,9 +104,8 @@ export async function inChromium(steps) {
   });
   const closed = once(browser, "close");
 
-  const faults = [];
+  const send = connect(browser), faults = [];
   try {
-    const send = connect(browser);
     const { targetId } = await send("Target.createTarget", { url: "about:blank" });
     const { sessionId } = await send("Target.attachToTarget", { targetId, flatten: true });
     const origin = `http://127.0.0.1:${server.address().port}`;
@@ -114,13 +113,13 @@ export async function inChromium(steps) {
     const quit = closed.then(() => { throw Error("Chromium quit, or ran out of time"); });
     await Promise.race([steps(tab, fault => faults.push(fault)), quit]);
   } finally {
-    browser.kill();
+    if (browser.exitCode === null && !browser.killed) send("Browser.close");
     await closed;
     server.close().closeAllConnections();
-    fs.rmSync(profile, { recursive: true, force: true, maxRetries: 5 });
+    await fs.promises.rm(profile, { recursive: true, force: true, maxRetries: 10 });
   }
 
   for (const fault of faults) console.log(fault);
   console.log(`${faults.length} faults`);
-  process.exitCode = faults.length === 0 ? 0 : 1;
+  if (faults.length > 0) process.exitCode = 1;
 }
