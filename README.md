@@ -5,7 +5,7 @@ A turn-based juggling duel, in a web page. The board is the next nine beats, wit
 It's written in Stet, whose pages are experimental. It has only been tried in Chromium.
 
     stet run --watch    # serves the page, and prints its address
-    stet test           # needs Node 22.15 or later, and Chromium
+    stet test --scripts # needs Node 22.15 or later, and Chromium
     stet prove
 
 ## Playing
@@ -22,7 +22,7 @@ One press of a key takes back once at most, however long it's held, and there's 
 
 ### The line under the board
 
-It names the move that you last aimed at, by the pointer or the keys, or else the hint. When the pointer leaves, it goes back to the keyboard's slot. While the keyboard is on a slot or on the wait, Enter and Space play the move that the line names, and a click or a tap always plays its own slot.
+It names the move that you last aimed at, by the pointer or the keys, or else the hint. When the pointer leaves, it goes back to the keyboard's slot. While the keyboard is on a slot or on the wait, Enter and Space play the move that the line names, and a click or a tap that plays a slot always plays its own.
 
 The line adds the first of these that applies.
 
@@ -36,7 +36,7 @@ Each lane is named for its hand, by just L or R on a board under 1,100 pixels wi
 
 For each juggler with a club on the floor, the one that's next to be kicked up lies under the name of the lane that it would fill, with an arrow. It's picked from the clubs that are on the floor at the beat on show, whether or not a kick-up is due, so a later drop can take its place. It shows in a duel and a replay, at every size. The key explains it, and a screen reader is told along with where that club is.
 
-A click or a tap on any part of a club that you may pick picks it, and where two overlap, it's the one in front. Those clubs are drawn in front of any others. A near miss inside a club's dotted ring picks it too.
+A click or a tap on any part of a club that you may pick picks it, and where two overlap, it's the one in front. Those clubs are drawn in front of any others. A near miss inside a club's dotted ring picks it too. A slot's number lies over all of that, and always plays its slot, as does any other part of the slot that's outside those clubs and their rings.
 
 ### The finish
 
@@ -156,7 +156,8 @@ These are only tested too:
 - Where the clubs start, and that the first choices are two passes and a self.
 - That a code made by an earlier version still means the same bout.
 - Which color each club's number stands for, and so the kick-up's order in colors.
-- That the timeline and the floor give each club its own spot, that a click on a club picks it, and which club is picked for you.
+- That the timeline and the floor give each club its own spot, and which club is picked for you.
+- That a click or a tap on a slot's number plays that slot, and that one on a club that you may pick picks that club. That's checked by the pixel, in four crowded bouts at four sizes.
 - That each lane is named for its own hand, and each column for its distance from now.
 - That the kick-up's mark has the proved club's color and lies at its hand's lane, and that a screen reader is told of that club.
 - The commentary's words. That it has as many dropped clubs to name as were charged is proved.
@@ -181,7 +182,7 @@ A test runs a replay with the sound on, but nothing checks what's heard. Nor doe
 
 ## The code
 
-It's all in site/src.
+It's all in site/src. The scripts in test/ drive the built page in Chromium, for what Stet's own tests can't see.
 
 | | |
 |-|-|

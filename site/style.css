@@ -60,8 +60,10 @@ canvas { position: absolute; inset: 0; width: 100%; height: 100% }
 }
 
 .board { position: relative; height: clamp(12.5rem, 28dvh, 16rem) }
-.target, .ring { position: absolute; translate: -50% -50%; cursor: pointer }
 
+/* From the bottom up, a click meets the slots, the rings, the clubs and the slots' numbers. So a
+   slot mustn't have a translate or the like, which would keep its number down there with it. */
+.target, .ring { position: absolute; cursor: pointer }
 .target { --mark: var(--cream); min-height: 0; padding: 0; border-radius: 10px }
 
 .target::before {
@@ -79,7 +81,7 @@ canvas { position: absolute; inset: 0; width: 100%; height: 100% }
 
 .target b {
   position: absolute;
-  z-index: 1;
+  z-index: 2;
   top: 2px;
   left: 2px;
   padding: 0 0.4em;
@@ -90,7 +92,7 @@ canvas { position: absolute; inset: 0; width: 100%; height: 100% }
   line-height: 1.35;
 }
 
-.ring { max-width: 4rem; height: 17%; border: 2px dotted #fdf3dfb0; border-radius: 2rem }
+.ring { translate: -50% -50%; max-width: 4rem; height: 17%; border: 2px dotted #fdf3dfb0; border-radius: 2rem }
 .hinted { box-shadow: 0 0 14px 4px var(--gold) }
 .club:hover .ring { background: #ffffff1c }
 .ring.picked { border: 2px solid white; box-shadow: 0 0 12px #ffffff90 }
@@ -102,6 +104,11 @@ canvas { position: absolute; inset: 0; width: 100%; height: 100% }
 /* Chromium moves a tap to whichever target fits the finger best. As the canvas fits any finger,
    making it a target too keeps a tap where it fell. */
 #board:active { cursor: default }
+
+/* A finger may still miss a slot by a little, since the cells on both sides of it are empty. */
+@media (pointer: coarse) {
+  .target::after { content: ""; position: absolute; inset: 0 -0.35rem }
+}
 
 .desk {
   display: flex;

@@ -7,10 +7,12 @@ import ../point { Point }
 import ./motion { Pose }
 
 const belly = "M-2.5 8C-5-2-12.5-10-4-29H4C12.5-10 5-2 2.5 8Z"
+
+// Every part has a dark edge, so a click that's out by part of a pixel is still on the right club.
 pub const edge_width = 2.5
 
-// With its edge, this SVG path covers just what's drawn of a club: its belly, handle and knob.
-pub const outline = "{belly}M-2 8H2V27H-2ZM0 25.65a2.35 2.35 0 1 1 0 4.7a2.35 2.35 0 1 1 0-4.7"
+// An SVG path of what's inside that edge: the belly, the handle and the knob.
+pub const outline = "{belly}M-2 8H2V27H-2ZM0 24.4a3.6 3.6 0 1 1 0 7.2a3.6 3.6 0 1 1 0-7.2"
 
 pub fn draw_club(pen: Pen, club: Club, pose: Pose, scale: F64 = 1.0) {
   pen.save()
@@ -18,6 +20,7 @@ pub fn draw_club(pen: Pen, club: Club, pose: Pose, scale: F64 = 1.0) {
   pen.rotate(pose.angle)
   pen.scale(scale, scale)
 
+  ink.disc(pen, Point(0.0, 28.0), 3.6 + edge_width / 2.0, colors.night)
   ink.line(pen, [Point(0.0, 4.0), Point(0.0, 27.0)], 6.5, colors.night)
   ink.line(pen, [Point(0.0, 4.0), Point(0.0, 27.0)], 4.0, colors.cream)
   ink.disc(pen, Point(0.0, 28.0), 3.6, colors.of_club(club))

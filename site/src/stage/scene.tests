@@ -7,7 +7,7 @@ import ./motion { Pose, flight_pose }
 
 // These discs cover the club that props.stet draws, at its knob, its belly and its tip's corners.
 const outline = [
-  (Point(0.0, 28.0), 3.6),
+  (Point(0.0, 28.0), 4.85),
   (Point(0.0, -13.0), 10.0),
   (Point(-4.0, -29.0), 1.25),
   (Point(4.0, -29.0), 1.25),

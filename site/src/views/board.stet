@@ -63,7 +63,9 @@ view Pickable(club: Club, board: page.Rect) {
   token = grid.token(session.bout.places, club, session.beat) else return
   (center, width) = grid.ring(session.bout.places, club, session.beat) else return
   (angle, scale) = timeline.token_angle_and_scale(board.width)
-  (x, y) = (token.x * board.width, token.y * board.height)
+
+  // A mouse is at the top left corner of the pixel that it points at.
+  (x, y) = (token.x * board.width - 0.5, token.y * board.height - 0.5)
 
   <span class="club" role="presentation" on.click={aiming.choose(club)}>
     <span
@@ -74,10 +76,11 @@ view Pickable(club: Club, board: page.Rect) {
       style.top="{100.0 * center.y}%"
       style.width="{100.0 * width}%"
     ></span>
+    // This ends halfway through the club's dark edge.
     <svg aria-hidden="true">
       <path
         d={props.outline}
-        stroke-width={props.edge_width}
+        stroke-width={props.edge_width / 2.0}
         transform="translate({x} {y}) rotate({angle.to_degrees()}) scale({scale})"
       />
     </svg>
@@ -92,8 +95,8 @@ view Target(move: Move) {
     move={move}
     class="plain target {outlook.verdict(session.bout, move).name}"
     aria-label={words.order(session.game.rival, session.bout, move)}
-    style.left="{100.0 * center.x}%"
-    style.top="{100.0 * center.y}%"
+    style.left="{100.0 * (center.x - grid.column_width / 2.0)}%"
+    style.top="{100.0 * (center.y - grid.lane_height / 2.0)}%"
     style.width="{100.0 * grid.column_width}%"
     style.height="{100.0 * grid.lane_height}%"
   >
