@@ -1,6 +1,6 @@
 import test_tabs { BoundingBox, BrowserTab, css, open_blank_tab, wait }
 import ./game { Game }
-import ./helpers { four_entries }
+import ./helpers { bout_a, four_entries, two_in_a_cell }
 import ./outlook
 import ./page_helpers { click_in_entry, finished, open_bout, prompt }
 
@@ -128,6 +128,20 @@ test "sideways, a replay and a try are in view, during the try and once it has s
 
   expect prompt(tab).starts_with("Goal missed.")
   expect_in_view(tab, screen, try_parts)
+}
+
+test "a small phone held sideways shows all of a duel, a replay and a try" {
+  set_time_limit(120s)
+  screen = each(Screen { width: 568, height: 320 }, Screen { width: 800, height: 304 })
+  tab = open_on_phone(screen, "/?bout={two_in_a_cell}")
+  expect_in_view(tab, screen, try_parts)
+  tab.visit("/?bout={bout_a}")
+  wait(400ms)
+  expect_in_view(tab, screen, replay_parts)
+  tab.click("Review")
+  click_in_entry(tab, 2, "Try again")
+  expect_in_view(tab, screen, try_parts)
+  expect tab.is_visible("Throw pink") and tab.is_visible("Back to the review")
 }
 
 test "the scores never cover the part of the ring that clubs fly through" {
