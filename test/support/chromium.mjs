@@ -58,7 +58,7 @@ class Tab {
 
   async resize(width, height) {
     await this.send("Emulation.setDeviceMetricsOverride", { width, height, deviceScaleFactor: 1, mobile: false });
-    await this.settle();
+    await this.nextFrame();
   }
 
   async setTouchScreen(enabled) { await this.send("Emulation.setTouchEmulationEnabled", { enabled }); }
