@@ -72,10 +72,11 @@ A person's slip offers **Try again**, and the computer's doesn't. A try starts a
 
 ### On a small screen
 
-In a window that's wider than it's tall and at most 544 pixels high, such as a phone held sideways, the scores and the ring go beside the board, so that a duel, a replay or a try needs no scrolling. The lobby still does, and the review may. In a narrow or squarish window, the scores go above the ring, clear of the clubs.
+In a window that's wider than it's tall and at most 544 pixels high, such as a phone held sideways, the scores and the ring go beside the board, so that a duel, a replay or a try needs no scrolling. That holds from 568 pixels wide and 304 high, and a smaller window may scroll. The lobby still does, and the review may. The smallest of those windows have lower buttons, and at 344 pixels high or less, a replay leaves out its row of heights, and a try its key. In a narrow or squarish window, the scores go above the ring, clear of the clubs.
 
 ### Limits
 
+- A sideways window that's under 568 pixels wide or 304 high may scroll.
 - A link's moves only have to be legal, so one that was written by hand can show the computer making moves that it wouldn't choose.
 - U doesn't take back once a duel is over, though the Take back button does.
 - Once the finish has begun, the slider has to leave its end and come back to show the last drop.
@@ -167,7 +168,7 @@ These are only tested too:
 - **That the finish changes no review, link or save.** Its beats are worked out from a game, and never stored in one.
 - That every club stays whole in the ring's picture and clear of the scores, and that a higher throw goes higher.
 - That the winner's banner is whole, and covers none of the ring, the scores, the commentary, the board or the controls, in windows from 320 by 304 to 1400 by 1100.
-- That a duel and a replay fit a phone held sideways, at 667 by 375, 844 by 390 and 932 by 430, and that a try does at the first two.
+- That a duel, a replay and a try fit a window that's held sideways, with no text over other text, at 36 sizes from 568 by 304 to 1400 by 544, with a mouse or a touch screen.
 - That the page puts the proved words and marks on the right cell, slot, wait or hint, however the keys and the pointer are mixed, and that Enter and Space play the move that the line names.
 - That a held key takes back only once.
 - **That reviewing and trying never change the finished bout, the save or the address, until Play on.** A try plays on a copy, which the code that saves never reads.

@@ -151,12 +151,11 @@ canvas { position: absolute; inset: 0; width: 100%; height: 100% }
   .choices button { padding-inline: 0.5rem; font-size: 0.8rem }
 }
 
-/* A phone held sideways has the ring beside the board, and a bout fills the window exactly. */
+/* A phone held sideways has the ring beside the board, which takes whatever height is left. */
 @media (orientation: landscape) and (max-height: 34rem) {
   main:has(.board) {
     display: grid;
-    grid-template: auto auto minmax(8rem, 1fr) auto auto / minmax(18rem, 3fr) minmax(0, 5fr);
-    height: 100dvh;
+    grid-template: auto auto minmax(6.5rem, 1fr) auto auto / minmax(18rem, 3fr) minmax(0, 5fr);
     padding: 0 0.4rem 0.2rem;
   }
 
@@ -172,14 +171,36 @@ canvas { position: absolute; inset: 0; width: 100%; height: 100% }
     border-radius: 1rem;
   }
 
-  .commentary { grid-column: 2; height: 2rem; border-top-right-radius: 1rem; font-size: 0.8rem }
-  .board { grid-column: 2; height: auto }
+  .commentary { grid-column: 2; height: auto; min-height: 2rem; border-top-right-radius: 1rem; font-size: 0.8rem }
+  .board { grid-column: 2; height: auto; container-type: size }
+  .target b { top: 0 }
   .desk { grid-column: 1 / -1; min-height: 0; padding: 0.25rem 0.6rem; row-gap: 0.25rem }
   .turn { flex-direction: column; align-items: stretch; gap: 0; height: 5rem }
-  .prompt { flex-basis: 9rem; font-size: 0.85rem }
-  .turn .prompt { flex: 1 }
+  .prompt { flex-basis: 9rem; font-size: 0.85rem; line-height: 1.2 }
+  .turn .prompt { flex: 1; align-content: center }
   .choices { gap: 0.25rem; max-width: none }
   .choices button { gap: 0.35em; padding-inline: 0.5em; font-size: min(0.8rem, 1.65vw) }
+}
+
+/* A narrower one has room for a second line over the buttons. */
+@media (orientation: landscape) and (max-height: 34rem) and (max-width: 48rem) {
+  .turn { height: 5.75rem }
+}
+
+/* The smallest phones get lower controls than a touch screen otherwise has. */
+@media
+  (orientation: landscape) and (max-height: 23rem),
+  (orientation: landscape) and (max-height: 34rem) and (max-width: 41rem) {
+  main:has(.board) > header { min-height: 2.125rem }
+  main:has(.board) :is(header, .desk) :is(button, select, input) { min-height: 0; height: 2rem; padding-block: 0 }
+  .desk { padding-block: 0.125rem; column-gap: 0.5rem }
+  .desk > .row:not(.choices) button { padding-inline: 0.6rem; font-size: 0.85rem }
+  .turn { height: 4.75rem }
+}
+
+/* The lowest have no room for a replay's row of heights, or for a try's key. */
+@media (orientation: landscape) and (max-height: 21.5rem) {
+  main .desk .notation, main:has(.trying) .legend { display: none }
 }
 
 /* A small picture can spare only a line. */

@@ -9,10 +9,14 @@ const heights = [304, 344, 345, 368, 369, 544];
 const sevenButtons = "friend-282-19l-28l-07l-36l-55l-43r-w";
 const everyHeight = "friend-755-15r-34r-5sr-45r-07l-23r-4sl-16l-54l-37r-5sr-09l-55l-18l-47r-w-5sl-w-56l-w-09r-42r-34l-43l-3sr-14l";
 const savedByAWait = "marlo-635-13r-33l-5sr-26l-06l-47l-54r-18l-39r-25l-05l-4sr-57r-44l-23r-16r-4sr";
+const savedByASteal = "marlo-55-03l-39r-16l-44l-57l-27r-1sr-45r-3sl-03r-19l-56r-28l-w-35l-5sl-5sl-3sr-56r-37l-24r-19r-5sl-5sl";
 const fourEntries = "vesper-84-05l-36r-13r-27r-0sr-45r-06l-33r-59r-12l-22r-2sr-05r-29r-34r-18l-3sl-55r-36r-03r-2sl-w";
 
 // Runs in the page, and returns what doesn't fit.
 function misfits() {
+  // A new height swells for a moment as it arrives.
+  for (const animation of document.getAnimations()) animation.finish();
+
   const all = selector => [...document.querySelectorAll(selector)].filter(element => element.checkVisibility());
   const overlaps = (a, b) => a.left < b.right && b.left < a.right && a.top < b.bottom && b.top < a.bottom;
   const isInside = (a, b) => a.left > b.left - 1 && a.right < b.right + 1 && a.top > b.top - 1 && a.bottom < b.bottom + 1;
@@ -61,6 +65,9 @@ function sayTheMost() {
   document.querySelector(".turn .prompt")?.replaceChildren(Object.assign(document.createElement("strong"), {
     textContent: "Nothing saves any more. Hint: Throw an 8 to Vesper’s right hand. Careful: you’d drop on your next beat.",
   }));
+
+  // A long bout's heights take all the room that they may.
+  document.querySelector(".notation")?.style.setProperty("height", "100vh");
 }
 
 function pauseOnLastDrop() {
@@ -97,11 +104,15 @@ await Promise.all([false, true].map(isTouch => inChromium(async (tab, report) =>
   await tab.run(sayTheMost);
   await check("the wordiest duel");
 
-  await tab.openBout(savedByAWait);
-  for (const entry of [0, 1, 2]) {
-    await pressInReview("Show me", entry);
-    await check(`Show me for entry ${entry + 1}`);
+  for (const code of [savedByAWait, savedByASteal]) {
+    await tab.openBout(code);
+    await pressInReview("Show me", -1);
+    await tab.waitFor(".frame");
+    await check(`Show me in ${code}`);
   }
+
+  await tab.run(sayTheMost);
+  await check("the wordiest Show me");
 
   await tab.openBout(fourEntries);
   await pressInReview("Try again", 0);

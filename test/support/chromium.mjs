@@ -71,7 +71,7 @@ class Tab {
   // Presses the button that has this label, or the one at `index` of several.
   async press(label, index = 0) {
     await this.run((label, index) => [...document.querySelectorAll("button")]
-      .filter(button => (button.ariaLabel ?? button.textContent) === label)[index].click(), label, index);
+      .filter(button => (button.ariaLabel ?? button.textContent) === label).at(index).click(), label, index);
   }
 
   async click({ x, y }) {

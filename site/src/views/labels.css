@@ -4,3 +4,8 @@
 .lane { display: flex; flex-direction: column; align-items: center; gap: 1px; color: var(--side) }
 .kick-up { flex: none; width: 1.6rem }
 .lane .kick-up { width: clamp(1.6rem, 4vw, 2.5rem) }
+
+/* Sideways, the board may be so small that its words would meet. */
+@media (orientation: landscape) and (max-height: 34rem) {
+  .labels { font-size: min(12px, 3.6cqw, 8.5cqh) }
+}

@@ -23,3 +23,9 @@
 
 .frame.slip b { top: 0; left: -4px }
 .frame.saving b { right: 0; bottom: 0 }
+
+/* Sideways, a low lane still has to hold both, and a wait's label mustn't reach the lane's name. */
+@media (orientation: landscape) and (max-height: 34rem) {
+  .frame b { font-size: min(clamp(0.7rem, 1.2vw, 0.95rem), 8.5cqh) }
+  .frame.saving.waiting b { right: auto; left: -4px }
+}

@@ -45,6 +45,7 @@ view Frame(mark: Mark, move: Move) {
 
   <span
     class="frame {mark.name}"
+    class.waiting={move == :wait}
     style.left="{100.0 * center.x}%"
     style.top="{100.0 * center.y}%"
     style.width="{100.0 * grid.column_width}%"

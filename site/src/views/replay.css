@@ -33,6 +33,6 @@
 /* On a phone held sideways, a long bout mustn't push the ring out of the window. */
 @media (orientation: landscape) and (max-height: 34rem) {
   #replay-line { flex-basis: 100%; min-height: 0 }
-  .transport { flex-basis: 15rem; gap: 0.5rem }
+  .transport { flex-basis: 15rem; min-width: 0; gap: 0.5rem }
   .notation { max-height: 2lh; overflow-y: auto }
 }
