@@ -35,7 +35,7 @@ async function cutOut(png, selector, isJustText) {
   pen.drawImage(image, 0, 0);
   return [...document.querySelectorAll(selector)].filter(element => element.checkVisibility()).map(element => {
     const text = new Range();
-    text.selectNode(element.lastChild ?? element);
+    text.selectNode([...element.childNodes].findLast(node => node.textContent.trim()) ?? element);
     const box = (isJustText ? text : element).getBoundingClientRect();
     const { data, width, height } = pen.getImageData(...[box.x, box.y, box.width, box.height].map(Math.round));
     const rows = Array.from({ length: height }, (_, y) =>
@@ -72,9 +72,11 @@ await Promise.all(["dark", "light"].map(theme => inChromium(async (tab, report) 
     return samples;
   }
 
-  await tab.send("Emulation.setEmulatedMedia", {
-    features: [{ name: "forced-colors", value: "active" }, { name: "prefers-color-scheme", value: theme }],
+  const setForced = value => tab.send("Emulation.setEmulatedMedia", {
+    features: [{ name: "forced-colors", value }, { name: "prefers-color-scheme", value: theme }],
   });
+
+  await setForced("active");
   await tab.resize(1280, 1000);
 
   // Gold has no drops, and Teal has one.
@@ -91,4 +93,64 @@ await Promise.all(["dark", "light"].map(theme => inChromium(async (tab, report) 
 
   const [open, attack] = await expectKey();
   expect(difference(open, attack) > 0.1, "an open slot's sample looks like a double booking's");
+
+  // The board is drawn for a dark ground, so no theme may change it.
+  async function expectOwnColors(selector) {
+    const forced = await pictures(selector);
+    await setForced("none");
+    const own = await pictures(selector);
+    await setForced("active");
+    for (const [index, picture] of forced.entries()) {
+      expect(difference(picture, own[index]) < 0.005, `${selector} ${index + 1} has lost its colors`);
+    }
+  }
+
+  async function expectMarked(marked, plain) {
+    const [a] = await pictures(marked), [b] = await pictures(plain);
+    const rim = picture => ({ rows: [picture.rows[1].slice(8, -8)] });
+    expect(difference(rim(a), rim(b)) > 0.5, `${marked} looks like ${plain}`);
+  }
+
+  await expectMarked(".corner.moving", ".corner:not(.moving)");
+  await expectOwnColors(".board");
+  for (const swatch of await pictures(".swatch")) {
+    const color = groundOf(swatch);
+    expect(Math.max(...color) - Math.min(...color) > 100, `"${swatch.name}" has no color`);
+  }
+
+  // Between them, these have every mark that a duel's key explains.
+  const marksSeen = new Set();
+  for (const code of ["friend-7", "friend-8-07r"]) {
+    await tab.openBout(code);
+    for (const [sample, mark] of [["open", ".quiet"], ["attack", ".attack"], ["drops_self", ".drops_self"]]) {
+      const [inKey, onBoard] = await tab.run((sample, mark) => [[`.legend .${sample}`], [`.target${mark}`, "::before"]]
+        .map(([selector, part]) => {
+          const element = document.querySelector(selector);
+          return element && getComputedStyle(element, part).borderTop;
+        }), sample, mark);
+      if (onBoard) marksSeen.add(onBoard);
+      expect(!onBoard || onBoard === inKey, `the key has ${inKey}, for a slot that has ${onBoard}`);
+    }
+  }
+
+  expect(marksSeen.size === 3, "two kinds of slot look alike");
+
+  // Every button can be read, on every screen.
+  await tab.press("Sound");
+  await expectReadable("header button:enabled span, .choices button");
+  await tab.openBout("marlo-3308-03l-34l-14l-25r-1sr-43l-56l-4sr-17l-36r-25r-5sl-w-58l-w");
+  await tab.press("Review");
+  await tab.waitFor(".review li");
+  await expectReadable("dialog button");
+  await tab.press("Show me", 1);
+  await tab.waitFor(".frame");
+  await expectReadable(".desk .row button, .notation li");
+  await expectMarked(".notation .current", ".notation li:not(.current)");
+  await expectKey();
+  await expectOwnColors(".board");
+  await tab.press("Review");
+  await tab.press("Try again");
+  await expectReadable(".desk button");
+  await tab.press("New bout");
+  await expectReadable(".rival > *");
 })));

@@ -42,7 +42,7 @@ class Tab {
     const expression = `(${code})(...${JSON.stringify(values)})`;
     const { result, exceptionDetails } =
       await this.send("Runtime.evaluate", { expression, returnByValue: true, awaitPromise: true });
-    if (exceptionDetails) throw Error(`${code} failed: ${result.description}`);
+    if (exceptionDetails) throw Error(`${code.name} failed: ${exceptionDetails.exception.description}`);
     return result.value;
   }
 
