@@ -74,6 +74,10 @@ A person's slip offers **Try again**, and the computer's doesn't. A try starts a
 
 In a window that's wider than it's tall and at most 544 pixels high, such as a phone held sideways, the scores and the ring go beside the board, so that a duel, a replay or a try needs no scrolling. That holds from 568 pixels wide and 304 high, and a smaller window may scroll. The lobby still does, and the review may. The smallest of those windows have lower buttons, and at 344 pixels high or less, a replay leaves out its row of heights, and a try its key. In a narrow or squarish window, the scores go above the ring, clear of the clubs.
 
+### With high contrast
+
+With forced colors, as a Windows contrast theme sets, a drop is a filled circle with a cross, and one that's still to come is an empty circle. The picked club's button, the mover's corner and the replay's current height get the theme's highlight. The ring, the board and the key's samples of its marks keep their own colors, and a slot that double books the rival has a double border.
+
 ### Limits
 
 - A sideways window that's under 568 pixels wide or 304 high may scroll.
@@ -169,6 +173,7 @@ These are only tested too:
 - That every club stays whole in the ring's picture and clear of the scores, and that a higher throw goes higher.
 - That the winner's banner is whole, and covers none of the ring, the scores, the commentary, the board or the controls, in windows from 320 by 304 to 1400 by 1100.
 - That a duel, a replay and a try fit a window that's held sideways, with no text over other text, at 36 sizes from 568 by 304 to 1400 by 544, with a mouse or a touch screen.
+- That the drops, the buttons, the picked club and the key can be made out with forced colors, in Chromium's imitation of a dark theme and a light one.
 - That the page puts the proved words and marks on the right cell, slot, wait or hint, however the keys and the pointer are mixed, and that Enter and Space play the move that the line names.
 - That a held key takes back only once.
 - **That reviewing and trying never change the finished bout, the save or the address, until Play on.** A try plays on a copy, which the code that saves never reads.

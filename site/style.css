@@ -209,3 +209,14 @@ canvas { position: absolute; inset: 0; width: 100%; height: 100% }
   .caption p { min-height: 1.7em }
   .banner strong { font-size: 1.3em }
 }
+
+/* A contrast theme replaces every color but a canvas's. The board's marks lie on its canvas, so
+   they keep theirs, and the key's samples of them do too. */
+@media (forced-colors: active) {
+  .board, .swatch { forced-color-adjust: none }
+  .board { background: var(--panel) }
+  .target { border: none }
+  .target.attack::before { border: 4px double var(--mark) }
+  .swatch { outline: 1px solid }
+  .desk .choices [aria-pressed="true"] { border-color: Highlight; background: Highlight }
+}

@@ -37,3 +37,13 @@ h3 { margin: 0 0 0.2rem; color: var(--gold); font-size: 1.25rem }
 @media (orientation: landscape) and (max-height: 34rem) {
   .legend { grid-column: 1 / -1; column-gap: 1vw; margin-top: 0.2rem; font-size: min(0.78rem, 1.65vw) }
 }
+
+@media (forced-colors: active) {
+  .legend i, .legend :global(.kick-up) {
+    forced-color-adjust: none;
+    background: var(--panel);
+    box-shadow: 0 0 0 2px var(--panel);
+  }
+
+  .legend .attack { border: 4px double var(--mark) }
+}

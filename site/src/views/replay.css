@@ -36,3 +36,7 @@
   .transport { flex-basis: 15rem; min-width: 0; gap: 0.5rem }
   .notation { max-height: 2lh; overflow-y: auto }
 }
+
+@media (forced-colors: active) {
+  .notation .current { forced-color-adjust: none; background: Highlight; color: HighlightText }
+}

@@ -88,3 +88,11 @@ small { color: #fdf3dfb0; font-size: 0.75rem; white-space: nowrap }
   small { font-size: 0.7rem }
   .heights li { font-size: 0.85rem }
 }
+
+/* A contrast theme has no faint colors, so a drop that's still to come is an empty circle. */
+@media (forced-colors: active) {
+  .corner { border-color: Canvas; background: Canvas }
+  .corner.moving { border-color: Highlight; outline: 2px solid Canvas }
+  .drops i { forced-color-adjust: none; border: 1px solid CanvasText; background: none; color: transparent }
+  .drops .dropped { background: CanvasText; color: Canvas }
+}
