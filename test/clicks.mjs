@@ -13,6 +13,7 @@ const bouts = [
 const screens = [
   { width: 1280, height: 800 },
   { width: 768, height: 1024 },
+  { width: 1024, height: 768, isTouch: true },
   { width: 390, height: 800, isTouch: true },
   { width: 568, height: 320, isTouch: true },
 ];
