@@ -162,7 +162,7 @@ These are only tested too:
 - That a code made by an earlier version still means the same bout.
 - Which color each club's number stands for, and so the kick-up's order in colors.
 - That the timeline and the floor give each club its own spot, and which club is picked for you.
-- That a click or a tap on a slot's number plays that slot, and that one on a club that you may pick picks that club. That's checked by the pixel, in four crowded bouts at four sizes.
+- That a click or a tap on a slot's number plays that slot, and that one on a club that you may pick picks that club. That's checked by the pixel, in four crowded bouts at five sizes.
 - That each lane is named for its own hand, and each column for its distance from now.
 - That the kick-up's mark has the proved club's color and lies at its hand's lane, and that a screen reader is told of that club.
 - The commentary's words. That it has as many dropped clubs to name as were charged is proved.

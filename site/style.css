@@ -99,7 +99,7 @@ canvas { position: absolute; inset: 0; width: 100%; height: 100% }
 
 /* A club leans out of its ring, so its own shape lies unseen over every ring and slot. */
 .club svg { position: absolute; z-index: 1; inset: 0; width: 100%; height: 100%; pointer-events: none }
-.club path { fill: none; stroke-linejoin: round; cursor: pointer; pointer-events: all }
+.club path { fill: none; stroke-linejoin: round; cursor: pointer; pointer-events: all; -webkit-tap-highlight-color: transparent }
 
 /* Chromium moves a tap to whichever target fits the finger best. As the canvas fits any finger,
    making it a target too keeps a tap where it fell. */

@@ -58,6 +58,10 @@ pub view Board() {
   </div>
 }
 
+// Chromium pulls a tap that's just outside a leaning shape's box into it. These empty strokes take
+// no clicks, but stretch that box past any finger.
+const far_corners = "M-999-999h0M999 999h0"
+
 // This is a shortcut for the pointer. The keyboard has the buttons below the board.
 view Pickable(club: Club, board: page.Rect) {
   token = grid.token(session.bout.places, club, session.beat) else return
@@ -79,7 +83,7 @@ view Pickable(club: Club, board: page.Rect) {
     // This ends halfway through the club's dark edge.
     <svg aria-hidden="true">
       <path
-        d={props.outline}
+        d="{far_corners}{props.outline}"
         stroke-width={props.edge_width / 2.0}
         transform="translate({x} {y}) rotate({angle.to_degrees()}) scale({scale})"
       />
