@@ -24,12 +24,10 @@ function survey() {
   const all = selector => [...document.querySelectorAll(selector)];
   const canvas = document.querySelector("#board"), board = canvas.getBoundingClientRect();
   const { data } = canvas.getContext("2d").getImageData(0, 0, canvas.width, canvas.height);
-  const colorAt = (x, y) => {
-    const at = 4 * (y * canvas.width + x);
-    return data[at + 3] === 255 ? `rgb(${data[at]}, ${data[at + 1]}, ${data[at + 2]})` : "";
-  };
-
-  const clubs = new Map(all(".swatch").map(swatch => [swatch.style.backgroundColor, swatch.parentNode.textContent]));
+  const pixels = new Uint32Array(data.buffer);
+  const colorAt = (x, y) => pixels[y * canvas.width + x];
+  const asPixel = rgb => new Uint32Array(Uint8Array.of(...rgb.match(/\d+/g), 255).buffer)[0];
+  const clubs = new Map(all(".swatch").map(swatch => [asPixel(swatch.style.backgroundColor), swatch.parentNode.textContent]));
 
   // Chromium snaps a box to whole pixels, and counts a pixel that only touches it as inside.
   const edge = 1.5;
@@ -54,7 +52,7 @@ function survey() {
   }));
 
   // A club's edge, band and glint are never far from its own color or its handle's.
-  const reach = [-4, -3, -2, -1, 0, 1, 2, 3, 4], handle = "rgb(253, 243, 223)";
+  const reach = [-4, -3, -2, -1, 0, 1, 2, 3, 4], handle = asPixel("rgb(253, 243, 223)");
   const isNearClub = (x, y) => reach.some(across => reach.some(down => {
     const color = colorAt(x + across, y + down);
     return clubs.has(color) || color === handle;
@@ -84,7 +82,7 @@ function survey() {
   }
 
   return [...sorts.values()].flatMap(sort => [...sort.values()])
-    .flatMap(points => [points[0], points[points.length >> 1], points.at(-1)]);
+    .flatMap(points => [...new Set([points[0], points[points.length >> 1], points.at(-1)])]);
 }
 
 const nowhere = { x: 1, y: 1 };

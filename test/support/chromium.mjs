@@ -83,9 +83,10 @@ class Tab {
   // The browser may move a tap to something else that the finger covers.
   async tap({ x, y }) {
     const finger = { x, y, radiusX: 12, radiusY: 12 };
+    await this.run(() => { window.tapped = new Promise(done => addEventListener("mouseup", done, { once: true })); });
     await this.send("Input.dispatchTouchEvent", { type: "touchStart", touchPoints: [finger] });
     await this.send("Input.dispatchTouchEvent", { type: "touchEnd", touchPoints: [] });
-    await this.nextFrame();
+    await this.run(() => window.tapped);
   }
 }
 
