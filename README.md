@@ -4,8 +4,8 @@ A turn-based juggling duel, in a web page. The board is the next nine beats, wit
 
 It's written in Stet, whose pages are experimental. It has only been tried in Chromium.
 
-    stet run --watch    # serves the page, and prints its address
-    stet test --scripts # needs Node 22.15 or later, and Chromium
+    stet run --watch      # serves the page, and prints its address
+    stet test --scripts   # needs Node 22.15 or later, and Chromium
     stet prove
 
 ## Playing
@@ -22,7 +22,7 @@ One press of a key takes back once at most, however long it's held, and there's 
 
 ### The line under the board
 
-It names the move that you last aimed at, by the pointer or the keys, or else the hint. When the pointer leaves, it goes back to the keyboard's slot. While the keyboard is on a slot or on the wait, Enter and Space play the move that the line names, and a click or a tap that plays a slot always plays its own.
+It names the move that you last aimed at, by the pointer or the keys, or else the hint. When the pointer leaves, it goes back to the keyboard's slot. While the keyboard is on a slot or on the wait, Enter and Space play the move that the line names, but a click or a tap plays the slot that it's on.
 
 The line adds the first of these that applies.
 
@@ -36,7 +36,7 @@ Each lane is named for its hand, by just L or R on a board under 1,100 pixels wi
 
 For each juggler with a club on the floor, the one that's next to be kicked up lies under the name of the lane that it would fill, with an arrow. It's picked from the clubs that are on the floor at the beat on show, whether or not a kick-up is due, so a later drop can take its place. It shows in a duel and a replay, at every size. The key explains it, and a screen reader is told along with where that club is.
 
-A click or a tap on any part of a club that you may pick picks it, and where two overlap, it's the one in front. Those clubs are drawn in front of any others. A near miss inside a club's dotted ring picks it too. A slot's number lies over all of that, and always plays its slot, as does any other part of the slot that's outside those clubs and their rings.
+On the board, a click or a tap on any part of a club that you may pick picks it, and where two overlap, it's the one in front. Those clubs are drawn in front of any others. A near miss inside a club's dotted ring picks it too. A slot's number lies over all of that, and always plays its slot, as does any other part of the slot that's outside those clubs and their rings.
 
 ### The finish
 
@@ -72,7 +72,7 @@ A person's slip offers **Try again**, and the computer's doesn't. A try starts a
 
 ### On a small screen
 
-In a window that's wider than it's tall and at most 544 pixels high, such as a phone held sideways, the scores and the ring go beside the board, so that a duel, a replay or a try needs no scrolling. That holds from 568 pixels wide and 304 high, and a smaller window may scroll. The lobby still does, and the review may. The smallest of those windows have lower buttons, and at 344 pixels high or less, a replay leaves out its row of heights, and a try its key. In a narrow or squarish window, the scores go above the ring, clear of the clubs.
+In a window that's wider than it's tall and at most 544 pixels high, such as a phone held sideways, the scores and the ring go beside the board, so that a duel, a replay or a try needs no scrolling. The lobby still does, and so may the review, or a window that's under 568 pixels wide or 304 high. The smallest windows have lower buttons, and at 344 pixels high or less, a replay leaves out its row of heights, and a try its key. In a narrow or squarish window, the scores go above the ring, clear of the clubs.
 
 ### With high contrast
 
