@@ -1,5 +1,7 @@
 import test_tabs { css, wait }
-import ./page_helpers { finished, make_move, nearly_over, open_bout, prompt, saved_game }
+import ./page_helpers {
+  finished, make_move, nearly_over, open_bout, picked_club, prompt, saved_game,
+}
 
 with test_tabs
 
@@ -169,4 +171,35 @@ test "a click plays its own slot although the line names the keyboard's" {
   tab.pointer_down()
   tab.pointer_up()
   expect saved_game(tab).code() == "friend-7-05l"
+}
+
+test "Up and Down go round the clubs" {
+  tab = open_bout("friend-7-19l-28l")
+  expect picked_club(tab) == ["Throw orange"]
+  tab.press("up")
+  expect picked_club(tab) == ["Steal violet"]
+  tab.press("down")
+  expect picked_club(tab) == ["Throw orange"]
+}
+
+test "Left and Right go round the slots" {
+  tab = open_bout("friend-7")
+  for (key, line) in [
+    ("left", "Throw a 2 to Gold’s left hand."),
+    ("left", "Throw a 9 to Teal’s right hand."),
+    ("right", "Throw a 2 to Gold’s left hand."),
+  ] {
+    tab.press(key)
+    expect prompt(tab) == line
+  }
+}
+
+test "with nothing in hand, no club is picked, and W waits" {
+  tab = open_bout("friend-63-05r-22r-18r-5sl")
+  expect prompt(tab) == "It’s Gold’s beat. There’s nothing in hand to throw."
+  expect tab.texts(css(".choices button")) == ["Wait a beat", "Steal orange"]
+  expect picked_club(tab) == [] and tab.count(css(".target")) == 0
+  tab.press("w")
+  wait(1200ms)
+  expect tab.texts(css(".banner")) == ["Gold wins! 0 drops to 3, in 5 beats."]
 }

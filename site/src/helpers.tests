@@ -80,3 +80,9 @@ pub const none_in_the_air = "marlo-194-13r-36r-05r-29l-52l-43l-54l-38l-47l-5sl-2
 
 pub const empty_handed =
   "marlo-148-05l-36r-19r-29l-57r-44l-3sl-07r-33r-43r-w-15r-44l-36r-25l-4sl-02r-49r-06l"
+
+pub const won_by_vesper =
+  "vesper-871303-19l-33l-05l-49l-54l-0sr-33r-06l-1sr-37l-56l-24r-17r-03l-45l-25r"
+
+pub const won_in_a_lunge =
+  "friend-7-19l-37r-04r-46r-55r-28l-02r-w-4sl-59l-33l-2sr-46r-22r-2sl-15r-24l-33r-02l-1sr"

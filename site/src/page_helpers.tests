@@ -38,6 +38,9 @@ pub fn make_move(tab: BrowserTab, target: Str) {
 
 pub fn prompt(tab: BrowserTab) -> Text { tab.texts(css(".prompt")).join("") }
 
+// The picked club's button, if there is one.
+pub fn picked_club(tab: BrowserTab) -> List<Text> { tab.texts(css(".choices [aria-pressed=true]")) }
+
 pub fn saved_game(tab: BrowserTab) -> Game {
   code = (tab.stored(:local, "bout") else "").replace("\"", "")
   Game.from_code(code) else panic("a save should be readable")

@@ -174,3 +174,16 @@ test "whichever button is pressed, the address has a link just while its bout is
     expect tab.stored(:local, "bout") == "\"friend-7-05l\""
   }
 }
+
+test "the computer's reply in a linked bout is saved only if there's no other to lose" {
+  (before, after, address) = each<(Text?, Str, Str)>(
+    (none, "\"pip-7-19l-37l\"", "/"),
+    (some("\"friend-7-05l\""), "\"friend-7-05l\"", "/?bout=pip-7-19l"),
+  )
+  tab = open_slowly("/")
+  tab.store(:local, "bout", before)
+  tab.visit("/?bout=pip-7-19l")
+  wait(2s)
+  expect tab.texts(css(".commentary")) == ["Pip passed green at height 7."]
+  expect tab.stored(:local, "bout") == after and tab.address() == address
+}

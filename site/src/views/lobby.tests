@@ -1,5 +1,5 @@
-import test_tabs { css, wait }
-import ../page_helpers { open_slowly }
+import test_tabs { css, open_blank_tab, wait }
+import ../page_helpers { open_slowly, prompt, stage_color }
 
 with test_tabs
 
@@ -21,4 +21,27 @@ test "the exhibition goes round again, and never turns into a bout or a replay" 
   tab = open_slowly("/")
   wait(20s)
   expect tab.count(css(".rival")) == 4 and tab.count(css(".banner")) == 0
+}
+
+test "with reduced motion, the show stands still, and a duel still plays" {
+  set_time_limit(120s)
+  is_reduced = each(true, false)
+  tab = open_blank_tab()
+  tab.set_reduced_motion(is_reduced)
+  tab.set_frame_rate(5)
+  tab.visit("/")
+
+  // Your right hand starts with pink.
+  var is_still = true
+  for _ in 0..10 {
+    wait(400ms)
+    if stage_color(tab, -121.0, -128.0) != "#ff7ac3" { is_still = false }
+  }
+
+  expect is_still == is_reduced
+  tab.click(css("#pip"))
+  for key in ["right", "enter"] { tab.press(key) }
+  wait(4s)
+  expect tab.texts(css(".commentary"))[0].starts_with("Pip ")
+  expect prompt(tab).starts_with("It’s your beat.")
 }

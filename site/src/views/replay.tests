@@ -1,4 +1,5 @@
-import test_tabs { becomes_true, css, wait }
+import test_tabs { BrowserTab, becomes_true, css, wait }
+import ../helpers { one_in_the_air, won_by_vesper, won_in_a_lunge }
 import ../page_helpers {
   board_color, finished, nearly_over, open_bout, make_move, prompt, stage_color,
 }
@@ -74,4 +75,39 @@ test "a replay runs to its end with the sound on" {
 test "the notation tells a steal from a wait" {
   tab = open_bout("friend-63-05r-22r-18r-5sl-w")
   expect tab.texts(css(".notation li")) == ["5", "2", "8", "S", "0"]
+}
+
+test "a rematch is against the same rival" {
+  (code, names) = each((won_in_a_lunge, "Gold Teal"), (won_by_vesper, "You Vesper"))
+  tab = open_bout(code)
+  tab.click("Rematch")
+  expect tab.texts(css(".corner h2")).join(" ") == names
+  expect tab.texts(css(".commentary")) == ["Six clubs, four hands. Three drops lose."]
+}
+
+fn is_read_aloud(tab: BrowserTab) -> Bool {
+  match tab.attribute(css(".commentary"), "aria-live") else "" {
+    "polite" => true
+    "off" => false
+    else => panic("the commentary should be a live region")
+  }
+}
+
+test "until its last drop, a replay is captioned, and its commentary is read only while paused" {
+  tab = open_bout(one_in_the_air)
+  tab.click("Play")
+  tab.click("Pause")
+  expect tab.texts(css(".caption")) == ["Replay"] and is_read_aloud(tab)
+  tab.click("Play")
+  while tab.value("Beat") != "12" {
+    expect tab.texts(css(".caption")) == ["Replay"] and not is_read_aloud(tab)
+    wait(200ms)
+  }
+
+  // That's at the last drop, during the finish and after it.
+  for _ in 0..3 {
+    expect tab.texts(css(".caption")) == ["You win! 0 drops to 3, in 11 beats."]
+    expect is_read_aloud(tab)
+    wait(1200ms)
+  }
 }

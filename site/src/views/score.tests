@@ -1,4 +1,5 @@
 import test_tabs { css }
+import ../helpers { won_in_a_lunge }
 import ../page_helpers { open_bout, make_move }
 
 with test_tabs
@@ -43,4 +44,11 @@ test "the mover's corner is lit, and each corner's drops are named" {
   expect tab.texts(css(".moving h2")) == ["Teal"]
   expect tab.name_of(css(".home .drops")) == "0 drops"
   expect tab.name_of(css(".away .drops")) == "1 drop"
+}
+
+test "a fourth drop gets no cross, but is counted and named" {
+  tab = open_bout(won_in_a_lunge)
+  expect tab.texts(css(".banner")) == ["Teal wins! 1 drop to 4, in 20 beats."]
+  expect tab.texts(css(".home .dropped")) == ["✕", "✕", "✕"]
+  expect tab.name_of(css(".home .drops")) == "4 drops"
 }

@@ -2,7 +2,7 @@ import test_tabs { BoundingBox, BrowserTab, css, wait }
 import ../clubs
 import ../collecting
 import ../game { move_code }
-import ../helpers { linked, one_in_the_air, shared_slip }
+import ../helpers { linked, one_in_the_air, shared_slip, won_by_vesper, won_in_a_lunge }
 import ../page_helpers { click_in_entry, finished, hex, make_move, open_bout, stage_color }
 import ../point { Point }
 import ../review
@@ -96,12 +96,6 @@ fn box_around(stage: BoundingBox, center: Point, width: F64, height: F64) -> Bou
     height: height * scale,
   }
 }
-
-const won_by_vesper =
-  "vesper-871303-19l-33l-05l-49l-54l-0sr-33r-06l-1sr-37l-56l-24r-17r-03l-45l-25r"
-
-const won_in_a_lunge =
-  "friend-7-19l-37r-04r-46r-55r-28l-02r-w-4sl-59l-33l-2sr-46r-22r-2sl-15r-24l-33r-02l-1sr"
 
 test "the banner hides no club, from the last drop until they're all down" {
   set_time_limit(120s)
