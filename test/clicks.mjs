@@ -1,12 +1,13 @@
 #!/usr/bin/env node
 // A click or a tap on the board does what the pixel under it shows.
+import { sampleBout } from "./support/bouts.mjs";
 import { inChromium } from "./support/chromium.mjs";
 
 // These have two, four and five clubs in a cell, and then one that can't be picked beside one that can.
 const bouts = [
-  "friend-7-05l-25l-14l-37l",
-  "friend-7-15l-25r-09r-38l-52r-16l-26r-44l-53l-w",
-  "friend-282-19l-28l-07l-36l-55l-43r-w",
+  sampleBout("two_in_a_cell"),
+  sampleBout("four_in_a_cell"),
+  sampleBout("crowded"),
   "friend-1423-07l-25l-16l-34r-53l-43l",
 ];
 

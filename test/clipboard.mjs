@@ -1,9 +1,10 @@
 #!/usr/bin/env node
 // If the browser refuses the clipboard, Copy link shows the whole link, and leaves it there.
 import { setTimeout as sleep } from "node:timers/promises";
+import { sampleBout } from "./support/bouts.mjs";
 import { inChromium } from "./support/chromium.mjs";
 
-const code = "pip-21-15r-38r-09r-43r-57r-26l-42r-3sl-43l-37r-w";
+const code = sampleBout("one_in_the_air");
 
 function refuseClipboard() {
   navigator.clipboard.writeText = () => Promise.reject(new DOMException("Refused", "NotAllowedError"));

@@ -1,5 +1,6 @@
 #!/usr/bin/env node
 // With forced colors, as a Windows contrast theme sets, the page still shows what its colors did.
+import { sampleBout } from "./support/bouts.mjs";
 import { inChromium } from "./support/chromium.mjs";
 
 function luminance(color) {
@@ -80,7 +81,7 @@ await Promise.all(["dark", "light"].map(theme => inChromium(async (tab, report) 
   await tab.resize(1280, 1000);
 
   // Gold has no drops, and Teal has one.
-  await tab.openBout("friend-7-05l-25l-14l-37l");
+  await tab.openBout(sampleBout("two_in_a_cell"));
   const marks = await pictures(".drops i");
   const drops = marks.map(mark => difference(mark, marks[0]) > 0.3 ? "x" : "-").join("");
   expect(drops === "---x--", `the drops look like ${drops}`);
@@ -138,7 +139,7 @@ await Promise.all(["dark", "light"].map(theme => inChromium(async (tab, report) 
   // Every button can be read, on every screen.
   await tab.press("Sound");
   await expectReadable("header button:enabled span, .choices button");
-  await tab.openBout("marlo-3308-03l-34l-14l-25r-1sr-43l-56l-4sr-17l-36r-25r-5sl-w-58l-w");
+  await tab.openBout(sampleBout("one_slip_each"));
   await tab.press("Review");
   await tab.waitFor(".review li");
   await expectReadable("dialog button");

@@ -1,16 +1,11 @@
 #!/usr/bin/env node
 // Held sideways, a duel, a replay and a try fit the window, and no text lies over other text.
+import { sampleBout } from "./support/bouts.mjs";
 import { inChromium } from "./support/chromium.mjs";
 
 // These have the smallest window that README.md promises, and both sides of each step in style.css.
 const widths = [568, 656, 657, 769, 897, 1400];
 const heights = [304, 344, 345, 368, 369, 544];
-
-const sevenButtons = "friend-282-19l-28l-07l-36l-55l-43r-w";
-const everyHeight = "friend-755-15r-34r-5sr-45r-07l-23r-4sl-16l-54l-37r-5sr-09l-55l-18l-47r-w-5sl-w-56l-w-09r-42r-34l-43l-3sr-14l";
-const savedByAWait = "marlo-635-13r-33l-5sr-26l-06l-47l-54r-18l-39r-25l-05l-4sr-57r-44l-23r-16r-4sr";
-const savedByASteal = "marlo-55-03l-39r-16l-44l-57l-27r-1sr-45r-3sl-03r-19l-56r-28l-w-35l-5sl-5sl-3sr-56r-37l-24r-19r-5sl-5sl";
-const fourEntries = "vesper-84-05l-36r-13r-27r-0sr-45r-06l-33r-59r-12l-22r-2sr-05r-29r-34r-18l-3sl-55r-36r-03r-2sl-w";
 
 // Runs in the page, and returns what doesn't fit.
 function misfits() {
@@ -95,7 +90,7 @@ await Promise.all([false, true].map(isTouch => inChromium(async (tab, report) =>
   }
 
   await tab.setTouchScreen(isTouch);
-  for (const code of [sevenButtons, everyHeight]) {
+  for (const code of ["crowded", "every_height_open"].map(sampleBout)) {
     await tab.openBout(code);
     await tab.press("Hint");
     await check(code);
@@ -104,7 +99,7 @@ await Promise.all([false, true].map(isTouch => inChromium(async (tab, report) =>
   await tab.run(sayTheMost);
   await check("the wordiest duel");
 
-  for (const code of [savedByAWait, savedByASteal]) {
+  for (const code of ["saved_by_a_wait", "saved_by_a_steal"].map(sampleBout)) {
     await tab.openBout(code);
     await pressInReview("Show me", -1);
     await tab.waitFor(".frame");
@@ -114,13 +109,13 @@ await Promise.all([false, true].map(isTouch => inChromium(async (tab, report) =>
   await tab.run(sayTheMost);
   await check("the wordiest Show me");
 
-  await tab.openBout(fourEntries);
+  await tab.openBout(sampleBout("four_entries"));
   await pressInReview("Try again", 0);
   await check("a try");
   await tab.run(sayTheMost);
   await check("the wordiest try");
 
-  await tab.openBout(fourEntries);
+  await tab.openBout(sampleBout("four_entries"));
   await tab.run(pauseOnLastDrop);
   await tab.waitFor(".marks");
   await tab.run(sayTheMost);

@@ -1,22 +1,18 @@
 import random
 import test_tabs { BrowserTab, css, wait }
 import ./game { Game }
+import ./helpers { linked }
 import ./page_helpers { open_bout, prompt, saved_game }
+import ./sample_bouts { every_height_open, nothing_in_hand }
 import ./words
 
 with test_tabs
 
 test "the page offers every legal move, and no other" {
   // The opening, a throw or a steal, a wait or a steal by either hand, and all eight heights.
-  code = each(
-    "friend-7",
-    "friend-7-19l-28l",
-    "friend-63-05r-22r-18r-5sl",
-    "friend-755-15r-34r-5sr-45r-07l-23r-4sl-16l-54l-37r-5sr-09l-55l-18l-47r-w-5sl-w-56l-w-09r-42r"
-      + "-34l-43l-3sr-14l",
-  )
-  linked = Game.from_code(code) else panic("its moves should be legal")
-  legal = outlook.legal_moves(linked.latest())
+  code = each("friend-7", "friend-7-19l-28l", nothing_in_hand, every_height_open)
+  game = linked(code)
+  legal = outlook.legal_moves(game.latest())
   tab = open_bout(code)
   expect tab.is_visible("Wait a beat") == legal.has(:wait)
 
@@ -54,7 +50,7 @@ fn take_step(tab: BrowserTab, step: Str, edit rng: random.Rng) {
 
 test "however keys and pointer are mixed, the line names the move that was last aimed at" {
   set_time_limit(120s)
-  (seed, code) = each((1, "friend-7-09l-37l"), (2, "friend-63-05r-22r-18r-5sl"))
+  (seed, code) = each((1, "friend-7-09l-37l"), (2, nothing_in_hand))
   tab = open_bout(code)
   var rng = random.new(seed)
   for _ in 0..80 {
@@ -76,10 +72,10 @@ test "however keys and pointer are mixed, the line names the move that was last 
 
 test "however keys and pointer are mixed, a key plays the move that the line names" {
   set_time_limit(120s)
-  (seed, code) = each((1, "friend-7"), (2, "friend-63-05r-22r-18r-5sl"))
-  linked = Game.from_code(code) else panic("its moves should be legal")
+  (seed, code) = each((1, "friend-7"), (2, nothing_in_hand))
+  game = linked(code)
   tab = open_bout(code)
-  has_wait = linked.latest().allows(:wait)
+  has_wait = game.latest().allows(:wait)
   var rng = random.new(seed), played_from_elsewhere = 0
   for round in 0..20 {
     for _ in 0..2 { take_step(tab, steps[rng.below(steps.size)], edit rng) }
@@ -99,8 +95,8 @@ test "however keys and pointer are mixed, a key plays the move that the line nam
 
     (line, picked) = (prompt(tab), tab.texts(css(".choices [aria-pressed=true]")).join(""))
     if key == "held space" { tab.key_up("space") } else { tab.press(key) }
-    [move] = saved_game(tab).moves[linked.moves.size..] else panic("one move should be played")
-    name = words.order(:friend, linked.latest(), move)
+    [move] = saved_game(tab).moves[game.moves.size..] else panic("one move should be played")
+    name = words.order(:friend, game.latest(), move)
     expect line.contains("{name}.")
     if move.club() is some(club) { expect picked.ends_with(words.color(club)) }
     if name != focused { played_from_elsewhere += 1 }

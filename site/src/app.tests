@@ -1,5 +1,6 @@
 import test_tabs { css, wait }
-import ./page_helpers { board_color, open_bout, make_move, prompt, stage_color }
+import ./page_helpers { board_color, make_move, open_bout, prompt, stage_color }
+import ./sample_bouts { a_wait_from_winning, won_against_pip }
 
 with test_tabs
 
@@ -76,12 +77,12 @@ test "while the rules are open, the game's keys do nothing" {
 }
 
 test "each screen fits a phone" {
-  tab = open_bout(each("", "pip-7-19l-28l", "pip-{page_helpers.finished}"))
+  tab = open_bout(each("", "pip-7-19l-28l", won_against_pip))
   tab.resize(360, 740)
   expect not tab.overflows_horizontally(css("html"))
 }
 
 test "random clicks and keys never break the page" {
   set_time_limit(120s)
-  open_bout(each("pip-7", "friend-{page_helpers.nearly_over}")).run_random_steps(40)
+  open_bout(each("pip-7", a_wait_from_winning)).run_random_steps(40)
 }

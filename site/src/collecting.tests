@@ -1,6 +1,6 @@
-import ./helpers {
-  away_left, away_right, bout_a, empty_handed, home_left, home_right, linked, none_in_the_air,
-  one_in_the_air, played_out, shared_slip,
+import ./helpers { away_left, away_right, home_left, home_right, linked, played_out }
+import ./sample_bouts {
+  empty_handed, none_in_the_air, one_in_the_air, one_slip_each, shared_slip, two_land_together,
 }
 
 fn final_places(code: Str) -> clubs.Places {
@@ -27,15 +27,15 @@ test "empty hands kick nothing up" {
 }
 
 test "a club falls below a hand that was full at the last drop, or has been filled since" {
-  expect final_places(bout_a)[1] == :held(away_left)
-  expect final_places(bout_a)[5] == :floor(away_left)
+  expect final_places(one_slip_each)[1] == :held(away_left)
+  expect final_places(one_slip_each)[5] == :floor(away_left)
 
   // Blue was thrown before green, but comes down four beats after it.
   expect final_places(shared_slip)[2..=3] == [:floor(home_left), :held(home_left)]
 }
 
 test "of two clubs that come down together, the one that was thrown first is collected" {
-  places = final_places("vesper-997-14l-37r-02l-48r-55l-23r-03l-w")
+  places = final_places(two_land_together)
   expect (places[0], places[4], places[5])
     == (:floor(away_left), :held(away_right), :held(away_left))
 }

@@ -1,6 +1,7 @@
 import test_tabs { css, wait }
-import ./page_helpers {
-  finished, make_move, nearly_over, open_bout, picked_club, prompt, saved_game,
+import ./page_helpers { make_move, open_bout, picked_club, prompt, saved_game }
+import ./sample_bouts {
+  a_wait_from_winning, against, nothing_in_hand, shared_slip, won_against_pip,
 }
 
 with test_tabs
@@ -46,11 +47,11 @@ test "taking back a move while it's still in the air leaves the computer nothing
 }
 
 test "taking back from a replay reopens the bout at its last move" {
-  tab = open_bout("pip-{finished}")
+  tab = open_bout(won_against_pip)
   tab.type("Beat", "2")
   tab.click("Take back")
   expect tab.count(css(".away .dropped")) == 2
-  expect tab.stored(:local, "bout") == "\"pip-{nearly_over}\""
+  expect tab.stored(:local, "bout") == "\"{against(:pip, a_wait_from_winning)}\""
   make_move(tab, "Wait a beat")
   expect prompt(tab).starts_with("You win!")
 }
@@ -105,7 +106,7 @@ test "a held arrow key goes on from slot to slot" {
 test "wherever the keyboard is, a held key takes back just as much as a short press" {
   set_time_limit(120s)
   key = each("u", "enter", "space")
-  (duel, replay) = ("friend-{nearly_over}", "friend-{finished}")
+  (duel, replay) = (a_wait_from_winning, shared_slip)
   tab = open_bout(duel)
   for (code, control) in [
     (duel, "Take back"),
@@ -195,7 +196,7 @@ test "Left and Right go round the slots" {
 }
 
 test "with nothing in hand, no club is picked, and W waits" {
-  tab = open_bout("friend-63-05r-22r-18r-5sl")
+  tab = open_bout(nothing_in_hand)
   expect prompt(tab) == "It’s Gold’s beat. There’s nothing in hand to throw."
   expect tab.texts(css(".choices button")) == ["Wait a beat", "Steal orange"]
   expect picked_club(tab) == [] and tab.count(css(".target")) == 0

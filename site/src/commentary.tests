@@ -1,4 +1,5 @@
-import ./helpers { played }
+import ./helpers { linked, played }
+import ./sample_bouts { every_height_open, two_on_the_floor }
 
 fn floor_count(bout: Bout) -> Int { bout.places.count(place => place is :floor(_)) }
 
@@ -13,16 +14,13 @@ test "a drop or a kick-up is told on its own beat, and on no other" (seed: u32, 
 }
 
 test "a fifth steal opens the last height, and a sixth isn't said to earn one" {
-  code = "friend-755-15r-34r-5sr-45r-07l-23r-4sl-16l-54l-37r-5sr-09l-55l-18l-47r-w-5sl-w-56l-w"
-    + "-09r-42r-34l-43l-3sr-14l-33r-w-0sr"
-  game = Game.from_code(code) else panic("its moves should be legal")
+  game = linked("{every_height_open}-33r-w-0sr")
   expect report(game, 26) == "Gold stole green, and earned the 4."
   expect report(game, 30) == "Gold stole orange."
 }
 
 test "of the clubs at a juggler's feet, just one is said to be next" {
-  game =
-    Game.from_code("friend-7-02l-35r-14r-27r-05r-49r-36l") else panic("its moves should be legal")
+  game = linked(two_on_the_floor)
   expect whereabouts(:friend, game.latest(), 1)
     == "The pink club is on the floor below Gold’s right hand, and is next to be kicked up."
   expect whereabouts(:friend, game.latest(), 5)

@@ -1,13 +1,15 @@
 import test_tabs { BrowserTab, becomes_true, css, wait }
-import ./helpers {
-  a_steal_from_winning, bout_a, empty_handed, none_in_the_air, one_in_the_air, three_in_the_air,
-}
+import ./helpers { linked }
+import ./clubs
+import ./commentary
 import ./page_helpers {
   board_color, click_in_entry, entry_parts, make_move, open_bout, open_review, open_slowly, prompt,
   saved_game, stage_color,
 }
-import ./clubs
-import ./commentary
+import ./sample_bouts {
+  a_steal_from_winning, against, empty_handed, longest_finish, none_in_the_air, one_in_the_air,
+  one_slip_each, three_in_the_air,
+}
 
 with test_tabs
 
@@ -155,7 +157,7 @@ test "a club that finds its hand full falls below it, and isn't counted, shouted
   set_time_limit(120s)
 
   // Marlo's left hand holds pink, and violet is due there in six beats.
-  tab = pause_on_last_drop(bout_a)
+  tab = pause_on_last_drop(one_slip_each)
   at_the_drop = verdict(tab)
   expect board_color(tab, 0, 6, across: 0.1) == "#233848"
   tab.click("Play")
@@ -172,14 +174,11 @@ test "a club that finds its hand full falls below it, and isn't counted, shouted
   expect entry_parts(tab, "h3").size == 3
 }
 
-// Its last move is a 9, so its finish is as long as one can be.
-const longest = "friend-88-06r-29r-12l-1sl-53l-32l-09l"
-
 test "a finished save's longest finish is over before its replay, even if frames are slow" {
   set_time_limit(120s)
   tab = open_slowly("/")
   tab.set_frame_rate(each(1, 20))
-  tab.store(:local, "bout", "\"{longest}\"")
+  tab.store(:local, "bout", "\"{longest_finish}\"")
   tab.click("Replay your last bout")
   expect place_of(tab, "orange").ends_with("in 8 beats") and tab.count(css(".banner")) == 1
   wait(2100ms)
@@ -193,7 +192,7 @@ test "a link's finish keeps the duel's pace, unless that would take over two sec
 
   // These take eight, three and two beats. Partway through, the last club has so many to go.
   (code, color, partway, left) = each(
-    (longest, "orange", 1200ms, "in 4 beats"),
+    (longest_finish, "orange", 1200ms, "in 4 beats"),
     ("{a_steal_from_winning}-2sr", "white", 1100ms, "in 2 beats"),
     ("friend-15-09r-23r-16l-2sl-53l-32l-w", "orange", 900ms, "in 1 beat"),
   )
@@ -219,7 +218,7 @@ test "Show me for the last drop pauses with the clubs still up, and Play runs th
 
 test "Rematch, New bout, Try again and Play each cut a duel's finish short" {
   set_time_limit(120s)
-  tab = open_bout(bout_a)
+  tab = open_bout(one_slip_each)
   expect count_in_the_air(tab) == 1
   button = each("Rematch", "New bout", "Try again", "Play")
   if button == "Try again" { tab.click("Review") }
@@ -234,7 +233,7 @@ test "Rematch, New bout, Try again and Play each cut a duel's finish short" {
 
 // Teal's slip is made again, with the same moves after it.
 fn lose_a_try() -> BrowserTab {
-  tab = open_review(one_in_the_air.replace("pip", "friend"))
+  tab = open_review(against(:friend, one_in_the_air))
   click_in_entry(tab, 1, "Try again")
   for (club, slot) in [
     ("Steal green", "Steal green with Teal’s left hand"),
@@ -267,13 +266,13 @@ test "Take back, Try again and Back to the review each cut a try's finish short"
   tab.click(button)
   if button == "Back to the review" { tab.click("Close") }
   wait(3s)
-  bout = helpers.linked(one_in_the_air).bouts[beat - 1]
+  bout = linked(one_in_the_air).bouts[beat - 1]
   expect places(tab) == clubs.all.map(club => commentary.whereabouts(:friend, bout, club))
 }
 
 test "a try that stops before its bout is over has no finish, and Play on goes on from there" {
   set_time_limit(120s)
-  tab = open_review(bout_a)
+  tab = open_review(one_slip_each)
   click_in_entry(tab, 2, "Try again")
   for _ in 0..3 {
     for key in ["h", "enter"] { tab.press(key) }

@@ -1,4 +1,5 @@
 import ./helpers { linked, played }
+import ./sample_bouts { both_in_trouble, nothing_in_hand }
 
 test "a game is read back from its code" (rival: Rival, seed: u32, picks: List<u8>) {
   game = played(rival, seed, picks)
@@ -31,7 +32,7 @@ test "the computer moves only on its own beat, and never for a friend" {
 }
 
 test "a wait that wins is chosen over a steal that's as safe, but would spare the rival" {
-  home_to_win = linked("friend-63-05r-22r-18r-5sl")
+  home_to_win = linked(nothing_in_hand)
   expect outlook.safest_moves(home_to_win.latest()).map(move_code) == ["w", "0sl", "0sr"]
   expect home_to_win.hint() == :wait
 
@@ -41,7 +42,7 @@ test "a wait that wins is chosen over a steal that's as safe, but would spare th
 }
 
 test "the hint takes a win that's forecast a drop, and is none once the bout is over" {
-  var game = linked("friend-8-07l-27r-16r-34l-53l-43r")
+  var game = linked(both_in_trouble)
   move = game.hint() else panic("the bout isn't over")
   expect outlook.drops_risked(game.latest(), move) > 0
   expect game.play(move)

@@ -1,13 +1,12 @@
 import test_tabs { BoundingBox, BrowserTab, css, open_blank_tab, wait }
 import ./game { Game }
-import ./helpers { bout_a, four_entries, two_in_a_cell }
 import ./outlook
-import ./page_helpers { click_in_entry, finished, open_bout, prompt }
+import ./page_helpers { click_in_entry, open_bout, prompt }
+import ./sample_bouts {
+  both_in_trouble, crowded, four_entries, one_slip_each, two_in_a_cell, won_against_pip,
+}
 
 with test_tabs
-
-// This has the most buttons that there can be: six steals and a wait.
-const crowded = "friend-282-19l-28l-07l-36l-55l-43r-w"
 
 data Screen { width: Int, height: Int }
 
@@ -47,7 +46,7 @@ test "a phone held sideways shows the board, its line, the buttons and the drops
 }
 
 test "a phone held sideways shows a replay's ring and its play button together" {
-  tab = open_bout("pip-{finished}")
+  tab = open_bout(won_against_pip)
   tab.resize(844, 390)
   expect_in_view(tab, sideways_phone, "#stage, .transport button")
 }
@@ -135,7 +134,7 @@ test "a small phone held sideways shows all of a duel, a replay and a try" {
   screen = each(Screen { width: 568, height: 320 }, Screen { width: 800, height: 304 })
   tab = open_on_phone(screen, "/?bout={two_in_a_cell}")
   expect_in_view(tab, screen, try_parts)
-  tab.visit("/?bout={bout_a}")
+  tab.visit("/?bout={one_slip_each}")
   wait(400ms)
   expect_in_view(tab, screen, replay_parts)
   tab.click("Review")
@@ -146,7 +145,7 @@ test "a small phone held sideways shows all of a duel, a replay and a try" {
 
 test "the scores never cover the part of the ring that clubs fly through" {
   set_time_limit(120s)
-  tab = open_bout(each("pip-7", "pip-{finished}"))
+  tab = open_bout(each("pip-7", won_against_pip))
   for width in 800..=1300 by 50 {
     for height in 400..=1100 by 100 {
       tab.resize(width, height)
@@ -161,7 +160,7 @@ test "the scores never cover the part of the ring that clubs fly through" {
 }
 
 test "an upright phone shows the wait that wins, beside five steals" {
-  tab = open_bout("friend-8-07l-27r-16r-34l-53l-43r")
+  tab = open_bout(both_in_trouble)
   tab.resize(360, 740)
   expect tab.count(css(".choices button")) == 6
   expect_in_view(tab, Screen { width: 360, height: 740 }, "#slot-w")

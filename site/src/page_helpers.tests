@@ -1,12 +1,8 @@
 import test_tabs { BrowserTab, TestColor, css, open_blank_tab, wait }
 import ./game { Game }
+import ./helpers { linked }
 import ./point { Point }
 
-// After these moves, away has two drops and two clubs due in one hand, and home only has to wait.
-pub const nearly_over = "8-13r-22l-07r-24r-55r-37l-w-29l"
-pub const finished = "{nearly_over}-w"
-
-// With the seed 7, home's heights are 9 2 5 4 3 6 7 8, and away's are 5 8 7 6 9 4 3 2.
 pub fn open_bout(code: Str) -> BrowserTab { open_slowly("/?bout={code}") }
 
 // A low frame rate keeps long waits cheap.
@@ -42,8 +38,7 @@ pub fn prompt(tab: BrowserTab) -> Text { tab.texts(css(".prompt")).join("") }
 pub fn picked_club(tab: BrowserTab) -> List<Text> { tab.texts(css(".choices [aria-pressed=true]")) }
 
 pub fn saved_game(tab: BrowserTab) -> Game {
-  code = (tab.stored(:local, "bout") else "").replace("\"", "")
-  Game.from_code(code) else panic("a save should be readable")
+  linked((tab.stored(:local, "bout") else "").replace("\"", ""))
 }
 
 // Lanes count from 0 at the top: the rival's left and right, and then home's left and right.

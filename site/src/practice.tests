@@ -1,6 +1,7 @@
 import ./game { move_code }
-import ./helpers { bout_a, double_drop, linked, played, shared_slip }
+import ./helpers { linked, played }
 import ./outlook
+import ./sample_bouts { double_drop, one_slip_each, shared_slip, won_against_pip }
 
 fn try_of(code: Str, position: Int) -> Practice {
   finished = linked(code)
@@ -17,11 +18,8 @@ fn play(edit practice: Practice, codes: Str) {
 }
 
 test "only a person's slip can be tried" {
-  (code, offered) = each(
-    (bout_a, "no yes no"),
-    (shared_slip, "yes yes"),
-    ("pip-8-13r-22l-07r-24r-55r-37l-w-29l-w", "no no"),
-  )
+  (code, offered) =
+    each((one_slip_each, "no yes no"), (shared_slip, "yes yes"), (won_against_pip, "no no"))
   finished = linked(code)
   answers =
     review.entries(finished).map(entry => if can_be_tried(finished, entry) { "yes" } else { "no" })
@@ -29,14 +27,14 @@ test "only a person's slip can be tried" {
 }
 
 test "a try's hint saves where a duel's is the slip itself" {
-  practice = try_of(bout_a, 2)
+  practice = try_of(one_slip_each, 2)
   expect practice.game.code() == "marlo-3308-03l-34l"
   expect practice.game.hint() == :throw(1, 4, :left)
   expect practice.hint() == Hint { move: :throw(1, 7, :left) }
 }
 
 test "once nothing saves, the hint is a duel's, and the try stops at the drop" {
-  var practice = try_of(bout_a, 2)
+  var practice = try_of(one_slip_each, 2)
   play(edit practice, "14l")
   expect practice.hint()?.is_hopeless == true and practice.hint()?.move == practice.game.hint()
   play(edit practice, "1sr-56l")

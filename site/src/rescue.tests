@@ -1,5 +1,6 @@
 import ./game { move_code }
 import ./helpers { is_sure_by_trying_everything, linked, played }
+import ./sample_bouts { nothing_in_hand }
 
 fn saving_code(code: Str, beat: Size, allowed_drops: goal.AllowedDrops) -> Text? {
   saving_move(linked(code).latest(), Goal { beat, allowed_drops }).map(move_code)
@@ -16,7 +17,7 @@ test "nothing saves once the drop is settled" {
 }
 
 test "a win on the next beat comes before any other saving move" {
-  expect saving_code("friend-63-05r-22r-18r-5sl", 7, 2) == "w"
+  expect saving_code(nothing_in_hand, 7, 2) == "w"
 }
 
 test "the search agrees with trying everything" (seed: u16, picks: [u8; 16], spare: Bool) {

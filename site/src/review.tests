@@ -1,9 +1,9 @@
 import ./game { move_code }
-import ./helpers {
-  bout_a, double_drop, four_entries, is_sure_by_trying_everything, linked, played, saved_by_a_steal,
-  saved_by_a_wait, shared_slip,
-}
+import ./helpers { is_sure_by_trying_everything, linked, played }
 import ./outlook
+import ./sample_bouts {
+  double_drop, four_entries, one_slip_each, saved_by_a_steal, saved_by_a_wait, shared_slip,
+}
 import ./words
 
 // Each entry's beat and clubs, the drops that its goal allows, and its slip's beat or else 0.
@@ -30,9 +30,10 @@ fn saving_moves(code: Str, drop: Int) -> List<Text> {
   moves.map(move_code).sorted()
 }
 
-test "bout A has three entries, and only pink as a 7 saves the second" {
-  expect outline(bout_a) == [(4, "orange", 0, 0), (9, "blue", 0, 3), (16, "blue green", 2, 10)]
-  expect saving_moves(bout_a, 9) == ["17l", "17r"]
+test "each drop has an entry, and only pink as a 7 saves the one slip of yours" {
+  expect outline(one_slip_each)
+    == [(4, "orange", 0, 0), (9, "blue", 0, 3), (16, "blue green", 2, 10)]
+  expect saving_moves(one_slip_each, 9) == ["17l", "17r"]
 }
 
 test "a double drop's goal allows one, and its slip may be eight beats back" {

@@ -1,7 +1,9 @@
 import random
 import test_tabs { css, wait }
 import ./commentary
-import ./page_helpers { finished, open_bout, open_slowly, make_move, prompt }
+import ./game { Rival }
+import ./page_helpers { make_move, open_bout, open_slowly, prompt, saved_game }
+import ./sample_bouts { against, shared_slip, won_against_pip }
 
 with test_tabs
 
@@ -60,9 +62,9 @@ test "two tabs keep to their own bouts, and the latest move is the one that's sa
 }
 
 test "a finished bout's link has all its moves" {
-  tab = open_bout("pip-{finished}")
+  tab = open_bout(won_against_pip)
   tab.click("Copy link")
-  expect (tab.copied() else "").ends_with("/?bout=pip-{finished}")
+  expect (tab.copied() else "").ends_with("/?bout={won_against_pip}")
 }
 
 test "a damaged link or a damaged save leads to the lobby" {
@@ -78,7 +80,7 @@ test "looking at someone else's bout doesn't replace the one that you moved in" 
   tab = open_bout("friend-7")
   make_move(tab, "Throw a 9 to Teal’s left hand")
   if each(true, false) {
-    tab.visit("/?bout=pip-{finished}")
+    tab.visit("/?bout={won_against_pip}")
     tab.click("Take back")
   } else {
     tab.visit("/?bout=pip-7-19l")
@@ -115,14 +117,13 @@ test "the save follows the last bout that you moved in, and no other" {
 
   for _ in 0..30 {
     (at, step) = (rng.below(2), Step.all[rng.below(Step.all.size)])
-    (tab, rival) = (tabs[at], ["vesper", "pip"][at])
+    (tab, rival) = (tabs[at], [Rival.vesper, Rival.pip][at])
     if step != :hide {
       tab.show()
       wait(3s)
-      code = (tab.stored(:local, "bout") else "").replace("\"", "")
-      expect identity(code) == identity(last_moved_in)
+      saved = saved_game(tab)
+      expect identity(saved.code()) == identity(last_moved_in)
       if its_tab == at {
-        saved = Game.from_code(code) else panic("a save should be readable")
         expect tab.texts(css(".commentary")) == [commentary.report(saved, saved.bouts.size)]
       }
     }
@@ -136,7 +137,12 @@ test "the save follows the last bout that you moved in, and no other" {
         (last_moved_in, its_tab) = (links[at], at)
       }
       :open_replay | :open_unanswered => {
-        links[at] = if step == :open_replay { "{rival}-{finished}" } else { "{rival}-7-19l" }
+        links[at] = if step == :open_replay {
+          against(rival, shared_slip)
+        } else {
+          "{rival.name}-7-19l"
+        }
+
         tab.visit("/?bout={links[at]}")
         if its_tab == at { its_tab = none }
       }
@@ -147,7 +153,7 @@ test "the save follows the last bout that you moved in, and no other" {
 test "after leaving a linked bout, a reload shows the lobby and the save is untouched" {
   tab = open_bout("friend-7")
   tab.click("Throw a 5 to Teal’s left hand")
-  tab.visit("/?bout=pip-{finished}")
+  tab.visit("/?bout={won_against_pip}")
   tab.click(each("Rematch", "New bout"))
   tab.reload()
   expect tab.count(css(".rival")) == 4 and tab.is_visible("Continue with a friend, on beat 2")
@@ -156,11 +162,11 @@ test "after leaving a linked bout, a reload shows the lobby and the save is unto
 
 test "whichever button is pressed, the address has a link just while its bout is on show" {
   set_time_limit(120s)
-  code = each("friend-7-19l-28l", "pip-{finished}")
+  code = each("friend-7-19l-28l", won_against_pip)
   tab = open_bout(code)
   link = tab.address()
   buttons = tab.texts(css("header button, .desk button:not(.icon)"))
-  expect buttons.has("New bout") and buttons.has("Rematch") == code.ends_with(finished)
+  expect buttons.has("New bout") and buttons.has("Rematch") == (code == won_against_pip)
   for button in buttons {
     tab.store(:local, "bout", "\"friend-7-05l\"")
     tab.visit(link)

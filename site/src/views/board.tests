@@ -2,10 +2,10 @@ import test_tabs { BrowserTab, css, wait }
 import ../board/grid
 import ../clubs { Club }
 import ../colors
-import ../game { Game }
-import ../helpers { linked, two_in_a_cell }
+import ../helpers { linked }
 import ../page_helpers { board_color, board_spot, hex, make_move, open_bout, prompt, saved_game }
 import ../point { Point }
+import ../sample_bouts { crowded, four_in_a_cell, two_in_a_cell }
 
 with test_tabs
 
@@ -57,7 +57,7 @@ fn click_board(tab: BrowserTab, spot: Point) {
 }
 
 test "a click on the first of five clubs in a cell picks that club" {
-  tab = open_bout("friend-282-19l-28l-07l-36l-55l-43r-w")
+  tab = open_bout(crowded)
   click_club(tab, "#ff8f3f", 0, 2)
   expect tab.texts(css(".choices [aria-pressed=true]")) == ["Steal orange"]
 }
@@ -71,10 +71,9 @@ test "every club that can be picked is picked by a click on its color, however f
     "friend-8-13l-32r",
     "friend-141-13r-32r",
     "friend-5991-14l-23l-02l",
-    "friend-282-19l-28l-07l-36l-55l-43r-w",
+    crowded,
   )
-  linked = Game.from_code(code) else panic("its moves should be legal")
-  bout = linked.latest()
+  bout = linked(code).latest()
   tab = open_bout(code)
   for (width, height) in [(360, 740), (800, 900), (1280, 800)] {
     tab.resize(width, height)
@@ -120,9 +119,10 @@ test "of two clubs in a cell, each is picked by its head, its middle or its hand
 }
 
 test "of four clubs in a cell, each is picked by its head" {
-  code = "friend-7-15l-25r-09r-38l-52r-16l-26r-44l-53l-w"
-  tab = open_bout(code)
-  for club in [Club(1), Club(3), Club(4), Club(5)] { expect_click_picks(tab, code, club, head) }
+  tab = open_bout(four_in_a_cell)
+  for club in [Club(1), Club(3), Club(4), Club(5)] {
+    expect_click_picks(tab, four_in_a_cell, club, head)
+  }
 }
 
 test "a slot's number throws, though clubs that can be stolen are due there" {

@@ -1,8 +1,9 @@
 import test_tabs { BoundingBox, BrowserTab, css, wait }
 import ../colors
-import ../game { Game }
+import ../helpers { linked }
 import ../page_helpers { board_color, make_move, open_bout }
 import ../point { Point }
+import ../sample_bouts { two_on_the_floor, won_against_pip }
 
 with test_tabs
 
@@ -63,9 +64,6 @@ test "a throw's slot lies under its height, in the lane that's named for its han
   }
 }
 
-// Gold has dropped violet on the left, and then pink on the right.
-const two_on_the_floor = "friend-7-02l-35r-14r-27r-05r-49r-36l"
-
 // Each lane that has a mark, with the mark's color.
 fn marks(tab: BrowserTab) -> List<(Text, Text)> {
   var found = List<(Text, Text)>()
@@ -92,10 +90,10 @@ test "the next club to be kicked up is marked at its hand's lane, and then the o
 test "a replay marks each juggler's next club on every beat, in the Rules' order of colors" {
   set_time_limit(120s)
   code = "friend-111-13l-33l-5sr-28l-06l-46r-55l-17r-37l-w-4sr-25l-43l-59l-02r"
-  linked = Game.from_code(code) else panic("its moves should be legal")
+  game = linked(code)
   tab = open_bout(code)
   var most = 0
-  for bout in linked.bouts {
+  for bout in game.bouts {
     var expected = List<(Text, Text)>()
     for (side, whose) in [(Side.away, "Teal’s"), (Side.home, "Gold’s")] {
       for color in ["orange", "pink", "blue", "green", "white", "violet"] {
@@ -118,7 +116,7 @@ test "a replay marks each juggler's next club on every beat, in the Rules' order
 
 test "at every size, a mark is inside its lane, and clear of the cells where clubs are held or due" {
   set_time_limit(120s)
-  (code, lane) = each((two_on_the_floor, 0.88), ("pip-{page_helpers.finished}", 0.43))
+  (code, lane) = each((two_on_the_floor, 0.88), (won_against_pip, 0.43))
   tab = open_bout(code)
   for (width, height) in [(320, 700), (390, 800), (667, 375), (844, 390), (900, 900), (1280, 800)] {
     tab.resize(width, height)

@@ -1,6 +1,6 @@
 import test_tabs { BrowserTab, css, wait }
-import ../helpers { bout_a, saved_by_a_steal, saved_by_a_wait, shared_slip }
 import ../page_helpers { board_color, board_spot, click_in_entry, open_review, prompt }
+import ../sample_bouts { one_slip_each, saved_by_a_steal, saved_by_a_wait, shared_slip }
 
 with test_tabs
 
@@ -14,7 +14,7 @@ fn is_framed(tab: BrowserTab, mark: Str, lane: Int, ahead: Int) -> Bool {
 }
 
 test "Show me pauses at the drop if there's no slip" {
-  tab = open_review(bout_a)
+  tab = open_review(one_slip_each)
   click_in_entry(tab, 1, "Show me")
   wait(4s)
   expect tab.value("Beat") == "4" and tab.is_visible("Play") and frames(tab) == []
@@ -23,7 +23,7 @@ test "Show me pauses at the drop if there's no slip" {
 }
 
 test "Show me pauses at a slip, and names and frames both moves" {
-  tab = open_review(bout_a)
+  tab = open_review(one_slip_each)
   click_in_entry(tab, 2, "Show me")
   wait(4s)
   expect tab.value("Beat") == "3" and tab.is_visible("Play")
@@ -62,7 +62,7 @@ test "entries that share a slip each show it for their own goal" {
 }
 
 test "the moves are shown only while the replay is paused at their slip" {
-  tab = open_review(bout_a)
+  tab = open_review(one_slip_each)
   click_in_entry(tab, 2, "Show me")
   tab.type("Beat", "5")
   expect frames(tab) == [] and prompt(tab).starts_with("You win!")

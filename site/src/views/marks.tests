@@ -1,6 +1,6 @@
 import test_tabs { BrowserTab, css }
-import ../helpers { bout_a, four_entries, shared_slip }
 import ../page_helpers { click_in_entry, open_bout }
+import ../sample_bouts { four_entries, one_slip_each, shared_slip }
 
 with test_tabs
 
@@ -9,7 +9,7 @@ fn marked(tab: BrowserTab, label: Str) -> List<Text> {
 }
 
 test "the replay marks every drop, the last one too, and every slip once" {
-  tab = open_bout(bout_a)
+  tab = open_bout(one_slip_each)
   expect marked(tab, "Drops") == ["Beat 4", "Beat 9", "Beat 16"]
   expect marked(tab, "Slips") == ["Beat 3", "Beat 10"]
   other = open_bout(shared_slip)
@@ -28,7 +28,7 @@ test "a click on the slider at a mark goes to that mark's beat" {
 }
 
 test "a replay's key explains its marks, and the saving move's while that's on show" {
-  tab = open_bout(bout_a)
+  tab = open_bout(one_slip_each)
   expect tab.texts(css(".legend li")) == ["✕ drop", "◆ slip", "drop coming", "next to be kicked up"]
   tab.click("Review")
   click_in_entry(tab, 2, "Show me")

@@ -1,13 +1,13 @@
 import test_tabs { BrowserTab, becomes_true, css, wait }
-import ../helpers { one_in_the_air, won_by_vesper, won_in_a_lunge }
-import ../page_helpers {
-  board_color, finished, nearly_over, open_bout, make_move, prompt, stage_color,
+import ../page_helpers { board_color, make_move, open_bout, prompt, stage_color }
+import ../sample_bouts {
+  a_wait_from_winning, one_in_the_air, won_against_pip, won_by_vesper, won_in_a_lunge,
 }
 
 with test_tabs
 
 test "the third drop ends the bout, which then replays from its first beat to its last" {
-  tab = open_bout("friend-{nearly_over}")
+  tab = open_bout(a_wait_from_winning)
   expect tab.count(css(".away .dropped")) == 2 and tab.count(css(".banner")) == 0
   make_move(tab, "Wait a beat")
   expect prompt(tab) == "Gold wins! 0 drops to 3, in 9 beats."
@@ -23,7 +23,7 @@ test "the third drop ends the bout, which then replays from its first beat to it
 }
 
 test "the slider shows any beat as it was, and holds it there" {
-  tab = open_bout("pip-{finished}")
+  tab = open_bout(won_against_pip)
   expect prompt(tab) == "You win! 0 drops to 3, in 9 beats."
   tab.type("Beat", "4")
   wait(4s)
@@ -39,14 +39,14 @@ test "the slider shows any beat as it was, and holds it there" {
 }
 
 test "a replay's red cells are those of the beat on show" {
-  tab = open_bout("pip-{finished}")
+  tab = open_bout(won_against_pip)
   tab.type("Beat", "3")
   expect board_color(tab, 1, 1, across: 0.95) == "#a3203a"
   expect board_color(tab, 0, 1, across: 0.95) == "#233848"
 }
 
 test "a replay keeps the chosen tempo, and pauses" {
-  tab = open_bout("pip-{finished}")
+  tab = open_bout(won_against_pip)
   tab.type("Tempo", "Slow motion")
   tab.click("Play")
   wait(2200ms)
@@ -56,7 +56,7 @@ test "a replay keeps the chosen tempo, and pauses" {
 }
 
 test "a rematch during the applause isn't taken over by the old replay" {
-  tab = open_bout("pip-{finished}")
+  tab = open_bout(won_against_pip)
   tab.click("Rematch")
   wait(4s)
   expect tab.count(css(".target")) == 6 and tab.count(css(".dropped")) == 0
@@ -64,7 +64,7 @@ test "a rematch during the applause isn't taken over by the old replay" {
 }
 
 test "a replay runs to its end with the sound on" {
-  tab = open_bout("pip-{finished}")
+  tab = open_bout(won_against_pip)
   tab.click("Sound")
   expect tab.attribute("Sound", "aria-pressed") == "true"
   tab.click("Play")

@@ -1,11 +1,14 @@
 import test_tabs { wait }
-import ../helpers { bout_a, double_drop, four_entries, saved_by_a_steal, shared_slip }
-import ../page_helpers { entry_parts, make_move, nearly_over, open_bout, open_review }
+import ../page_helpers { entry_parts, make_move, open_bout, open_review }
+import ../sample_bouts {
+  a_wait_from_winning, double_drop, four_entries, one_slip_each, saved_by_a_steal, shared_slip,
+  won_against_pip,
+}
 
 with test_tabs
 
-test "bout A's review gives each drop, its slip and its goal" {
-  tab = open_review(bout_a)
+test "a review gives each drop, its slip and its goal" {
+  tab = open_review(one_slip_each)
   expect entry_parts(tab, "h3") == [
     "Beat 4: Marlo dropped orange.",
     "Beat 9: You dropped blue.",
@@ -36,8 +39,8 @@ test "a slip may be a steal" {
 }
 
 test "a friend's or the computer's entries are named for them, and may share a slip" {
-  (rival, name) = each(("friend", "Teal"), ("pip", "Pip"))
-  tab = open_review(shared_slip.replace("friend", rival))
+  (code, name) = each((shared_slip, "Teal"), (won_against_pip, "Pip"))
+  tab = open_review(code)
   expect entry_parts(tab, "h3")
     == ["Beat 4: {name} dropped pink and white.", "Beat 10: {name} dropped violet."]
   slip = "The slip was blue as a 2 to {name}’s left hand, on beat 2."
@@ -45,7 +48,7 @@ test "a friend's or the computer's entries are named for them, and may share a s
 }
 
 test "a bout gets its review when it ends, and a saved one gets its own" {
-  tab = open_bout("friend-{nearly_over}")
+  tab = open_bout(a_wait_from_winning)
   expect not tab.is_visible("Review")
   make_move(tab, "Wait a beat")
   tab.click("Review")
@@ -53,7 +56,7 @@ test "a bout gets its review when it ends, and a saved one gets its own" {
   tab.click("Close")
 
   tab.click("New bout")
-  tab.store(:local, "bout", "\"{bout_a}\"")
+  tab.store(:local, "bout", "\"{one_slip_each}\"")
   tab.click("Replay your last bout")
   tab.click("Review")
   wait(100ms)
@@ -61,7 +64,7 @@ test "a bout gets its review when it ends, and a saved one gets its own" {
 }
 
 test "the replay runs on under the review" {
-  tab = open_review(bout_a)
+  tab = open_review(one_slip_each)
   wait(4s)
   expect entry_parts(tab, "h3").size == 3
   tab.press("escape")

@@ -1,6 +1,6 @@
 import test_tabs { css }
-import ../helpers { won_in_a_lunge }
-import ../page_helpers { open_bout, make_move }
+import ../page_helpers { make_move, open_bout }
+import ../sample_bouts { won_in_a_lunge }
 
 with test_tabs
 

@@ -2,10 +2,13 @@ import test_tabs { BoundingBox, BrowserTab, css, wait }
 import ../clubs
 import ../collecting
 import ../game { move_code }
-import ../helpers { linked, one_in_the_air, shared_slip, won_by_vesper, won_in_a_lunge }
-import ../page_helpers { click_in_entry, finished, hex, make_move, open_bout, stage_color }
+import ../helpers { linked }
+import ../page_helpers { click_in_entry, hex, make_move, open_bout, stage_color }
 import ../point { Point }
 import ../review
+import ../sample_bouts {
+  one_in_the_air, shared_slip, two_land_together, won_against_pip, won_by_vesper, won_in_a_lunge,
+}
 import ../stage/motion { Instant }
 import ../words
 
@@ -63,7 +66,7 @@ fn expect_banner_clear_of_burst(tab: BrowserTab, loser_x: F64) {
 }
 
 test "on a phone, the winner's banner and the last DROP! are both whole" {
-  tab = open_bout("pip-{finished}")
+  tab = open_bout(won_against_pip)
   expect tab.texts(css(".banner strong")) == ["You win!"]
   (width, height) = each((667, 375), (844, 390), (390, 800))
   tab.resize(width, height)
@@ -75,8 +78,7 @@ test "at any size, whoever wins, the banner is whole and clear of DROP!" {
   set_time_limit(120s)
 
   // These have the longest name that each side's banner can show.
-  (code, loser_x) =
-    each(("friend-{finished}", 190.0), ("vesper-997-14l-37r-02l-48r-55l-23r-03l-w", -190.0))
+  (code, loser_x) = each((shared_slip, 190.0), (two_land_together, -190.0))
   tab = open_bout(code)
   for width in [320, 390, 568, 667, 844, 900, 1100, 1400] {
     for height in [320, 375, 544, 550, 800, 1100] {

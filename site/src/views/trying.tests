@@ -1,9 +1,9 @@
 import random
 import test_tabs { BrowserTab, css, wait }
-import ../helpers { bout_a, double_drop, four_entries, shared_slip }
 import ../page_helpers {
   click_in_entry, entry_parts, make_move, open_bout, open_review, prompt, saved_game,
 }
+import ../sample_bouts { double_drop, four_entries, one_slip_each, shared_slip, won_against_pip }
 
 with test_tabs
 
@@ -27,7 +27,7 @@ fn play(tab: BrowserTab, club: Str, slot: Str) {
 
 fn goal(tab: BrowserTab) -> Text { tab.texts(css("#goal strong")).join("") }
 
-fn save_bout_a(tab: BrowserTab) {
+fn save_beat_9(tab: BrowserTab) {
   play(tab, "Throw pink", "Throw a 7 to Marlo’s left hand")
   play(tab, "Throw violet", "Throw a 5 to Marlo’s left hand")
   tab.click("Wait a beat")
@@ -35,15 +35,14 @@ fn save_bout_a(tab: BrowserTab) {
 }
 
 test "Try again is offered for a person's slips, and not for the computer's" {
-  tab = open_review(bout_a)
+  tab = open_review(one_slip_each)
   expect entry_parts(tab, ".row") == ["Show me", "Show me Try again", "Show me"]
   expect entry_parts(open_review(shared_slip), ".row") == ["Show me Try again", "Show me Try again"]
-  expect entry_parts(open_review(shared_slip.replace("friend", "pip")), ".row")
-    == ["Show me", "Show me"]
+  expect entry_parts(open_review(won_against_pip), ".row") == ["Show me", "Show me"]
 }
 
 test "a try that meets its goal stops, and nothing is saved until a move after Play on" {
-  tab = start_try(bout_a, 2)
+  tab = start_try(one_slip_each, 2)
   expect goal(tab) == "Your goal: get through beat 9 without a drop."
   expect tab.has_text(css("#goal"), "It’s beat 3.")
   expect tab.is_focused(css("#goal")) and tab.is_disabled("Take back")
@@ -51,10 +50,10 @@ test "a try that meets its goal stops, and nothing is saved until a move after P
   expect prompt(tab).starts_with("Hint: Throw a 7 to Marlo’s left hand.")
   expect tab.texts(css(".choices [aria-pressed=true]")) == ["Throw pink"]
 
-  save_bout_a(tab)
+  save_beat_9(tab)
   expect prompt(tab) == "Goal met! The try stopped on beat 9."
   expect tab.count(css(".target, .ring")) == 0 and tab.is_disabled("Hint") and goal(tab) != ""
-  expect saved_game(tab).code() == other_save and tab.address() == "/?bout={bout_a}"
+  expect saved_game(tab).code() == other_save and tab.address() == "/?bout={one_slip_each}"
 
   tab.click("Play on")
   wait(3s)
@@ -65,7 +64,7 @@ test "a try that meets its goal stops, and nothing is saved until a move after P
 }
 
 test "a try that misses its goal can be taken back to its slip, and left for the review" {
-  tab = start_try(bout_a, 2)
+  tab = start_try(one_slip_each, 2)
   play(tab, "Throw pink", "Throw a 4 to your left hand")
   expect not prompt(tab).contains("Nothing saves")
   tab.click("Hint")
@@ -92,7 +91,7 @@ test "a try that misses its goal can be taken back to its slip, and left for the
   tab.press("escape")
   expect tab.value("Beat") == "3" and tab.is_focused("Review")
   tab.click("Copy link")
-  expect (tab.copied() else "").ends_with("/?bout={bout_a}")
+  expect (tab.copied() else "").ends_with("/?bout={one_slip_each}")
   expect saved_game(tab).code() == other_save
 }
 
@@ -131,7 +130,7 @@ test "a friend's try is played by hand, and if it ends the bout there's no repla
 }
 
 test "leaving while the computer thinks, or reloading, ends a try and changes nothing" {
-  tab = start_try(bout_a, 2)
+  tab = start_try(one_slip_each, 2)
   tab.click("Throw a 7 to Marlo’s left hand")
   wait(1200ms)
   expect prompt(tab) == "It’s Marlo’s beat."
@@ -144,7 +143,7 @@ test "leaving while the computer thinks, or reloading, ends a try and changes no
 
   wait(2s)
   expect goal(tab) == "" and tab.count(css(".notation li")) == 15
-  expect saved_game(tab).code() == other_save and tab.address() == "/?bout={bout_a}"
+  expect saved_game(tab).code() == other_save and tab.address() == "/?bout={one_slip_each}"
 }
 
 type Step = hint | first_slot | take_back | try_again | show_me
@@ -152,8 +151,11 @@ type Step = hint | first_slot | take_back | try_again | show_me
 // An empty save and the bout's own are the two that a duel's take-back or reply would write to.
 test "whatever is done in a review and its tries, the bout, the save and the address stay put" {
   set_time_limit(120s)
-  (code, saved) =
-    each<(Str, Text?)>((bout_a, none), (bout_a, some("\"{bout_a}\"")), (shared_slip, none))
+  (code, saved) = each<(Str, Text?)>(
+    (one_slip_each, none),
+    (one_slip_each, some("\"{one_slip_each}\"")),
+    (shared_slip, none),
+  )
   tab = open_review(code)
   tab.store(:local, "bout", saved)
   entries = entry_parts(tab, "p")

@@ -1,10 +1,8 @@
 import test_tabs { css }
 import ../page_helpers { make_move, open_bout, prompt }
+import ../sample_bouts { both_in_trouble }
 
 with test_tabs
-
-// Teal is about to drop a third club, and Gold would drop on the beat after that.
-const both_in_trouble = "friend-8-07l-27r-16r-34l-53l-43r"
 
 test "a wait that ends the bout is said to win it" {
   tab = open_bout(both_in_trouble)
