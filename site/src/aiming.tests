@@ -2,7 +2,7 @@ import random
 import test_tabs { BrowserTab, css, wait }
 import ./game { Game }
 import ./helpers { linked }
-import ./page_helpers { open_bout, prompt, saved_game }
+import ./page_helpers { open_bout, picked_club, prompt, saved_game }
 import ./sample_bouts { every_height_open, nothing_in_hand }
 import ./words
 
@@ -93,7 +93,7 @@ test "however keys and pointer are mixed, a key plays the move that the line nam
       take_step(tab, ["point", "point", "leave"][rng.below(3)], edit rng)
     }
 
-    (line, picked) = (prompt(tab), tab.texts(css(".choices [aria-pressed=true]")).join(""))
+    (line, picked) = (prompt(tab), picked_club(tab).join(""))
     if key == "held space" { tab.key_up("space") } else { tab.press(key) }
     [move] = saved_game(tab).moves[game.moves.size..] else panic("one move should be played")
     name = words.order(:friend, game.latest(), move)

@@ -150,7 +150,7 @@ test "after a hint, Enter throws the hint's club to the slot that's pointed at" 
   tab = open_bout("friend-7")
   tab.press("h")
   expect prompt(tab) == "Hint: Throw a 5 to Teal’s left hand."
-  expect tab.texts(css(".choices [aria-pressed=true]")) == ["Throw pink"]
+  expect picked_club(tab) == ["Throw pink"]
   tab.hover("Throw a 9 to Teal’s right hand")
   tab.press("enter")
   expect saved_game(tab).code() == "friend-7-19r"
@@ -160,7 +160,7 @@ test "on a club's button, Enter picks that club although a slot is pointed at" {
   tab = open_bout("friend-7")
   tab.hover("Throw a 5 to Teal’s left hand")
   tab.press_in("Throw pink", "enter")
-  expect tab.texts(css(".choices [aria-pressed=true]")) == ["Throw pink"]
+  expect picked_club(tab) == ["Throw pink"]
   expect tab.stored(:local, "bout") is none
 }
 

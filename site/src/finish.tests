@@ -1,9 +1,9 @@
 import test_tabs { BrowserTab, becomes_true, css, wait }
-import ./helpers { linked }
 import ./clubs
 import ./commentary
+import ./helpers { linked }
 import ./page_helpers {
-  board_color, click_in_entry, entry_parts, make_move, open_bout, open_review, open_slowly, prompt,
+  board_color, click_in_entry, entry_parts, make_move, open_bout, open_page, open_review, prompt,
   saved_game, stage_color,
 }
 import ./sample_bouts {
@@ -176,7 +176,7 @@ test "a club that finds its hand full falls below it, and isn't counted, shouted
 
 test "a finished save's longest finish is over before its replay, even if frames are slow" {
   set_time_limit(120s)
-  tab = open_slowly("/")
+  tab = open_page("/")
   tab.set_frame_rate(each(1, 20))
   tab.store(:local, "bout", "\"{longest_finish}\"")
   tab.click("Replay your last bout")
@@ -291,7 +291,7 @@ test "a try that stops before its bout is over has no finish, and Play on goes o
 
 test "the lobby's show has its finish before it goes round again" {
   set_time_limit(120s)
-  tab = open_slowly("/")
+  tab = open_page("/")
 
   // Its last drop comes after 15.1 seconds, with orange and green due in the two right hands.
   wait(15s)

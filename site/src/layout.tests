@@ -1,14 +1,14 @@
 import test_tabs { BoundingBox, BrowserTab, css, open_blank_tab, wait }
+import ./boxes { box_in_ring, is_inside }
 import ./game { Game }
 import ./outlook
-import ./page_helpers { click_in_entry, open_bout, prompt }
+import ./page_helpers { Screen, click_in_entry, open_bout, open_page, prompt }
+import ./point { Point }
 import ./sample_bouts {
   both_in_trouble, crowded, four_entries, one_slip_each, two_in_a_cell, won_against_pip,
 }
 
 with test_tabs
-
-data Screen { width: Int, height: Int }
 
 const sideways_phone = Screen { width: 844, height: 390 }
 
@@ -18,22 +18,12 @@ const sideways_phones = [
   Screen { width: 932, height: 430 },
 ]
 
-fn open_on_phone(screen: Screen, address: Str) -> BrowserTab {
-  tab = open_blank_tab()
-  tab.add_touch_screen()
-  tab.set_frame_rate(5)
-  tab.resize(screen.width, screen.height)
-  tab.visit(address)
-  wait(400ms)
-  tab
-}
-
 // Every match is inside the window, and none covers another.
 fn expect_in_view(tab: BrowserTab, screen: Screen, selector: Str) {
+  window = BoundingBox { x: 0.0, y: 0.0, width: F64(screen.width), height: F64(screen.height) }
   boxes = tab.bounding_boxes(css(selector))
   for index, box in boxes {
-    expect box.x >= 0.0 and box.x + box.width <= F64(screen.width)
-    expect box.y >= 0.0 and box.y + box.height <= F64(screen.height)
+    expect is_inside(box, window)
     expect not boxes[..index].any(other => other.overlaps(box))
   }
 }
@@ -54,7 +44,7 @@ test "a phone held sideways shows a replay's ring and its play button together" 
 test "sideways, all of a duel is in view, however many buttons and heights it has" {
   set_time_limit(120s)
   screen = sideways_phones[each(0..sideways_phones.size)]
-  tab = open_on_phone(screen, "/")
+  tab = open_page("/", phone: screen)
   parts = "header button, .corner, #stage, .commentary, #board, .prompt, .choices button, .legend"
 
   // The lobby has to be scrolled to reach a rival, and the duel mustn't open scrolled.
@@ -78,7 +68,7 @@ test "sideways, a replay's ring and controls are in view, however long the bout 
   var game = drawn_out_game()
   while outlook.legal_moves(game.latest()).first() is some(move) { _ = game.play(move) }
 
-  tab = open_on_phone(screen, "/")
+  tab = open_page("/", phone: screen)
   tab.store(:local, "bout", "\"{game.code()}\"")
   tab.click("Replay your last bout")
   expect_in_view(tab, screen, ".drops, #stage, #board, .prompt, .transport > *, .row button")
@@ -95,7 +85,7 @@ test "every entry of a review can be reached and read, on a desktop and on a pho
   set_time_limit(120s)
   (width, height) = each((1280, 800), (390, 800), (844, 390), (667, 375))
   screen = Screen { width, height }
-  tab = open_on_phone(screen, "/?bout={four_entries}")
+  tab = open_bout(four_entries, phone: screen)
   for position, beat in ["6", "5", "18", "15"] {
     tab.click("Review")
     entry = ".review li:nth-child({position + 1})"
@@ -111,7 +101,7 @@ test "every entry of a review can be reached and read, on a desktop and on a pho
 test "sideways, a replay and a try are in view, during the try and once it has stopped" {
   set_time_limit(120s)
   screen = sideways_phones[each(0..2)]
-  tab = open_on_phone(screen, "/?bout={four_entries}")
+  tab = open_bout(four_entries, phone: screen)
   expect_in_view(tab, screen, replay_parts)
   tab.click("Review")
   click_in_entry(tab, 4, "Try again")
@@ -132,7 +122,7 @@ test "sideways, a replay and a try are in view, during the try and once it has s
 test "a small phone held sideways shows all of a duel, a replay and a try" {
   set_time_limit(120s)
   screen = each(Screen { width: 568, height: 320 }, Screen { width: 800, height: 304 })
-  tab = open_on_phone(screen, "/?bout={two_in_a_cell}")
+  tab = open_bout(two_in_a_cell, phone: screen)
   expect_in_view(tab, screen, try_parts)
   tab.visit("/?bout={one_slip_each}")
   wait(400ms)
@@ -152,8 +142,8 @@ test "the scores never cover the part of the ring that clubs fly through" {
       stage = tab.bounding_box(css("#stage"))
 
       // Above an outside hand, a spinning club reaches 283 from the middle of the ring.
-      reach = 283.0 * min(stage.width / 640.0, stage.height / 410.0)
-      air = BoundingBox { ..stage, x: stage.x + stage.width / 2.0 - reach, width: 2.0 * reach }
+      reach = box_in_ring(stage, Point(0.0, 0.0), 2.0 * 283.0, 0.0)
+      air = BoundingBox { ..stage, x: reach.x, width: reach.width }
       expect not tab.bounding_boxes(css(".corner")).any(corner => corner.overlaps(air))
     }
   }
@@ -172,13 +162,9 @@ test "at any width, the wait and every club can be picked with no scrolling side
   for width in 320..=1400 by 60 {
     tab.resize(width, 900)
     board = tab.bounding_box(css("#board"))
-    for box in tab.bounding_boxes(css(".ring")) { expect spans(board, box) }
-    expect spans(tab.bounding_box(css(".choices")), tab.bounding_box(css("#slot-w")))
+    for box in tab.bounding_boxes(css(".ring")) { expect is_inside(box, board) }
+    expect is_inside(tab.bounding_box(css("#slot-w")), tab.bounding_box(css(".choices")))
   }
-}
-
-fn spans(outer: BoundingBox, inner: BoundingBox) -> Bool {
-  outer.x <= inner.x and inner.x + inner.width <= outer.x + outer.width
 }
 
 // Both jugglers keep out of each other's way for 120 beats, and steal until every height is open.

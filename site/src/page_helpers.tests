@@ -1,17 +1,32 @@
 import test_tabs { BrowserTab, TestColor, css, open_blank_tab, wait }
+import ./boxes { box_in_ring }
 import ./game { Game }
 import ./helpers { linked }
 import ./point { Point }
 
-pub fn open_bout(code: Str) -> BrowserTab { open_slowly("/?bout={code}") }
+pub data Screen { width: Int, height: Int }
 
-// A low frame rate keeps long waits cheap.
-pub fn open_slowly(address: Str) -> BrowserTab {
+// A `phone` is a touch screen of that size. A low frame rate keeps long waits cheap.
+pub fn open_page(address: Str, phone: Screen? = none) -> BrowserTab {
   tab = open_blank_tab()
+  if phone is some(screen) {
+    tab.add_touch_screen()
+    tab.resize(screen.width, screen.height)
+  }
+
   tab.set_frame_rate(5)
   tab.visit(address)
   wait(400ms)
   tab
+}
+
+pub fn open_bout(code: Str, phone: Screen? = none) -> BrowserTab {
+  open_page("/?bout={code}", phone: phone)
+}
+
+pub fn resize_and_redraw(tab: BrowserTab, width: Int, height: Int) {
+  tab.resize(width, height)
+  wait(400ms)
 }
 
 pub fn open_review(code: Str) -> BrowserTab {
@@ -53,11 +68,11 @@ pub fn board_color(tab: BrowserTab, lane: Int, ahead: Int, across: F64 = 0.53) -
   hex(tab.color_at(css("#board"), spot.x, spot.y))
 }
 
-// This takes the ring's own coordinates, in which the middle of the floor is (0, 0).
+// This takes the ring's own coordinates.
 pub fn stage_color(tab: BrowserTab, x: F64, y: F64) -> Text {
-  box = tab.bounding_box(css("#stage"))
-  scale = box.height / 410.0
-  hex(tab.color_at(css("#stage"), box.width / 2.0 + x * scale, box.height + (y - 42.0) * scale))
+  stage = tab.bounding_box(css("#stage"))
+  spot = box_in_ring(stage, Point(x, y), 0.0, 0.0)
+  hex(tab.color_at(css("#stage"), spot.x - stage.x, spot.y - stage.y))
 }
 
 pub fn hex(color: TestColor) -> Text { "#{color.r.hex(2)}{color.g.hex(2)}{color.b.hex(2)}" }

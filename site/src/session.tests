@@ -2,7 +2,7 @@ import random
 import test_tabs { css, wait }
 import ./commentary
 import ./game { Rival }
-import ./page_helpers { make_move, open_bout, open_slowly, prompt, saved_game }
+import ./page_helpers { make_move, open_bout, open_page, prompt, saved_game }
 import ./sample_bouts { against, shared_slip, won_against_pip }
 
 with test_tabs
@@ -186,7 +186,7 @@ test "the computer's reply in a linked bout is saved only if there's no other to
     (none, "\"pip-7-19l-37l\"", "/"),
     (some("\"friend-7-05l\""), "\"friend-7-05l\"", "/?bout=pip-7-19l"),
   )
-  tab = open_slowly("/")
+  tab = open_page("/")
   tab.store(:local, "bout", before)
   tab.visit("/?bout=pip-7-19l")
   wait(2s)

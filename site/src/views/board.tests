@@ -3,7 +3,10 @@ import ../board/grid
 import ../clubs { Club }
 import ../colors
 import ../helpers { linked }
-import ../page_helpers { board_color, board_spot, hex, make_move, open_bout, prompt, saved_game }
+import ../page_helpers {
+  board_color, board_spot, hex, make_move, open_bout, picked_club, prompt, resize_and_redraw,
+  saved_game,
+}
 import ../point { Point }
 import ../sample_bouts { crowded, four_in_a_cell, two_in_a_cell }
 
@@ -59,7 +62,7 @@ fn click_board(tab: BrowserTab, spot: Point) {
 test "a click on the first of five clubs in a cell picks that club" {
   tab = open_bout(crowded)
   click_club(tab, "#ff8f3f", 0, 2)
-  expect tab.texts(css(".choices [aria-pressed=true]")) == ["Steal orange"]
+  expect picked_club(tab) == ["Steal orange"]
 }
 
 test "every club that can be picked is picked by a click on its color, however full its cell" {
@@ -76,8 +79,7 @@ test "every club that can be picked is picked by a click on its color, however f
   bout = linked(code).latest()
   tab = open_bout(code)
   for (width, height) in [(360, 740), (800, 900), (1280, 800)] {
-    tab.resize(width, height)
-    wait(400ms)
+    resize_and_redraw(tab, width, height)
     for club in Set.of(outlook.legal_moves(bout).filter_map(move => move.club())) {
       (hand, ahead) = match bout.places[club] {
         :flying(flight) => (flight.to, flight.lands_on() - bout.beat)
@@ -111,8 +113,7 @@ fn expect_click_picks(tab: BrowserTab, code: Str, club: Club, part: Point) {
 test "of two clubs in a cell, each is picked by its head, its middle or its handle" {
   tab = open_bout(two_in_a_cell)
   (width, height) = each((1280, 800), (1024, 768), (768, 1024))
-  tab.resize(width, height)
-  wait(400ms)
+  resize_and_redraw(tab, width, height)
   for part in [head, belly, handle] {
     for club in [Club(1), Club(2)] { expect_click_picks(tab, two_in_a_cell, club, part) }
   }
@@ -128,8 +129,7 @@ test "of four clubs in a cell, each is picked by its head" {
 test "a slot's number throws, though clubs that can be stolen are due there" {
   tab = open_bout(two_in_a_cell)
   (width, is_tap) = each((1280, false), (390, false), (390, true))
-  tab.resize(width, 800)
-  wait(400ms)
+  resize_and_redraw(tab, width, 800)
   tab.click("Throw violet")
   (board, number) = (tab.bounding_box(css("#board")), tab.bounding_box(css("#slot-52l b")))
   spot = Point(number.x - board.x, number.y - board.y) + Point(number.width, number.height) * 0.6

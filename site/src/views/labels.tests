@@ -1,20 +1,12 @@
 import test_tabs { BoundingBox, BrowserTab, css, wait }
+import ../boxes { middle }
 import ../colors
 import ../helpers { linked }
-import ../page_helpers { board_color, make_move, open_bout }
+import ../page_helpers { board_color, hex, make_move, open_bout, resize_and_redraw }
 import ../point { Point }
 import ../sample_bouts { two_on_the_floor, won_against_pip }
 
 with test_tabs
-
-fn open_at(code: Str, width: Int) -> BrowserTab {
-  tab = open_bout(code)
-  tab.resize(width, 800)
-  wait(400ms)
-  tab
-}
-
-fn middle(box: BoundingBox) -> Point { Point(box.x + box.width / 2.0, box.y + box.height / 2.0) }
 
 // The point of the window that's under a column's name, and level with a lane's.
 fn crossing(tab: BrowserTab, column: Str, lane: Int) -> Point {
@@ -26,13 +18,14 @@ fn crossing(tab: BrowserTab, column: Str, lane: Int) -> Point {
 
 fn color_at_crossing(tab: BrowserTab, column: Str, lane: Int) -> Text {
   (board, spot) = (tab.bounding_box(css("#board")), crossing(tab, column, lane))
-  page_helpers.hex(tab.color_at(css("#board"), spot.x - board.x + 1.0, spot.y - board.y - 2.0))
+  hex(tab.color_at(css("#board"), spot.x - board.x + 1.0, spot.y - board.y - 2.0))
 }
 
 test "each column is named for its distance from now, and each lane for its hand" {
   (width, lanes) =
     each((390, "L, R, L, R"), (1280, "Teal’s left, Teal’s right, Gold’s left, Gold’s right"))
-  tab = open_at("friend-7", width)
+  tab = open_bout("friend-7")
+  resize_and_redraw(tab, width, 800)
   expect tab.texts(css(".column")).join(" ") == "now +1 +2 +3 +4 +5 +6 +7 +8 +9"
   expect tab.texts(css(".lane")).join(", ") == lanes
   expect tab.count(css(".lane.away + .lane.away + .lane.home + .lane.home")) == 1
@@ -54,7 +47,8 @@ test "a throw's slot lies under its height, in the lane that's named for its han
     ("pip-7", [("a", 2, "your"), ("a", 5, "Pip’s"), ("a", 9, "Pip’s")]),
     ("friend-7-19l", [("a", 5, "Gold’s"), ("a", 7, "Gold’s"), ("an", 8, "Teal’s")]),
   )
-  tab = open_at(code, 1280)
+  tab = open_bout(code)
+  resize_and_redraw(tab, 1280, 800)
   for (article, height, whose) in slots {
     for arm in ["left", "right"] {
       lane = tab.texts(css(".lane")).find("{whose} {arm}") else panic("each hand has a lane")

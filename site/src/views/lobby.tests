@@ -1,10 +1,10 @@
 import test_tabs { css, open_blank_tab, wait }
-import ../page_helpers { open_slowly, prompt, stage_color }
+import ../page_helpers { open_page, prompt, stage_color }
 
 with test_tabs
 
 test "each card starts a fresh bout with its own rival" {
-  tab = open_slowly("/")
+  tab = open_page("/")
   for (card, names) in [
     ("pip", "You Pip"), ("marlo", "You Marlo"), ("vesper", "You Vesper"), ("friend", "Gold Teal"),
   ] {
@@ -18,7 +18,7 @@ test "each card starts a fresh bout with its own rival" {
 }
 
 test "the exhibition goes round again, and never turns into a bout or a replay" {
-  tab = open_slowly("/")
+  tab = open_page("/")
   wait(20s)
   expect tab.count(css(".rival")) == 4 and tab.count(css(".banner")) == 0
 }

@@ -1,9 +1,10 @@
 import test_tabs { BoundingBox, BrowserTab, css, wait }
+import ../boxes { box_in_ring, is_inside }
 import ../clubs
 import ../collecting
 import ../game { move_code }
 import ../helpers { linked }
-import ../page_helpers { click_in_entry, hex, make_move, open_bout, stage_color }
+import ../page_helpers { click_in_entry, make_move, open_bout, stage_color }
 import ../point { Point }
 import ../review
 import ../sample_bouts {
@@ -19,7 +20,7 @@ test "a 9 stays below the top of the picture, whichever juggler threw it" {
 
   // In each of these, a 9 comes to the top of its arc during the next move.
   tab = open_bout(each("friend-1-03l-29l-19l-02l-0sr", "friend-1-19l-37l-5sr-42r"))
-  middle = tab.bounding_box(css("#stage")).width / 2.0
+  center = tab.bounding_box(css("#stage")).width / 2.0
   tab.set_frame_rate(10)
   tab.click("Hint")
   tab.press("enter")
@@ -27,7 +28,7 @@ test "a 9 stays below the top of the picture, whichever juggler threw it" {
     wait(100ms)
     for across in -80..=80 by 4 {
       // The roof is much darker than any part of a club.
-      color = tab.color_at(css("#stage"), middle + F64(across), 0.0)
+      color = tab.color_at(css("#stage"), center + F64(across), 0.0)
       expect color.r + color.g + color.b < 400
     }
   }
@@ -39,27 +40,11 @@ test "a drop or a steal is shouted over the juggler who made it" {
   expect stage_color(open_bout(code), x, -260.0) == color
 }
 
-fn is_inside(inner: BoundingBox, outer: BoundingBox) -> Bool {
-  outer.x <= inner.x
-    and inner.x + inner.width <= outer.x + outer.width
-    and outer.y <= inner.y
-    and inner.y + inner.height <= outer.y + outer.height
-}
-
 // The burst is 136 by 64 in the ring's own coordinates, above a loser who stands at `loser_x`.
 fn expect_banner_clear_of_burst(tab: BrowserTab, loser_x: F64) {
   (stage, banner) = (tab.bounding_box(css("#stage")), tab.bounding_box(css(".banner")))
-  scale = min(stage.width / 640.0, stage.height / 410.0)
-  (x, y) = (stage.width / 2.0 + loser_x * scale, stage.height - 284.0 * scale)
-  expect hex(tab.color_at(css("#stage"), x + 12.0 * scale, y + 17.0 * scale)) == "#ff5d5d"
-
-  burst = BoundingBox {
-    x: stage.x + x - 68.0 * scale,
-    y: stage.y + y - 32.0 * scale,
-    width: 136.0 * scale,
-    height: 64.0 * scale,
-  }
-
+  burst = box_in_ring(stage, Point(loser_x, -242.0), 136.0, 64.0)
+  expect stage_color(tab, loser_x + 12.0, -225.0) == "#ff5d5d"
   expect not banner.overlaps(burst)
   expect is_inside(banner, tab.bounding_box(css(".arena"))) and is_inside(burst, stage)
   expect not tab.overflows_horizontally(css(".banner"))
@@ -88,17 +73,6 @@ test "at any size, whoever wins, the banner is whole and clear of DROP!" {
   }
 }
 
-// The window's box for a part of the ring, which is given in the ring's own coordinates.
-fn box_around(stage: BoundingBox, center: Point, width: F64, height: F64) -> BoundingBox {
-  scale = min(stage.width / 640.0, stage.height / 410.0)
-  BoundingBox {
-    x: stage.x + stage.width / 2.0 + (center.x - width / 2.0) * scale,
-    y: stage.y + stage.height + (center.y - height / 2.0 - 42.0) * scale,
-    width: width * scale,
-    height: height * scale,
-  }
-}
-
 test "the banner hides no club, from the last drop until they're all down" {
   set_time_limit(120s)
   (code, result, sizes) = each(
@@ -121,7 +95,7 @@ test "the banner hides no club, from the last drop until they're all down" {
         pose = Instant(game, F64(step) / 10.0).pose(club)
         (across, down) =
           (20.0 + 44.0 * pose.angle.sin().abs(), 20.0 + 44.0 * pose.angle.cos().abs())
-        expect not banner.overlaps(box_around(stage, pose.center, across, down))
+        expect not banner.overlaps(box_in_ring(stage, pose.center, across, down))
       }
     }
   }
@@ -134,7 +108,7 @@ test "the banner hides no part of a winner who's left in a lunge, or of STOLEN!"
   expect tab.texts(css(".banner strong")) == ["Teal wins!"]
   (stage, banner) = (tab.bounding_box(css("#stage")), tab.bounding_box(css(".banner")))
   x = Instant(game, F64(game.bouts.size)).body_x(:away)
-  expect not banner.overlaps(box_around(stage, Point(x, -137.0), 160.0, 274.0))
+  expect not banner.overlaps(box_in_ring(stage, Point(x, -137.0), 160.0, 274.0))
   expect_banner_clear_of_burst(tab, -190.0)
 }
 

@@ -1,7 +1,7 @@
 import random
 import test_tabs { BrowserTab, css, wait }
 import ../page_helpers {
-  click_in_entry, entry_parts, make_move, open_bout, open_review, prompt, saved_game,
+  click_in_entry, entry_parts, make_move, open_bout, open_review, picked_club, prompt, saved_game,
 }
 import ../sample_bouts { double_drop, four_entries, one_slip_each, shared_slip, won_against_pip }
 
@@ -48,7 +48,7 @@ test "a try that meets its goal stops, and nothing is saved until a move after P
   expect tab.is_focused(css("#goal")) and tab.is_disabled("Take back")
   tab.press("h")
   expect prompt(tab).starts_with("Hint: Throw a 7 to Marlo’s left hand.")
-  expect tab.texts(css(".choices [aria-pressed=true]")) == ["Throw pink"]
+  expect picked_club(tab) == ["Throw pink"]
 
   save_beat_9(tab)
   expect prompt(tab) == "Goal met! The try stopped on beat 9."
