@@ -36,7 +36,7 @@ Each lane is named for its hand, by just L or R on a board under 1,100 pixels wi
 
 For each juggler with a club on the floor, the one that's next to be kicked up lies under the name of the lane that it would fill, with an arrow. It's picked from the clubs that are on the floor at the beat on show, whether or not a kick-up is due, so a later drop can take its place. It shows in a duel and a replay, at every size. The key explains it, and a screen reader is told along with where that club is.
 
-On the board, a click or a tap on any part of a club that you may pick picks it, and where two overlap, it's the one in front. Those clubs are drawn in front of any others. A near miss inside a club's dotted ring picks it too. A slot's number lies over all of that, and always plays its slot, as does any other part of the slot that's outside those clubs and their rings.
+On the board, a click or a tap on any part of a club that you may pick picks it, and where two overlap, it's the one in front. Those clubs are drawn in front of any others. A near miss inside a club's halo, the dotted outline round it, picks it too. A slot's number lies over all of that, and always plays its slot, as does any other part of the slot that's outside those clubs and their halos.
 
 ### The finish
 

@@ -61,12 +61,12 @@ canvas { position: absolute; inset: 0; width: 100%; height: 100% }
 
 .board { position: relative; height: clamp(12.5rem, 28dvh, 16rem) }
 
-/* From the bottom up, a click meets the slots, the rings, the clubs and the slots' numbers. So a
+/* From the bottom up, a click meets the slots, the halos, the clubs and the slots' numbers. So a
    slot mustn't have a translate or the like, which would keep its number down there with it. */
-.target, .ring { position: absolute; cursor: pointer }
-.target { --mark: var(--cream); min-height: 0; padding: 0; border-radius: 10px }
+.slot, .halo { position: absolute; cursor: pointer }
+.slot { --mark: var(--cream); min-height: 0; padding: 0; border-radius: 10px }
 
-.target::before {
+.slot::before {
   content: "";
   position: absolute;
   inset: 2px;
@@ -74,12 +74,12 @@ canvas { position: absolute; inset: 0; width: 100%; height: 100% }
   border-radius: 8px;
 }
 
-.target:hover, .target:focus-visible { background: #ffffff1c }
-.attack, .target.attack { --mark: #a4e84f }
-:is(.crowds_self, .drops_self), .target:is(.crowds_self, .drops_self) { --mark: #ff9d4d }
-.target:is(.crowds_self, .drops_self)::before { border-style: dashed }
+.slot:hover, .slot:focus-visible { background: #ffffff1c }
+.attack, .slot.attack { --mark: #a4e84f }
+:is(.crowds_self, .drops_self), .slot:is(.crowds_self, .drops_self) { --mark: #ff9d4d }
+.slot:is(.crowds_self, .drops_self)::before { border-style: dashed }
 
-.target b {
+.slot b {
   position: absolute;
   z-index: 2;
   top: 2px;
@@ -92,12 +92,12 @@ canvas { position: absolute; inset: 0; width: 100%; height: 100% }
   line-height: 1.35;
 }
 
-.ring { translate: -50% -50%; max-width: 4rem; height: 17%; border: 2px dotted #fdf3dfb0; border-radius: 2rem }
+.halo { translate: -50% -50%; max-width: 4rem; height: 17%; border: 2px dotted #fdf3dfb0; border-radius: 2rem }
 .hinted { box-shadow: 0 0 14px 4px var(--gold) }
-.club:hover .ring { background: #ffffff1c }
-.ring.picked { border: 2px solid white; box-shadow: 0 0 12px #ffffff90 }
+.club:hover .halo { background: #ffffff1c }
+.halo.picked { border: 2px solid white; box-shadow: 0 0 12px #ffffff90 }
 
-/* A club leans out of its ring, so its own shape lies unseen over every ring and slot. */
+/* A club leans out of its halo, so its own shape lies unseen over every halo and slot. */
 .club svg { position: absolute; z-index: 1; inset: 0; width: 100%; height: 100%; pointer-events: none }
 .club path { fill: none; stroke-linejoin: round; cursor: pointer; pointer-events: all; -webkit-tap-highlight-color: transparent }
 
@@ -107,7 +107,7 @@ canvas { position: absolute; inset: 0; width: 100%; height: 100% }
 
 /* A finger may still miss a slot by a little, since the cells on both sides of it are empty. */
 @media (pointer: coarse) {
-  .target::after { content: ""; position: absolute; inset: 0 -0.35rem }
+  .slot::after { content: ""; position: absolute; inset: 0 -0.35rem }
 }
 
 .desk {
@@ -143,7 +143,7 @@ canvas { position: absolute; inset: 0; width: 100%; height: 100% }
   main > header button { padding-inline: 0.55rem }
   h1 { font-size: 1.3rem }
   .commentary { height: 2.4rem; font-size: 0.85rem }
-  .target b { top: -2px; left: -4px; padding: 0 0.3em; border-radius: 5px; font-size: 0.75rem }
+  .slot b { top: -2px; left: -4px; padding: 0 0.3em; border-radius: 5px; font-size: 0.75rem }
   .desk { padding-inline: 0.6rem }
   .turn { flex-direction: column; align-items: stretch; gap: 0; height: 6.5rem }
   .turn .prompt { flex: 1; min-height: 0; font-size: 0.85rem }
@@ -173,7 +173,7 @@ canvas { position: absolute; inset: 0; width: 100%; height: 100% }
 
   .commentary { grid-column: 2; height: auto; min-height: 2rem; border-top-right-radius: 1rem; font-size: 0.8rem }
   .board { grid-column: 2; height: auto; container-type: size }
-  .target b { top: 0 }
+  .slot b { top: 0 }
   .desk { grid-column: 1 / -1; min-height: 0; padding: 0.25rem 0.6rem; row-gap: 0.25rem }
   .turn { flex-direction: column; align-items: stretch; gap: 0; height: 5rem }
   .prompt { flex-basis: 9rem; font-size: 0.85rem; line-height: 1.2 }
@@ -215,8 +215,8 @@ canvas { position: absolute; inset: 0; width: 100%; height: 100% }
 @media (forced-colors: active) {
   .board, .swatch { forced-color-adjust: none }
   .board { background: var(--panel) }
-  .target { border: none }
-  .target.attack::before { border: 4px double var(--mark) }
+  .slot { border: none }
+  .slot.attack::before { border: 4px double var(--mark) }
   .swatch { outline: 1px solid }
   .desk .choices [aria-pressed="true"] { border-color: Highlight; background: Highlight }
 }

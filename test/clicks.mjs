@@ -44,8 +44,8 @@ function survey() {
     };
   };
 
-  const rings = all(".ring").map(ring => depthIn(ring, Infinity));
-  const slots = all(".target").map(slot => ({
+  const halos = all(".halo").map(halo => depthIn(halo, Infinity));
+  const slots = all(".slot").map(slot => ({
     id: slot.id,
     whole: depthIn(slot, 10),
     number: depthIn(slot.querySelector("b"), 8),
@@ -63,8 +63,8 @@ function survey() {
     const numbered = slots.find(slot => slot.aroundNumber(point) > -edge);
     if (numbered) return numbered.number(point) > edge ? numbered.id : undefined;
     if (clubs.has(colorAt(x, y))) return clubs.get(colorAt(x, y));
-    const inRing = Math.max(...rings.map(ring => ring(point)));
-    if (inRing > -edge) return inRing > edge ? "any club" : undefined;
+    const inHalo = Math.max(...halos.map(halo => halo(point)));
+    if (inHalo > -edge) return inHalo > edge ? "any club" : undefined;
     const slot = slots.find(slot => slot.whole(point) > edge);
     if (slot && !isNearClub(x, y)) return slot.id;
   };

@@ -124,7 +124,7 @@ await Promise.all(["dark", "light"].map(theme => inChromium(async (tab, report) 
   for (const code of ["friend-7", "friend-8-07r"]) {
     await tab.openBout(code);
     for (const [sample, mark] of [["open", ".quiet"], ["attack", ".attack"], ["drops_self", ".drops_self"]]) {
-      const [inKey, onBoard] = await tab.run((sample, mark) => [[`.legend .${sample}`], [`.target${mark}`, "::before"]]
+      const [inKey, onBoard] = await tab.run((sample, mark) => [[`.legend .${sample}`], [`.slot${mark}`, "::before"]]
         .map(([selector, part]) => {
           const element = document.querySelector(selector);
           return element && getComputedStyle(element, part).borderTop;

@@ -29,7 +29,7 @@ function misfits() {
       }));
     }));
 
-  const parts = all("button:not(.target), select, input, canvas").map(element => (
+  const parts = all("button:not(.slot), select, input, canvas").map(element => (
     { element, name: element.ariaLabel ?? element.textContent, box: element.getBoundingClientRect() }
   ));
 

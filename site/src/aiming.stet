@@ -25,7 +25,7 @@ pub live usable_clubs = clubs.all
 // Until the person chooses, the club is the one that most needs throwing.
 pub live club = if @chosen_club is none { outlook.most_urgent(session.bout) } else { @chosen_club }
 
-pub live targets =
+pub live slots =
   @moves.filter(move => move != :wait and move.club() == @club).sorted_by(move_code)
 
 pub live preview = [@pointed_move, @focused_move, @hint]
@@ -44,7 +44,7 @@ pub fn choose(choice: Club?) {
   if @focused_move is some(move) and not has_button(move) { lose_focus() }
 }
 
-fn has_button(move: Move) -> Bool { @targets.has(move) or (move == :wait and @moves.has(move)) }
+fn has_button(move: Move) -> Bool { @slots.has(move) or (move == :wait and @moves.has(move)) }
 
 pub fn point_at(move: Move?) { @pointed_move = move }
 
@@ -84,7 +84,7 @@ pub fn show_hint() {
 }
 
 pub fn step_slot(step: Int) {
-  if neighbor(@targets, @preview, step) is some(move) { go_to(move) }
+  if neighbor(@slots, @preview, step) is some(move) { go_to(move) }
 }
 
 pub fn step_club(step: Int) { choose(neighbor(@usable_clubs, @club, step)) }

@@ -19,8 +19,8 @@ test "the page offers every legal move, and no other" {
   var slot_count = 0, offered = List<Move>()
   for choice in tab.texts(css(".choices [aria-pressed]")) {
     tab.click(choice)
-    slot_count += tab.count(css(".target"))
-    offered += legal.filter(move => tab.count(css(".target#slot-{move_code(move)}")) == 1)
+    slot_count += tab.count(css(".slot"))
+    offered += legal.filter(move => tab.count(css(".slot#slot-{move_code(move)}")) == 1)
   }
 
   expect offered.sorted_by(move_code) == legal.filter(move => move != :wait).sorted_by(move_code)
@@ -36,10 +36,10 @@ fn move_in_state(tab: BrowserTab, state: Str) -> Text? {
 const steps = ["point", "point", "leave", "right", "right", "left", "down", "tab", "h", "take back"]
 
 fn take_step(tab: BrowserTab, step: Str, edit rng: random.Rng) {
-  slot_count = tab.count(css(".target"))
+  slot_count = tab.count(css(".slot"))
   match step {
     "point" if slot_count == 0 => tab.hover("Wait a beat")
-    "point" => tab.hover(css(".target:nth-of-type({1 + rng.below(slot_count)})"))
+    "point" => tab.hover(css(".slot:nth-of-type({1 + rng.below(slot_count)})"))
     "leave" => tab.hover(css("h1"))
     "take back" => for key in ["h", "enter", "u"] { tab.press(key) }
     else => tab.press(step)
@@ -55,7 +55,7 @@ test "however keys and pointer are mixed, the line names the move that was last 
   var rng = random.new(seed)
   for _ in 0..80 {
     (step, earlier) = (steps[rng.below(steps.size)], prompt(tab))
-    slot_count = tab.count(css(".target"))
+    slot_count = tab.count(css(".slot"))
     take_step(tab, step, edit rng)
     (hovered, focused) = (move_in_state(tab, ":hover"), move_in_state(tab, ":focus"))
     if (if step == "point" { hovered } else { focused }) is some(name) {
@@ -79,7 +79,7 @@ test "however keys and pointer are mixed, a key plays the move that the line nam
   var rng = random.new(seed), played_from_elsewhere = 0
   for round in 0..20 {
     for _ in 0..2 { take_step(tab, steps[rng.below(steps.size)], edit rng) }
-    if tab.count(css(".target")) == 0 { tab.press("down") }
+    if tab.count(css(".slot")) == 0 { tab.press("down") }
     if move_in_state(tab, ":focus") is none { tab.press("right") }
     if has_wait and rng.below(2) == 0 { tab.focus("Wait a beat") }
     focused = move_in_state(tab, ":focus") else panic("the keyboard should be on a move")

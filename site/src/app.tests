@@ -19,7 +19,7 @@ test "the board shows each club in its hand's lane, at the beat when it lands" {
   tab = open_bout("friend-7")
   expect board_color(tab, 2, 0) == orange and board_color(tab, 3, 0) == pink
   expect board_color(tab, 1, 3) == white and board_color(tab, 2, 4) == violet
-  expect tab.texts(css(".target")).sorted() == ["2", "2", "5", "5", "9", "9"]
+  expect tab.texts(css(".slot")).sorted() == ["2", "2", "5", "5", "9", "9"]
 
   tab.click("Throw pink")
   make_move(tab, "Throw a 9 to Teal’s left hand")
@@ -31,10 +31,10 @@ test "the computer answers a throw, and a double click throws only once" {
   tab = open_bout("pip-7")
   tab.double_click("Throw a 9 to Pip’s left hand")
   tab.hover(css("h1"))
-  expect tab.count(css(".target")) == 0
+  expect tab.count(css(".slot")) == 0
   wait(3s)
   expect prompt(tab) == "It’s your beat. Pick a numbered slot for pink to land in."
-  expect tab.texts(css(".target")).sorted() == ["2", "2", "4", "4", "5", "5"]
+  expect tab.texts(css(".slot")).sorted() == ["2", "2", "4", "4", "5", "5"]
 }
 
 test "a slot warns of a drop before it's pressed, and its cell is red afterward" {
@@ -61,7 +61,7 @@ test "a descending club is picked on the board, and stolen by the free hand" {
   tab = open_bout("friend-7-19l-28l")
   expect tab.texts(css(".choices button")) == ["Throw orange", "Steal white", "Steal violet"]
   tab.click(css("[data-club=white]"))
-  expect tab.texts(css(".target")) == ["steal"]
+  expect tab.texts(css(".slot")) == ["steal"]
   make_move(tab, "Steal white with Gold’s right hand")
   expect board_color(tab, 3, 0) == white
 }

@@ -43,7 +43,7 @@ test "taking back a move while it's still in the air leaves the computer nothing
   tab.click("Take back")
   wait(3s)
   expect tab.texts(css(".commentary")) == ["Six clubs, four hands. Three drops lose."]
-  expect tab.count(css(".target")) == 6
+  expect tab.count(css(".slot")) == 6
 }
 
 test "taking back from a replay reopens the bout at its last move" {
@@ -199,7 +199,7 @@ test "with nothing in hand, no club is picked, and W waits" {
   tab = open_bout(nothing_in_hand)
   expect prompt(tab) == "It’s Gold’s beat. There’s nothing in hand to throw."
   expect tab.texts(css(".choices button")) == ["Wait a beat", "Steal orange"]
-  expect picked_club(tab) == [] and tab.count(css(".target")) == 0
+  expect picked_club(tab) == [] and tab.count(css(".slot")) == 0
   tab.press("w")
   wait(1200ms)
   expect tab.texts(css(".banner")) == ["Gold wins! 0 drops to 3, in 5 beats."]

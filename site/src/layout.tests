@@ -158,11 +158,11 @@ test "an upright phone shows the wait that wins, beside five steals" {
 
 test "at any width, the wait and every club can be picked with no scrolling sideways" {
   tab = open_bout(crowded)
-  expect tab.count(css("#slot-w, .ring")) == 7
+  expect tab.count(css("#slot-w, .halo")) == 7
   for width in 320..=1400 by 60 {
     tab.resize(width, 900)
     board = tab.bounding_box(css("#board"))
-    for box in tab.bounding_boxes(css(".ring")) { expect is_inside(box, board) }
+    for box in tab.bounding_boxes(css(".halo")) { expect is_inside(box, board) }
     expect is_inside(tab.bounding_box(css("#slot-w")), tab.bounding_box(css(".choices")))
   }
 }

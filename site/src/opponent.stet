@@ -62,7 +62,7 @@ fn search(bout: Bout, depth: Int, floor: Int, ceiling: Int) -> Int {
 
   // Only a catcher drops, so the loser is always the mover. An earlier loss is a worse one.
   if bout.is_over() { return -win_value - depth }
-  if depth == 0 { return standing(bout) }
+  if depth == 0 { return worth(bout) }
 
   var best = floor
   for move in outlook.legal_moves(bout) {
@@ -73,7 +73,8 @@ fn search(bout: Bout, depth: Int, floor: Int, ceiling: Int) -> Int {
   best
 }
 
-fn standing(bout: Bout) -> Int {
+// What the bout is worth to its mover, without looking ahead.
+fn worth(bout: Bout) -> Int {
   (mover, rival) = (bout.juggler(bout.mover()), bout.juggler(bout.mover().other()))
   drop_value * (rival.drops - mover.drops)
     + choice_value * (mover.rack.choice_count - rival.rack.choice_count)

@@ -42,8 +42,8 @@ pub fn click_in_entry(tab: BrowserTab, position: Int, button: Str) {
   tab.click(css(".review li:nth-child({position}) button", text: button))
 }
 
-pub fn make_move(tab: BrowserTab, target: Str) {
-  tab.click(target)
+pub fn make_move(tab: BrowserTab, button: Str) {
+  tab.click(button)
   wait(1200ms)
 }
 

@@ -29,7 +29,7 @@ test "each rival makes the one steal that avoids a drop, and the one move that w
 test "a person can't move for the computer while it thinks" {
   tab = open_bout("pip-698-14l-35l-4sr-28r-47l")
   expect prompt(tab) == "It’s Pip’s beat."
-  expect tab.is_disabled("Hint") and tab.count(css(".choices button, .target")) == 0
+  expect tab.is_disabled("Hint") and tab.count(css(".choices button, .slot")) == 0
 }
 
 test "a person can't move for the computer while their own move plays out" {

@@ -9,7 +9,7 @@ pub const column_width = 1.0 / 11.0
 pub const lane_height = 0.21
 pub const ruler_height = 0.115
 const gap_between_sides = 0.03
-const ring_width = 0.065
+const halo_width = 0.065
 
 pub fn column_x(beats_ahead: F64) -> F64 { (beats_ahead + 1.5) * column_width }
 
@@ -36,11 +36,11 @@ pub fn token(places: Places, club: Club, beat: Int) -> Point? {
   }
 }
 
-// The center and the width of the ring by which a club is picked. It stops halfway to any other
-// club in its cell, so that no ring covers another.
-pub fn ring(places: Places, club: Club, beat: Int) -> (Point, F64)? {
+// The center and the width of a club's halo, which is the dotted outline by which it's picked. It
+// stops halfway to any other club in its cell, so that no halo covers another.
+pub fn halo(places: Places, club: Club, beat: Int) -> (Point, F64)? {
   own = try token(places, club, beat)
-  var left = own.x - ring_width / 2.0, right = own.x + ring_width / 2.0
+  var left = own.x - halo_width / 2.0, right = own.x + halo_width / 2.0
   for other in clubs.all.filter_map(other => token(places, other, beat)) {
     halfway = (own.x + other.x) / 2.0
     if other.y == own.y and other.x < own.x { left = max(left, halfway) }

@@ -50,7 +50,7 @@ pub view Board() {
         <li>{commentary.whereabouts(session.game.rival, session.bout, club)}</li>
       }
     </ul>
-    for move in aiming.targets key move { <Target move={move}/> }
+    for move in aiming.slots key move { <Slot move={move}/> }
     if @size is some(size) {
       // These are in the order that they're drawn, so that the one in front gets a click.
       for club in aiming.usable_clubs.sorted() { <Pickable club={club} board={size}/> }
@@ -65,7 +65,7 @@ const far_corners = "M-999-999h0M999 999h0"
 // This is a shortcut for the pointer. The keyboard has the buttons below the board.
 view Pickable(club: Club, board: page.Rect) {
   token = grid.token(session.bout.places, club, session.beat) else return
-  (center, width) = grid.ring(session.bout.places, club, session.beat) else return
+  (center, width) = grid.halo(session.bout.places, club, session.beat) else return
   (angle, scale) = timeline.token_angle_and_scale(board.width)
 
   // A mouse is at the top left corner of the pixel that it points at.
@@ -73,7 +73,7 @@ view Pickable(club: Club, board: page.Rect) {
 
   <span class="club" role="presentation" on.click={aiming.choose(club)}>
     <span
-      class="ring"
+      class="halo"
       class.picked={aiming.club == club}
       data-club={words.color(club)}
       style.left="{100.0 * center.x}%"
@@ -91,13 +91,13 @@ view Pickable(club: Club, board: page.Rect) {
   </span>
 }
 
-view Target(move: Move) {
+view Slot(move: Move) {
   (_, flight) = session.bout.flight_of(move) else return
   center = grid.cell(flight.to, F64(flight.lands_on() - session.beat))
 
   <MoveButton
     move={move}
-    class="plain target {outlook.verdict(session.bout, move).name}"
+    class="plain slot {outlook.verdict(session.bout, move).name}"
     aria-label={words.order(session.game.rival, session.bout, move)}
     style.left="{100.0 * (center.x - grid.column_width / 2.0)}%"
     style.top="{100.0 * (center.y - grid.lane_height / 2.0)}%"

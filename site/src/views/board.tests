@@ -32,7 +32,7 @@ test "a slot shows a ghost of the club for as long as it's pointed at" {
 test "a steal's slot lies in the thief's lane, on the beat when the club was already due" {
   tab = open_bout("friend-7-19l-28l")
   tab.click("Steal white")
-  (box, slot) = (tab.bounding_box(css("#board")), tab.bounding_box(css(".target")))
+  (box, slot) = (tab.bounding_box(css("#board")), tab.bounding_box(css(".slot")))
   expect (slot.x - box.x).is_near(box.width * 2.0 / 11.0, 1.0)
   expect (slot.y + slot.height / 2.0 - box.y).is_near(box.height * 0.88, 1.0)
 }

@@ -9,10 +9,10 @@ test "each card starts a fresh bout with its own rival" {
     ("pip", "You Pip"), ("marlo", "You Marlo"), ("vesper", "You Vesper"), ("friend", "Gold Teal"),
   ] {
     wait(1s)
-    expect tab.count(css(".target")) == 0
+    expect tab.count(css(".slot")) == 0
     tab.click(css("#{card}"))
     expect tab.texts(css(".corner h2")).join(" ") == names
-    expect tab.count(css(".target")) == 6
+    expect tab.count(css(".slot")) == 6
     tab.click("New bout")
   }
 }

@@ -13,7 +13,7 @@ test "the third drop ends the bout, which then replays from its first beat to it
   expect prompt(tab) == "Gold wins! 0 drops to 3, in 9 beats."
   expect tab.texts(css(".notation li")) == ["3", "2", "7", "4", "5", "7", "0", "9", "0"]
   expect becomes_true(3s, () => tab.value("Beat") == "1")
-  expect tab.count(css(".dropped")) == 0 and tab.count(css(".target")) == 0
+  expect tab.count(css(".dropped")) == 0 and tab.count(css(".slot")) == 0
   wait(4s)
   expect tab.value("Beat") == "10" and tab.count(css(".banner")) == 1 and tab.is_visible("Pause")
 
@@ -59,7 +59,7 @@ test "a rematch during the applause isn't taken over by the old replay" {
   tab = open_bout(won_against_pip)
   tab.click("Rematch")
   wait(4s)
-  expect tab.count(css(".target")) == 6 and tab.count(css(".dropped")) == 0
+  expect tab.count(css(".slot")) == 6 and tab.count(css(".dropped")) == 0
   expect prompt(tab).starts_with("It’s your beat.")
 }
 

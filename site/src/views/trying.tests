@@ -52,7 +52,7 @@ test "a try that meets its goal stops, and nothing is saved until a move after P
 
   save_beat_9(tab)
   expect prompt(tab) == "Goal met! The try stopped on beat 9."
-  expect tab.count(css(".target, .ring")) == 0 and tab.is_disabled("Hint") and goal(tab) != ""
+  expect tab.count(css(".slot, .halo")) == 0 and tab.is_disabled("Hint") and goal(tab) != ""
   expect saved_game(tab).code() == other_save and tab.address() == "/?bout={one_slip_each}"
 
   tab.click("Play on")

@@ -31,7 +31,7 @@ test "a throw that ends the bout is said to win it, and its slot isn't marked as
   tab.click("Throw orange")
   tab.hover("Throw a 2 to Gold’s right hand")
   expect prompt(tab) == "Throw a 2 to Gold’s right hand. That wins the bout!"
-  expect tab.count(css(".target.drops_self, .target.crowds_self")) == 0
+  expect tab.count(css(".slot.drops_self, .slot.crowds_self")) == 0
   make_move(tab, "Throw a 2 to Gold’s right hand")
   expect prompt(tab) == "Gold wins! 1 drop to 3, in 15 beats."
 }
