@@ -106,14 +106,14 @@ rulebook.stet states the rules of moves, drops and kick-ups a second time, witho
 - A club leaves the floor just when a kick-up is due. It's the first of that juggler's in the clubs' fixed order, and goes to the hand above it.
 - A queue has each height once, and starts with three choices. A throw sends its height to the back, and a steal adds one choice unless all eight are open. Nothing else changes either.
 
-**The finish** (collecting.stet)
+**The finish** (finish.stet)
 
 - **Once the finish is over, no club is left in the air.** It ends with its last landing, at most eight beats after the last drop. A bout that isn't over has none.
 - Each club that was in the air keeps its flight, and comes down on its own beat at the hand that it was due in. An empty hand collects the first club to reach it, or of several that come together, the first thrown. Any other club falls below that hand, so no hand holds two.
 - A club that was in a hand or on the floor stays there.
 - **Both jugglers' drops and heights, and so the winner, stay as they were at the last drop.** The finish changes no earlier beat.
 
-**The computer and a duel's hint** (game.stet, opponent.stet, foresight.stet, finishing.stet)
+**The computer and a duel's hint** (game.stet, opponent.stet, forecast.stet, next_beat_win.stet)
 
 These hold for the moves that the computer chooses. A link's moves only have to be legal, so a link that was written by hand can show it making others.
 
@@ -192,11 +192,11 @@ It's all in site/src. The scripts in test/ drive the built page in Chromium, for
 
 | | |
 |-|-|
-| The rules | hands, rack, clubs, bout, game, and collecting for the finish |
+| The rules | hands, rack, clubs, bout, game, finish |
 | The computer | outlook, opponent |
 | The review and its tries | goal, rescue, review, practice |
 | The rules again, for proofs | rulebook, certainty |
-| Proofs that span several calls | promises, foresight, finishing, history, honesty |
+| Proofs that span several calls | promises, forecast, next_beat_win, history, honesty |
 | Drawing | stage/ for the ring, board/ for the timeline, and ink |
 | State and input | session, aiming, reviewing, commands, sound |
 | Words and markup | words, commentary, app, views/ |

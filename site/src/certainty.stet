@@ -1,8 +1,8 @@
 // What it means to be sure of a goal, and the proofs that the search's shortcuts keep to that.
 import ./bout { Bout, Move }
 import ./clubs { Club, is_missed, miss_count }
-import ./finishing
-import ./foresight
+import ./next_beat_win
+import ./forecast
 import ./goal { Goal }
 import ./hands { Side }
 import ./outlook { drops_risked }
@@ -50,13 +50,14 @@ pub proof fn the_last_reply_changes_nothing(bout: Bout, goal: Goal) {
   prove every reply: Move {
     if bout.allows(reply) and drops <= goal.allowed_drops { can_be_sure(bout.after(reply), goal) }
   } by {
-    foresight.a_reply_adds_no_drops(bout, reply)
+    forecast.a_reply_adds_no_drops(bout, reply)
   }
 
   // A plain move is no steal, so it spares nothing.
-  finishing.a_plain_move_is_allowed(bout)
-  foresight.a_reply_adds_no_drops(bout, finishing.plain_move(bout))
-  prove can_be_sure(bout.after(finishing.plain_move(bout)), goal) == (drops <= goal.allowed_drops)
+  next_beat_win.a_plain_move_is_allowed(bout)
+  forecast.a_reply_adds_no_drops(bout, next_beat_win.plain_move(bout))
+  prove can_be_sure(bout.after(next_beat_win.plain_move(bout)), goal)
+    == (drops <= goal.allowed_drops)
 }
 
 // On the juggler's last beat, a club's high throw saves if any throw of it does.
@@ -68,8 +69,8 @@ pub proof fn a_high_throw_is_as_good(bout: Bout, club: Club, other: Move, goal: 
   high = high_throw(bout, club)
 
   // Both throws leave the rival with the same drops on the beat between.
-  foresight.a_reply_adds_no_drops(bout, high)
-  foresight.a_reply_adds_no_drops(bout, other)
+  forecast.a_reply_adds_no_drops(bout, high)
+  forecast.a_reply_adds_no_drops(bout, other)
   prove bout.after(high).is_over() == bout.after(other).is_over()
   if bout.after(high).is_over() { return }
 
@@ -101,6 +102,6 @@ proof fn the_forecast_settles_the_last_move(bout: Bout, move: Move, goal: Goal) 
   spec drops = bout.juggler(goal.side()).drops + drops_risked(bout, move)
   claim saves(bout, move, goal) == (drops <= goal.allowed_drops)
 
-  foresight.the_beat_between_adds_no_drops(bout, move)
+  forecast.the_beat_between_adds_no_drops(bout, move)
   the_last_reply_changes_nothing(bout.after(move), goal)
 }

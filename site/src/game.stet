@@ -1,7 +1,7 @@
 // A bout with all its history, which can be wound back, replayed and written down.
 import ./bout { Bout, Move }
 import ./clubs { Club }
-import ./finishing { misses_no_win }
+import ./next_beat_win { misses_no_win }
 import ./hands { Side }
 import ./history
 import ./opponent { Foresight }

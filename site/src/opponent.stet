@@ -3,7 +3,7 @@
 // that win.
 import random
 import ./bout { Bout, Move }
-import ./finishing { misses_no_win, wins_at_once }
+import ./next_beat_win { misses_no_win, wins_at_once }
 import ./outlook
 
 const win_value = 10_000
@@ -26,7 +26,7 @@ pub fn choose(bout: Bout, foresight: Foresight, seed: Int) -> Move {
       any safe in moves { wins_at_once(bout, safe) }
     }
   } by {
-    finishing.some_safest_move_wins(bout, move, moves)
+    next_beat_win.some_safest_move_wins(bout, move, moves)
   }
 
   moves[best_index(bout, moves, foresight, seed)]

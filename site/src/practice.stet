@@ -1,7 +1,7 @@
 // A try: a copy of a finished game, played again from a slip until its goal is met or missed.
 import ./bout { Move }
 import ./certainty { can_be_sure, saves }
-import ./finishing { misses_no_win }
+import ./next_beat_win { misses_no_win }
 import ./game { Game }
 import ./goal { Standing }
 import ./hands { side_on }

@@ -2,7 +2,7 @@
 import ./bout { Bout, Move }
 import ./certainty { can_be_sure, saves }
 import ./clubs { Club }
-import ./finishing { misses_no_win }
+import ./next_beat_win { misses_no_win }
 import ./goal { Goal }
 import ./outlook
 

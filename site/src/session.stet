@@ -3,7 +3,7 @@ import router
 import storage
 import widgets/toasts
 import ./bout { Move }
-import ./collecting
+import ./finish
 import ./game { Game, Rival, play_exhibition }
 import ./practice { Hint, Practice }
 import ./review { Entry }
@@ -39,9 +39,9 @@ pub live game = if @practice is some(practice) { practice.game } else { @real_ga
 // it in the finish.
 pub var clock = 1.0
 
-live last_beat = collecting.last_beat(@game)
+live last_beat = finish.last_beat(@game)
 live clock_beat = @clock.floor().to_int_clamped(1, @last_beat)
-pub live bout = collecting.bout_on(@game, @clock_beat)
+pub live bout = finish.bout_on(@game, @clock_beat)
 
 // This stays at the last drop, while `bout` follows the clubs through the finish.
 pub live beat = min(@clock_beat, @game.bouts.size)

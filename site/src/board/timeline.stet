@@ -2,7 +2,7 @@
 import browser
 import ../bout { Bout, Move }
 import ../clubs { Club, Flight }
-import ../collecting
+import ../finish
 import ../colors
 import ../game { Game }
 import ../hands { Arm, Hand, Side, side_on }
@@ -67,7 +67,7 @@ fn fill_cell(sheet: Sheet, center: Point, color: Str) {
 }
 
 fn draw_cells(sheet: Sheet, game: Game, instant: Instant) {
-  bout = collecting.bout_on(game, instant.beat)
+  bout = finish.bout_on(game, instant.beat)
   for beat in instant.beat + 1..=instant.beat + rack.highest + 1 {
     for arm in Arm.all {
       hand = Hand { side: side_on(beat), arm }

@@ -2,7 +2,7 @@
 import math { pi, tau }
 import ../bout { Move }
 import ../clubs { Club, Flight, Place, Places }
-import ../collecting
+import ../finish
 import ../game { Game }
 import ../hands { Hand, Side, side_on }
 import ../point { Point }
@@ -27,14 +27,14 @@ pub data Instant {
 }
 
 pub fn Instant.new(game: Game, time: F64) -> Instant {
-  last_beat = collecting.last_beat(game)
+  last_beat = finish.last_beat(game)
   beat = time.floor().to_int_clamped(1, last_beat)
-  before = collecting.bout_on(game, beat).places
+  before = finish.bout_on(game, beat).places
   Instant {
     beat,
     progress: time - F64(beat),
     before,
-    after: if beat < last_beat { collecting.bout_on(game, beat + 1).places } else { before },
+    after: if beat < last_beat { finish.bout_on(game, beat + 1).places } else { before },
     move: game.moves.get(beat - 1) else :wait,
     lunging: raiding_hand(game, beat),
     retreating: raiding_hand(game, beat - 1),

@@ -3,7 +3,7 @@ import ../rack
 
 test "no club or hand jumps as one beat gives way to the next" (seed: u32, picks: [u8; 30]) {
   game = played_out(seed, picks)
-  for beat in 1..collecting.last_beat(game) {
+  for beat in 1..finish.last_beat(game) {
     for time in [F64(beat) + wind_up, F64(beat + 1)] {
       (earlier, later) = (Instant(game, time - 0.0001), Instant(game, time + 0.0001))
       expect (earlier.grip(home_left) - later.grip(home_left)).length() < 0.5
@@ -17,8 +17,8 @@ test "no club or hand jumps as one beat gives way to the next" (seed: u32, picks
 
 test "on every beat, each club is shown where the rules say it is" (seed: u32, picks: [u8; 30]) {
   game = played_out(seed, picks)
-  for beat in 1..=collecting.last_beat(game) {
-    bout = game.bouts.get(beat - 1) else collecting.bout_on(game, beat)
+  for beat in 1..=finish.last_beat(game) {
+    bout = game.bouts.get(beat - 1) else finish.bout_on(game, beat)
     instant = Instant(game, F64(beat))
     for club in clubs.all {
       center = instant.pose(club).center

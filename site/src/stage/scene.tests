@@ -1,5 +1,5 @@
 import ../clubs { Flight }
-import ../collecting
+import ../finish
 import ../hands { Hand }
 import ../helpers { away_left, away_right, home_left, home_right, played_out }
 import ../rack { Height }
@@ -48,7 +48,7 @@ test "a club is whole while it's stolen, dropped, kicked up or collected too" (
   picks: [u8; 30],
 ) {
   game = played_out(seed, picks)
-  for step in 20..=20 * collecting.last_beat(game) {
+  for step in 20..=20 * finish.last_beat(game) {
     instant = Instant(game, F64(step) / 20.0)
     for club in clubs.all { expect is_whole(instant.pose(club)) }
   }

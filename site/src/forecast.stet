@@ -1,7 +1,7 @@
 // The proof that `drops_risked` tells the truth about the mover's next beat.
 import ./bout { Bout, Move }
 import ./clubs { is_missed, miss_count }
-import ./finishing { wins_at_once }
+import ./next_beat_win { wins_at_once }
 import ./game { Game }
 import ./outlook { drops_risked }
 import ./promises { is_countable }
@@ -41,8 +41,8 @@ pub proof fn the_computer_avoids_a_drop_if_any_move_would(
     return
   }
 
-  unhelpful = finishing.plain_move(bout.after(escape))
-  finishing.a_plain_move_is_allowed(bout.after(escape))
+  unhelpful = next_beat_win.plain_move(bout.after(escape))
+  next_beat_win.a_plain_move_is_allowed(bout.after(escape))
   prove bout.after(escape).after(unhelpful) returns _
   prove drops_suffered(bout, escape, unhelpful) == 0
   the_forecast_comes_true(bout, escape, unhelpful)

@@ -5,7 +5,7 @@
 // safer than a wait, or than a throw that stays up past the mover's next beat.
 import ./bout { Bout, Move }
 import ./clubs { is_missed, miss_count }
-import ./foresight
+import ./forecast
 import ./outlook { drops_risked, is_safest }
 import ./promises { is_countable }
 
@@ -86,7 +86,7 @@ proof fn only_a_raid_spoils_a_win(bout: Bout, winner: Move, other: Move) {
   require wins_at_once(bout, winner) and bout.allows(other) and not is_raid(bout, other)
   claim wins_at_once(bout, other)
 
-  foresight.a_reply_adds_no_drops(bout, winner)
+  forecast.a_reply_adds_no_drops(bout, winner)
   (sent, beat) = (bout.booked(other), bout.beat + 1)
   prove every club in clubs.all {
     is_missed(sent, club, beat) == is_missed(bout.places, club, beat)
