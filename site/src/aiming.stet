@@ -25,8 +25,7 @@ pub live usable_clubs = clubs.all
 // Until the person chooses, the club is the one that most needs throwing.
 pub live club = if @chosen_club is none { outlook.most_urgent(session.bout) } else { @chosen_club }
 
-pub live slots =
-  @moves.filter(move => move != :wait and move.club() == @club).sorted_by(move_code)
+pub live slots = @moves.filter(move => move != :wait and move.club() == @club).sorted_by(move_code)
 
 pub live preview = [@pointed_move, @focused_move, @hint]
   .filter_map(move => move)
