@@ -124,7 +124,7 @@ These hold for the moves that the computer chooses. A link's moves only have to 
 - The computer has a move just when it's its beat in an unfinished bout.
 - Nothing on the page can choose its move for it, and a person's move is refused on its beat (app.stet).
 
-**Replays, take-backs and links** (game.stet, history.stet)
+**Replays, take-backs and links** (game.stet, codes.stet)
 
 - A game's seed settles how it starts, and each beat follows from the one before by the legal move that's recorded for it. An illegal move changes nothing.
 - A take-back undoes the last move that a person made and any reply by the computer, and nothing more.
@@ -192,11 +192,11 @@ It's all in site/src. The scripts in test/ drive the built page in Chromium, for
 
 | | |
 |-|-|
-| The rules | hands, rack, clubs, bout, game, finish |
+| The rules | hands, rack, clubs, bout, game, codes, finish |
 | The computer | outlook, opponent |
 | The review and its tries | goal, rescue, review, practice |
 | The rules again, for proofs | rulebook, certainty |
-| Proofs that span several calls | promises, forecast, next_beat_win, history, honesty |
+| Proofs that span several calls | promises, forecast, next_beat_win, honesty |
 | Drawing | stage/ for the ring, board/ for the timeline, and ink |
 | State and input | session, aiming, reviewing, commands, sound |
 | Words and markup | words, commentary, app, views/ |

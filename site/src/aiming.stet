@@ -1,7 +1,7 @@
 // The move that a person is putting together: first a club, and then where it lands.
 import ./bout { Move }
 import ./clubs { Club }
-import ./game { move_code }
+import ./codes { move_code }
 import ./outlook
 import ./session
 

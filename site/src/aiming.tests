@@ -1,6 +1,6 @@
 import random
 import test_tabs { BrowserTab, css, wait }
-import ./game { Game }
+import ./codes { move_code }
 import ./helpers { linked }
 import ./page_helpers { open_bout, picked_club, prompt, saved_game }
 import ./sample_bouts { every_height_open, nothing_in_hand }

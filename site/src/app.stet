@@ -1,5 +1,6 @@
 import icons { Icon }
 import widgets/toasts
+import ./codes { game_from }
 import ./views/board { Board }
 import ./aiming
 import ./commands
@@ -18,7 +19,7 @@ import ./views/trying { Trying }
 import ./views/turn { Turn }
 
 // Short of reading a link or a save, nothing on the page can choose the computer's move for it.
-claim never uses Game.play except [Game.play_for_person, Game.play_for_computer, Game.from_code]
+claim never uses Game.play except [Game.play_for_person, Game.play_for_computer, game_from]
 
 var shows_help = false
 

@@ -1,4 +1,5 @@
 import test_tabs { css, wait }
+import ./codes { code_of }
 import ./page_helpers { make_move, open_bout, picked_club, prompt, saved_game }
 import ./sample_bouts {
   a_wait_from_winning, against, nothing_in_hand, shared_slip, won_against_pip,
@@ -133,7 +134,7 @@ test "on a slot, Enter and Space play the one that's pointed at" {
   tab.hover("Throw a 5 to Teal’s left hand")
   expect prompt(tab) == "Throw a 5 to Teal’s left hand."
   tab.press(each("enter", "space"))
-  expect saved_game(tab).code() == "friend-7-05l"
+  expect code_of(saved_game(tab)) == "friend-7-05l"
 }
 
 test "Enter plays the keyboard's slot again once the pointer has left" {
@@ -143,7 +144,7 @@ test "Enter plays the keyboard's slot again once the pointer has left" {
   tab.hover(css("h1"))
   expect prompt(tab) == "Throw a 2 to Gold’s right hand. Careful: you’d drop on your next beat."
   tab.press("enter")
-  expect saved_game(tab).code() == "friend-7-02r"
+  expect code_of(saved_game(tab)) == "friend-7-02r"
 }
 
 test "after a hint, Enter throws the hint's club to the slot that's pointed at" {
@@ -153,7 +154,7 @@ test "after a hint, Enter throws the hint's club to the slot that's pointed at" 
   expect picked_club(tab) == ["Throw pink"]
   tab.hover("Throw a 9 to Teal’s right hand")
   tab.press("enter")
-  expect saved_game(tab).code() == "friend-7-19r"
+  expect code_of(saved_game(tab)) == "friend-7-19r"
 }
 
 test "on a club's button, Enter picks that club although a slot is pointed at" {
@@ -171,7 +172,7 @@ test "a click plays its own slot although the line names the keyboard's" {
   expect prompt(tab) == "Throw a 5 to Teal’s right hand."
   tab.pointer_down()
   tab.pointer_up()
-  expect saved_game(tab).code() == "friend-7-05l"
+  expect code_of(saved_game(tab)) == "friend-7-05l"
 }
 
 test "Up and Down go round the clubs" {

@@ -1,6 +1,7 @@
 // How the page plays the finish. Its rules are tested in finish.tests.
 import test_tabs { BrowserTab, becomes_true, css, wait }
 import ./clubs
+import ./codes { code_of }
 import ./commentary
 import ./helpers { linked }
 import ./page_helpers {
@@ -122,7 +123,7 @@ test "a duel's banner and buttons come at the last drop, and its clubs are down 
   wait(2200ms)
   expect ["blue", "pink", "white"].map(color => place_of(tab, color))
     == ["in your right hand", "in Marlo’s left hand", "in your left hand"]
-  expect tab.value("Beat") == "14" and saved_game(tab).code() == "{a_steal_from_winning}-2sr"
+  expect tab.value("Beat") == "14" and code_of(saved_game(tab)) == "{a_steal_from_winning}-2sr"
   wait(300ms)
   expect tab.value("Beat") == "1"
 }
@@ -133,7 +134,7 @@ test "a take-back during the finish puts every club back, and starts no replay" 
   tab.click("Take back")
   wait(4s)
   expect count_in_the_air(tab) == 6 and prompt(tab).starts_with("It’s your beat.")
-  expect saved_game(tab).code() == a_steal_from_winning
+  expect code_of(saved_game(tab)) == a_steal_from_winning
 }
 
 test "nobody kicks up in the finish" {

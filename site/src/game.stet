@@ -1,9 +1,8 @@
-// A bout with all its history, which can be wound back, replayed and written down.
+// A bout with all its history, which can be wound back and replayed.
 import ./bout { Bout, Move }
 import ./clubs { Club }
 import ./next_beat_win { misses_no_win }
 import ./hands { Side }
-import ./history
 import ./opponent { Foresight }
 import ./outlook
 import ./promises { leads_to }
@@ -142,64 +141,4 @@ pub fn Game.cut_short(self, count: Int) -> Game {
   claim result.rival == @rival and result.seed == @seed and result.moves == @moves[..count]
 
   Game { rival: @rival, seed: @seed, moves: @moves[..count], bouts: @bouts[..=count] }
-}
-
-// A code such as "pip-7-05l-3sr-w" has the rival, the seed and each move.
-pub fn Game.code(self) -> Text {
-  claim spells(result, self)
-
-  parts: List<Text> = ["{@rival.name}", "{@seed}"] + @moves.map(move_code)
-  prove every part in parts { not part.has('-') }
-  parts.join("-")
-}
-
-pub spec fn spells(code: [u8], game: Game) -> Bool {
-  parts = code.parts('-')
-  parts.size == game.moves.size + 2
-    and parts[0] == game.rival.name
-    and parsed_int(parts[1]) == game.seed
-    and every i, move in game.moves { parts[i + 2] == move_code(move) }
-}
-
-// The moves are played again, so no code can lead to a bout that the rules couldn't reach.
-pub fn Game.from_code(code: Str) -> Game? {
-  // These three only panic if the beat overflows, as `a_legal_move_can_be_made` proves.
-  claim never panics except [Bout.after, Bout.flight_of, Bout.is_in_reach]
-  claim terminates
-  claim if result is some(game) { spells(code, game) }
-  claim every original: Game {
-    if spells(code, original) { result is not none }
-  }
-
-  parts = code.split('-').list()
-  [rival, seed, ..] = parts else return none
-  var game = Game(try Rival.from_name(rival), try u32.of(try seed.to_int()))
-  for at, part in parts[2..] {
-    invariant game.rival.name == rival and parsed_int(seed) == game.seed and game.moves.size == at
-    invariant every i, made in game.moves { parts[i + 2] == move_code(made) }
-
-    prove every original: Game {
-      if spells(code, original) {
-        game.latest().allows(original.moves[at]) and move_code(original.moves[at]) == part
-      }
-    } by {
-      history.the_codes_settle_the_bouts(original, game, at)
-    }
-
-    move = try outlook.legal_moves(game.latest()).first_where(move => move_code(move) == part)
-    _ = game.play(move)
-  }
-
-  game
-}
-
-pub fn move_code(move: Move) -> Text {
-  claim never panics
-  claim not result.has('-')
-
-  match move {
-    :throw(club, height, arm) => "{club}{height}{arm.name.first_bytes(1)}"
-    :steal(club, arm) => "{club}s{arm.name.first_bytes(1)}"
-    :wait => "w"
-  }
 }

@@ -1,15 +1,6 @@
+import ./codes { move_code }
 import ./helpers { linked, played }
 import ./sample_bouts { both_in_trouble, nothing_in_hand }
-
-test "a game is read back from its code" (rival: Rival, seed: u32, picks: List<u8>) {
-  game = played(rival, seed, picks)
-  expect Game.from_code(game.code()) == game
-}
-
-test "a damaged code, or one with an illegal move, is refused" {
-  code = each("", "pip", "bob-7", "pip-x", "pip-99999999999", "pip-7-", "pip-7-w", "pip-7-25l")
-  expect Game.from_code(code) is none
-}
 
 test "an illegal move changes nothing" {
   var game = Game(:pip, 7)

@@ -1,5 +1,6 @@
 import ./bout { Bout }
 import ./clubs { Flight, Place }
+import ./codes { game_from }
 import ./game { Game, Rival }
 import ./goal { Goal }
 import ./hands { Hand, Side }
@@ -38,7 +39,7 @@ pub fn played_out(seed: u32, picks: [u8]) -> Game {
   game
 }
 
-pub fn linked(code: Str) -> Game { Game.from_code(code) else panic("its moves should be legal") }
+pub fn linked(code: Str) -> Game { game_from(code) else panic("its moves should be legal") }
 
 // A slow model of the search, which plays every line to its end.
 pub fn is_sure_by_trying_everything(bout: Bout, goal: Goal) -> Bool {

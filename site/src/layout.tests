@@ -1,5 +1,6 @@
 import test_tabs { BoundingBox, BrowserTab, css, open_blank_tab, wait }
 import ./boxes { box_in_ring, is_inside }
+import ./codes { code_of }
 import ./game { Game }
 import ./outlook
 import ./page_helpers { Screen, click_in_entry, open_bout, open_page, prompt }
@@ -51,7 +52,7 @@ test "sideways, all of a duel is in view, however many buttons and heights it ha
   tab.click(css("#vesper"))
   expect_in_view(tab, screen, parts)
 
-  for code in [crowded, drawn_out_game().code()] {
+  for code in [crowded, code_of(drawn_out_game())] {
     tab.visit("/?bout={code}")
     wait(400ms)
     board = tab.bounding_box(css("#board"))
@@ -69,7 +70,7 @@ test "sideways, a replay's ring and controls are in view, however long the bout 
   while outlook.legal_moves(game.latest()).first() is some(move) { _ = game.play(move) }
 
   tab = open_page("/", phone: screen)
-  tab.store(:local, "bout", "\"{game.code()}\"")
+  tab.store(:local, "bout", "\"{code_of(game)}\"")
   tab.click("Replay your last bout")
   expect_in_view(tab, screen, ".drops, #stage, #board, .prompt, .transport > *, .row button")
 

@@ -1,13 +1,13 @@
 // A try: a copy of a finished game, played again from a slip until its goal is met or missed.
 import ./bout { Move }
 import ./certainty { can_be_sure, saves }
+import ./codes
 import ./next_beat_win { misses_no_win }
 import ./game { Game }
 import ./goal { Standing }
 import ./hands { side_on }
 import ./rescue
 import ./review { Entry }
-import ./history
 
 // `kept` is how many moves came before the slip.
 pub type Practice { pub readonly entry: Entry, pub readonly kept: Int, pub readonly game: Game }
@@ -108,7 +108,7 @@ pub proof fn following_the_hint_meets_the_goal(finished: Game, entry: Entry, pra
   claim practice.standing() != :missed
   claim if practice.game.latest().beat >= entry.goal.beat { practice.standing() == :met }
 
-  history.the_codes_settle_the_bouts(finished, practice.game, practice.kept)
+  codes.the_codes_settle_the_bouts(finished, practice.game, practice.kept)
   the_goal_stays_sure(practice, practice.game.moves.size)
 }
 

@@ -1,4 +1,4 @@
-import ./game { move_code }
+import ./codes { code_of, move_code }
 import ./helpers { linked, played }
 import ./outlook
 import ./sample_bouts { double_drop, one_slip_each, shared_slip, won_against_pip }
@@ -28,7 +28,7 @@ test "only a person's slip can be tried" {
 
 test "a try's hint saves where a duel's is the slip itself" {
   practice = try_of(one_slip_each, 2)
-  expect practice.game.code() == "marlo-3308-03l-34l"
+  expect code_of(practice.game) == "marlo-3308-03l-34l"
   expect practice.game.hint() == :throw(1, 4, :left)
   expect practice.hint() == Hint { move: :throw(1, 7, :left) }
 }
@@ -51,7 +51,7 @@ test "once nothing saves, the hint is a duel's, and the try stops at the drop" {
 test "a drop that the goal allows doesn't miss it" {
   var practice = try_of(double_drop, 1)
   play(edit practice, "15l-58l-0sl-06l")
-  expect practice.game.code() == "marlo-1669-07l-39l-15l-27l-58l-43r-0sl-18l-06l-w"
+  expect code_of(practice.game) == "marlo-1669-07l-39l-15l-27l-58l-43r-0sl-18l-06l-w"
   expect practice.game.fallen_on(11) == [2] and practice.standing() == :met
 }
 
@@ -61,7 +61,7 @@ test "between friends, the other juggler gets a duel's hint, and a take-back is 
   expect practice.hint()?.is_hopeless == false and practice.hint()?.move == practice.game.hint()
   for _ in 0..2 {
     practice.take_back()
-    expect practice.game.code() == "friend-8-13r"
+    expect code_of(practice.game) == "friend-8-13r"
   }
 }
 

@@ -1,4 +1,4 @@
-import ./game { move_code }
+import ./codes { move_code }
 import ./helpers { is_sure_by_trying_everything, linked, played }
 import ./outlook
 import ./sample_bouts {

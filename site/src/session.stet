@@ -3,6 +3,7 @@ import router
 import storage
 import widgets/toasts
 import ./bout { Move }
+import ./codes { code_of, game_from }
 import ./finish
 import ./game { Game, Rival, play_exhibition }
 import ./practice { Hint, Practice }
@@ -70,7 +71,7 @@ pub live awaits_person = @has_caught_up
 pub live can_take_back = @game.moves.size > (@practice?.kept else 0)
 
 live saved_code = storage.slot("bout", "")
-pub live saved_game = Game.from_code(@saved_code.value)
+pub live saved_game = game_from(@saved_code.value)
 
 fn new_seed() -> u32 { u32(Random.below(1_000_000)) }
 
@@ -94,7 +95,7 @@ fn show_exhibition() {
 task open_first_screen {
   show_exhibition()
   code = router.query("bout") else return
-  match Game.from_code(code) {
+  match game_from(code) {
     some(linked) => resume(linked)
     none => toasts.show("That link doesn’t lead to a bout.", kind: :error)
   }
@@ -122,7 +123,7 @@ pub fn play(move: Move) {
   if edit @practice is some(practice) {
     practice.play_for_person(move)
   } else if @real_game.play_for_person(move) {
-    @saved_code.set(@real_game.code())
+    @saved_code.set(code_of(@real_game))
     leave_link()
   }
 }
@@ -131,7 +132,7 @@ fn play_for_computer() {
   if edit @practice is some(practice) {
     practice.play_for_computer()
   } else {
-    earlier = @real_game.code()
+    earlier = code_of(@real_game)
     if @real_game.play_for_computer() { update_save(earlier) }
   }
 }
@@ -141,7 +142,7 @@ pub fn take_back() {
   if edit @practice is some(practice) {
     practice.take_back()
   } else {
-    earlier = @real_game.code()
+    earlier = code_of(@real_game)
     @real_game.take_back()
     update_save(earlier)
   }
@@ -166,7 +167,7 @@ pub fn play_on() { set_game(@game) }
 
 // Saves a change to the game whose code was `earlier`, unless that would lose some other bout.
 fn update_save(earlier: Str) {
-  latest = @real_game.code()
+  latest = code_of(@real_game)
   @saved_code.change(it => if it == earlier or it.is_empty() { it = latest })
   if @saved_code.value == latest { leave_link() }
 }

@@ -1,5 +1,6 @@
 import random
 import test_tabs { css, wait }
+import ./codes { code_of }
 import ./commentary
 import ./game { Rival }
 import ./page_helpers { make_move, open_bout, open_page, prompt, saved_game }
@@ -122,7 +123,7 @@ test "the save follows the last bout that you moved in, and no other" {
       tab.show()
       wait(3s)
       saved = saved_game(tab)
-      expect identity(saved.code()) == identity(last_moved_in)
+      expect identity(code_of(saved)) == identity(last_moved_in)
       if its_tab == at {
         expect tab.texts(css(".commentary")) == [commentary.report(saved, saved.bouts.size)]
       }

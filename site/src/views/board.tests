@@ -1,6 +1,7 @@
 import test_tabs { BrowserTab, css, wait }
 import ../board/grid
 import ../clubs { Club }
+import ../codes { code_of }
 import ../colors
 import ../helpers { linked }
 import ../page_helpers {
@@ -142,7 +143,7 @@ test "a slot's number throws, though clubs that can be stolen are due there" {
 
   wait(1200ms)
   expect tab.texts(css(".commentary"))[0].starts_with("Gold threw violet as a self at height 2.")
-  expect saved_game(tab).code() == "{two_in_a_cell}-52l"
+  expect code_of(saved_game(tab)) == "{two_in_a_cell}-52l"
 }
 
 test "each slot has the mark that goes with its line" {

@@ -2,6 +2,7 @@
 import browser
 import icons { Icon }
 import widgets/toasts
+import ../codes { code_of }
 import ../hands { side_on }
 import ../reviewing
 import ../session { Tempo }
@@ -47,7 +48,7 @@ pub view Replay() {
 }
 
 fn copy_link() {
-  link = "{window.location.origin}{window.location.pathname}?bout={session.game.code()}"
+  link = "{window.location.origin}{window.location.pathname}?bout={code_of(session.game)}"
   if await Clipboard.write(link) {
     toasts.show("Copied a link to this replay.", kind: :success)
   } else {

@@ -1,6 +1,6 @@
 import test_tabs { BrowserTab, css, wait }
 import ../boxes { box_in_ring, is_inside }
-import ../game { move_code }
+import ../codes { move_code }
 import ../hands { Side }
 import ../helpers { linked }
 import ../page_helpers { click_in_entry, make_move, open_bout, stage_color }

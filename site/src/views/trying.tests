@@ -1,5 +1,6 @@
 import random
 import test_tabs { BrowserTab, css, wait }
+import ../codes { code_of }
 import ../page_helpers {
   click_in_entry, entry_parts, make_move, open_bout, open_review, picked_club, prompt, saved_game,
 }
@@ -53,13 +54,13 @@ test "a try that meets its goal stops, and nothing is saved until a move after P
   save_beat_9(tab)
   expect prompt(tab) == "Goal met! The try stopped on beat 9."
   expect tab.count(css(".slot, .halo")) == 0 and tab.is_disabled("Hint") and goal(tab) != ""
-  expect saved_game(tab).code() == other_save and tab.address() == "/?bout={one_slip_each}"
+  expect code_of(saved_game(tab)) == other_save and tab.address() == "/?bout={one_slip_each}"
 
   tab.click("Play on")
   wait(3s)
-  expect saved_game(tab).code() == other_save and goal(tab) == ""
+  expect code_of(saved_game(tab)) == other_save and goal(tab) == ""
   play(tab, "Throw white", "Throw a 6 to your left hand")
-  expect saved_game(tab).code().starts_with("marlo-3308-03l-34l-17l-25r-55l-43l-w-1sr-46l")
+  expect code_of(saved_game(tab)).starts_with("marlo-3308-03l-34l-17l-25r-55l-43l-w-1sr-46l")
   expect tab.address() == "/"
 }
 
@@ -92,7 +93,7 @@ test "a try that misses its goal can be taken back to its slip, and left for the
   expect tab.value("Beat") == "3" and tab.is_focused("Review")
   tab.click("Copy link")
   expect (tab.copied() else "").ends_with("/?bout={one_slip_each}")
-  expect saved_game(tab).code() == other_save
+  expect code_of(saved_game(tab)) == other_save
 }
 
 test "a try may meet its goal with a drop, and Try again starts it afresh" {
@@ -143,7 +144,7 @@ test "leaving while the computer thinks, or reloading, ends a try and changes no
 
   wait(2s)
   expect goal(tab) == "" and tab.count(css(".notation li")) == 15
-  expect saved_game(tab).code() == other_save and tab.address() == "/?bout={one_slip_each}"
+  expect code_of(saved_game(tab)) == other_save and tab.address() == "/?bout={one_slip_each}"
 }
 
 type Step = hint | first_slot | take_back | try_again | show_me
@@ -218,7 +219,7 @@ test "after Play on, a take-back may go before the slip, and the new ending gets
   tab.click("Play on")
   for _ in 0..3 { tab.click("Take back") }
   expect tab.texts(css(".commentary")) == ["Six clubs, four hands. Three drops lose."]
-  expect saved_game(tab).code() == other_save
+  expect code_of(saved_game(tab)) == other_save
 
   while tab.count(css(".banner")) == 0 {
     for key in ["right", "enter", "w"] { tab.press(key) }
@@ -227,7 +228,7 @@ test "after Play on, a take-back may go before the slip, and the new ending gets
 
   tab.click("Review")
   ending = saved_game(tab)
-  expect ending.code() != shared_slip
+  expect code_of(ending) != shared_slip
   expect entry_parts(tab, "p")
     == review.entries(ending).map(entry => words.slip_line(ending, entry))
 }
