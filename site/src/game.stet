@@ -10,11 +10,11 @@ import ./rulebook
 
 const hint_foresight = 5
 
-pub table Rival | title: Str | billing: Str  | manner: Str                 | foresight: Foresight? {
-  pip           | "Pip"      | "Gentle"      | "Lives for the moment"      | 1
-  marlo         | "Marlo"    | "Crafty"      | "Sees three beats ahead"    | 3
-  vesper        | "Vesper"   | "Merciless"   | "Sees five beats ahead"     | 5
-  friend        | "a friend" | "Two players" | "Take turns on this screen" | none
+pub table Rival | foresight: Foresight? {
+  pip           | 1
+  marlo         | 3
+  vesper        | 5
+  friend        | none
 }
 
 // `moves[i]` was made on beat i + 1, and led from `bouts[i]` to `bouts[i + 1]`.
@@ -110,14 +110,6 @@ pub fn Game.fallen_on(self, beat: Int) -> List<Club> {
   after = @bouts[beat - 1]
   proof promises.each_fall_is_charged_once(before, @moves[beat - 2], after)
   clubs.all.filter(club => before.places[club] is :flying(_) and after.places[club] is :floor(_))
-}
-
-// A whole game of the computer against itself, to show before anyone plays.
-pub fn play_exhibition() -> Game {
-  var game = Game(:vesper, 3)
-  while not game.latest().is_over() { _ = game.play(opponent.choose(game.latest(), 2, game.seed)) }
-
-  game
 }
 
 // Goes back to just before the last move that a person made.

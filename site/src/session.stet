@@ -5,7 +5,8 @@ import widgets/toasts
 import ./bout { Move }
 import ./codes { code_of, game_from }
 import ./finish
-import ./game { Game, Rival, play_exhibition }
+import ./game { Game, Rival }
+import ./lobby_show
 import ./practice { Hint, Practice }
 import ./review { Entry }
 
@@ -25,14 +26,12 @@ pub table Tempo | label: Str    | beat_seconds: F64 {
   showtime      | "Showtime"    | 0.22
 }
 
-const exhibition = play_exhibition()
-
 pub var mode = Mode.lobby
 pub var tempo = Tempo.steady
 var is_paused = false
 
 // A try is shown in place of the real game, which is the only one that's ever saved.
-var real_game = exhibition
+var real_game = lobby_show.recording
 pub var practice: Practice? = none
 pub live game = if @practice is some(practice) { practice.game } else { @real_game }
 
@@ -87,7 +86,7 @@ pub fn open_lobby() {
 }
 
 fn show_exhibition() {
-  set_game(exhibition)
+  set_game(lobby_show.recording)
   show(:lobby, 1)
   @is_paused = Window.matches_media("(prefers-reduced-motion: reduce)")
 }

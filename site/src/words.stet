@@ -16,12 +16,19 @@ pub table color(club: Club) -> Str {
   else => "violet"
 }
 
+pub table title(rival: Rival) -> Str {
+  :pip => "Pip"
+  :marlo => "Marlo"
+  :vesper => "Vesper"
+  :friend => "a friend"
+}
+
 pub fn name(rival: Rival, side: Side) -> Text {
   if rival == :friend {
     return if side == :home { "Gold" } else { "Teal" }
   }
 
-  if side == :home { "You" } else { rival.title }
+  if side == :home { "You" } else { title(rival) }
 }
 
 pub fn whose(rival: Rival, side: Side) -> Text {

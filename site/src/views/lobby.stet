@@ -1,6 +1,15 @@
 // The first screen, where a person picks a rival.
 import ../game { Rival }
 import ../session
+import ../words
+
+// What a rival's card says above and below their name.
+table card_words(rival: Rival) -> (Str, Str) {
+  :pip    => ("Gentle", "Lives for the moment")
+  :marlo  => ("Crafty", "Sees three beats ahead")
+  :vesper => ("Merciless", "Sees five beats ahead")
+  :friend => ("Two players", "Take turns on this screen")
+}
 
 pub view Lobby() {
   <div class="lobby">
@@ -11,10 +20,12 @@ pub view Lobby() {
     </p>
     <div class="rivals">
       for rival in Rival.all {
+        (billing, manner) = card_words(rival)
+
         <button class="plain rival" id={rival.name} on.click={session.start(rival)}>
-          <small>{rival.billing}</small>
-          <strong>"Play {rival.title}"</strong>
-          <span>{rival.manner}</span>
+          <small>{billing}</small>
+          <strong>"Play {words.title(rival)}"</strong>
+          <span>{manner}</span>
         </button>
       }
     </div>
@@ -23,7 +34,7 @@ pub view Lobby() {
         if saved.latest().is_over() {
           "Replay your last bout"
         } else {
-          "Continue with {saved.rival.title}, on beat {saved.latest().beat}"
+          "Continue with {words.title(saved.rival)}, on beat {saved.latest().beat}"
         }
       </button>
     }

@@ -17,7 +17,16 @@ test "each card starts a fresh bout with its own rival" {
   }
 }
 
-test "the exhibition goes round again, and never turns into a bout or a replay" {
+test "each card names its rival, and says how they play" {
+  expect open_page("/").texts(css(".rival > *")).chunks(3).map(card => card.join(" / ")) == [
+    "Gentle / Play Pip / Lives for the moment",
+    "Crafty / Play Marlo / Sees three beats ahead",
+    "Merciless / Play Vesper / Sees five beats ahead",
+    "Two players / Play a friend / Take turns on this screen",
+  ]
+}
+
+test "the lobby's show goes round again, and never turns into a bout or a replay" {
   tab = open_page("/")
   wait(20s)
   expect tab.count(css(".rival")) == 4 and tab.count(css(".banner")) == 0
