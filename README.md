@@ -131,7 +131,7 @@ These hold for the moves that the computer chooses. A link's moves only have to 
 - A game's code, which is what a link or a save holds, reads back as that very game.
 - Reading a code never hangs or panics, however damaged it is.
 
-**The review and its tries** (goal.stet, rescue.stet, certainty.stet, review.stet, practice.stet)
+**The review and its tries** (goal.stet, rescue.stet, certainty.stet, review.stet, contest.stet)
 
 certainty.stet says what being sure of a goal means, by playing out every legal move of both jugglers, and the search is proved to give the same answer.
 
@@ -194,7 +194,7 @@ It's all in site/src. The scripts in test/ drive the built page in Chromium, for
 |-|-|
 | The rules | hands, rack, clubs, bout, game, codes, finish |
 | The computer | outlook, opponent |
-| The review and its tries | goal, rescue, review, practice |
+| The review and its tries | goal, rescue, review, contest |
 | The rules again, for proofs | rulebook, certainty |
 | Proofs that span several calls | promises, forecast, next_beat_win, honesty |
 | Drawing | stage/ for the ring, board/ for the timeline, and ink |

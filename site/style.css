@@ -200,7 +200,7 @@ canvas { position: absolute; inset: 0; width: 100%; height: 100% }
 
 /* The lowest have no room for a replay's row of heights, or for a try's key. */
 @media (orientation: landscape) and (max-height: 21.5rem) {
-  main .desk .notation, main:has(.trying) .legend { display: none }
+  main .desk .notation, main:has(.try) .legend { display: none }
 }
 
 /* A small picture can spare only a line. */

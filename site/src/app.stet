@@ -15,7 +15,7 @@ import ./views/replay { Outcome, Replay }
 import ./views/review { Review }
 import ./views/score { Score }
 import ./views/stage { Stage }
-import ./views/trying { Trying }
+import ./views/try_desk { TryDesk }
 import ./views/turn { Turn }
 
 // Short of reading a link or a save, nothing on the page can choose the computer's move for it.
@@ -36,8 +36,8 @@ view Page() {
       } else {
         <Commentary/>
         <Board/>
-        if session.practice is some(practice) {
-          <Trying entry={practice.entry}/>
+        if session.tried_entry is some(entry) {
+          <TryDesk entry={entry}/>
         } else if session.is_contested {
           <Turn/>
         } else {

@@ -4,10 +4,10 @@ import storage
 import widgets/toasts
 import ./bout { Move }
 import ./codes { code_of, game_from }
+import ./contest { Contest, Hint }
 import ./finish
 import ./game { Game, Rival }
 import ./lobby_show
-import ./practice { Hint, Practice }
 import ./review { Entry }
 
 const duel_beat_seconds = 0.7
@@ -30,10 +30,9 @@ pub var mode = Mode.lobby
 pub var tempo = Tempo.steady
 var is_paused = false
 
-// A try is shown in place of the real game, which is the only one that's ever saved.
-var real_game = lobby_show.recording
-pub var practice: Practice? = none
-pub live game = if @practice is some(practice) { practice.game } else { @real_game }
+var current = Contest.new_duel(lobby_show.recording)
+pub live game = @current.game
+pub live tried_entry = @current.as_try?.entry
 
 // The time that's on show, in beats. It trails the game while a move plays out, and runs on past
 // it in the finish.
@@ -48,13 +47,12 @@ pub live beat = min(@clock_beat, @game.bouts.size)
 pub live has_caught_up = @beat == @game.bouts.size
 live has_played_out = @clock_beat == @last_beat
 
-pub live is_contested = @practice is not none or (@mode == :duel and not @bout.is_over())
+pub live is_contested = @tried_entry is not none or (@mode == :duel and not @bout.is_over())
 
-pub live has_try_stopped =
-  @practice is some(practice) and practice.entry.goal.standing(@bout) != :open
+pub live has_try_stopped = @current.has_stopped_by(@bout)
 
-pub live finished: Game? = if @mode != :lobby and @real_game.latest().is_over() {
-  @real_game
+pub live finished: Game? = if @mode != :lobby and @current.real_game().latest().is_over() {
+  @current.real_game()
 } else {
   none
 }
@@ -67,7 +65,7 @@ pub live awaits_person = @has_caught_up
   and not @has_try_stopped
   and not @game.is_computer(@bout.mover())
 
-pub live can_take_back = @game.moves.size > (@practice?.kept else 0)
+pub live can_take_back = @current.can_take_back()
 
 live saved_code = storage.slot("bout", "")
 pub live saved_game = game_from(@saved_code.value)
@@ -105,10 +103,7 @@ pub fn resume(take earlier: Game) {
   set_game(earlier)
 }
 
-fn set_game(take new_game: Game) {
-  @real_game = new_game
-  @practice = none
-}
+fn set_game(take new_game: Game) { @current = Contest.new_duel(new_game) }
 
 fn show(new_mode: Mode, new_beat: Int) {
   @mode = new_mode
@@ -116,57 +111,47 @@ fn show(new_mode: Mode, new_beat: Int) {
   @is_paused = false
 }
 
-// A person's own move is all that can replace one saved bout with another.
 pub fn play(move: Move) {
-  if not @awaits_person { return }
-  if edit @practice is some(practice) {
-    practice.play_for_person(move)
-  } else if @real_game.play_for_person(move) {
-    @saved_code.set(code_of(@real_game))
-    leave_link()
-  }
+  if @awaits_person and @current.play_for_person(move) { replace_save() }
 }
 
 fn play_for_computer() {
-  if edit @practice is some(practice) {
-    practice.play_for_computer()
-  } else {
-    earlier = code_of(@real_game)
-    if @real_game.play_for_computer() { update_save(earlier) }
-  }
+  earlier = @current.code_to_save()
+  if @current.play_for_computer() { update_save(earlier) }
 }
 
 pub fn take_back() {
   if not @can_take_back { return }
-  if edit @practice is some(practice) {
-    practice.take_back()
-  } else {
-    earlier = code_of(@real_game)
-    @real_game.take_back()
-    update_save(earlier)
-  }
-
+  earlier = @current.code_to_save()
+  @current.take_back()
+  update_save(earlier)
   show(:duel, @game.bouts.size)
 }
 
-pub fn hint() -> Hint? {
-  if @practice is some(practice) { practice.hint() } else { Hint { move: try @game.hint() } }
-}
+pub fn hint() -> Hint? { @current.hint() }
 
 pub fn start_try(entry: Entry) {
-  @practice = Practice(@real_game, entry)
+  @current = Contest.new_try(@current.real_game(), entry)
   show(:duel, entry.beat_to_show())
 }
 
 pub fn leave_try() {
-  if @practice.take() is some(left) { seek(left.entry.beat_to_show()) }
+  entry = @tried_entry else return
+  set_game(@current.real_game())
+  seek(entry.beat_to_show())
 }
 
 pub fn play_on() { set_game(@game) }
 
+// A person's own move is all that can replace one saved bout with another.
+fn replace_save() {
+  @saved_code.set(@current.code_to_save() else return)
+  leave_link()
+}
+
 // Saves a change to the game whose code was `earlier`, unless that would lose some other bout.
-fn update_save(earlier: Str) {
-  latest = code_of(@real_game)
+fn update_save(earlier: Text?) {
+  latest = @current.code_to_save() else return
   @saved_code.change(it => if it == earlier or it.is_empty() { it = latest })
   if @saved_code.value == latest { leave_link() }
 }

@@ -1,7 +1,7 @@
 // The list of a finished bout's drops, and of where each was decided.
 import widgets/dialog
 import ../game { Game }
-import ../practice
+import ../contest
 import ../review { Entry }
 import ../reviewing
 import ../words
@@ -38,7 +38,7 @@ view Item(game: Game, entry: Entry) {
     </div>
     <div class="row">
       <button aria-describedby={heading} on.click={reviewing.show(entry)}>"Show me"</button>
-      if practice.can_be_tried(game, entry) {
+      if contest.can_be_tried(game, entry) {
         <button class="primary" aria-describedby={heading} on.click={reviewing.try_again(entry)}>
           "Try again"
         </button>

@@ -5,8 +5,8 @@ import ../session
 import ../words
 import ./turn { Turn }
 
-pub view Trying(entry: Entry) {
-  <div class="trying">
+pub view TryDesk(entry: Entry) {
+  <div class="try">
     <div class="desk goal {entry.goal.side().name}">
       <p id="goal" tabindex="-1">
         <strong>{words.goal_line(session.game.rival, entry.goal)}</strong>

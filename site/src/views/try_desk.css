@@ -1,4 +1,4 @@
-.trying { grid-column: 1 / -1 }
+.try { grid-column: 1 / -1 }
 .goal { flex-wrap: nowrap; gap: 0.5rem; min-height: 0; padding-block: 0.25rem }
 .goal p { flex: 1; outline: none }
 .goal strong { color: var(--side) }
