@@ -1,14 +1,14 @@
 // The game on the page, and the clock that plays it out.
-import router
-import storage
 import widgets/toasts
+import ./address
 import ./bout { Move }
-import ./codes { code_of, game_from }
+import ./codes { game_from }
 import ./contest { Contest, Hint }
 import ./finish
 import ./game { Game, Rival }
 import ./lobby_show
 import ./review { Entry }
+import ./save
 
 const duel_beat_seconds = 0.7
 const thinking_time = 450ms
@@ -67,20 +67,17 @@ pub live awaits_person = @has_caught_up
 
 pub live can_take_back = @current.can_take_back()
 
-live saved_code = storage.slot("bout", "")
-pub live saved_game = game_from(@saved_code.value)
-
 fn new_seed() -> u32 { u32(Random.below(1_000_000)) }
 
 pub fn start(rival: Rival) {
   set_game(Game(rival, new_seed()))
   show(:duel, 1)
-  leave_link()
+  address.leave_link()
 }
 
 pub fn open_lobby() {
   show_exhibition()
-  leave_link()
+  address.leave_link()
 }
 
 fn show_exhibition() {
@@ -91,7 +88,7 @@ fn show_exhibition() {
 
 task open_first_screen {
   show_exhibition()
-  code = router.query("bout") else return
+  code = address.linked_code() else return
   match game_from(code) {
     some(linked) => resume(linked)
     none => toasts.show("That link doesn’t lead to a bout.", kind: :error)
@@ -112,19 +109,19 @@ fn show(new_mode: Mode, new_beat: Int) {
 }
 
 pub fn play(move: Move) {
-  if @awaits_person and @current.play_for_person(move) { replace_save() }
+  if @awaits_person and @current.play_for_person(move) { save.replace_with(@current) }
 }
 
 fn play_for_computer() {
   earlier = @current.code_to_save()
-  if @current.play_for_computer() { update_save(earlier) }
+  if @current.play_for_computer() { save.update(earlier, @current) }
 }
 
 pub fn take_back() {
   if not @can_take_back { return }
   earlier = @current.code_to_save()
   @current.take_back()
-  update_save(earlier)
+  save.update(earlier, @current)
   show(:duel, @game.bouts.size)
 }
 
@@ -142,24 +139,6 @@ pub fn leave_try() {
 }
 
 pub fn play_on() { set_game(@game) }
-
-// A person's own move is all that can replace one saved bout with another.
-fn replace_save() {
-  @saved_code.set(@current.code_to_save() else return)
-  leave_link()
-}
-
-// Saves a change to the game whose code was `earlier`, unless that would lose some other bout.
-fn update_save(earlier: Text?) {
-  latest = @current.code_to_save() else return
-  @saved_code.change(it => if it == earlier or it.is_empty() { it = latest })
-  if @saved_code.value == latest { leave_link() }
-}
-
-// Once a game is saved or left, a reload mustn't go back to the link that opened it.
-fn leave_link() {
-  if router.query("bout") is not none { router.replace("/") }
-}
 
 // A duel's finish can't be paused, and Play goes straight to its replay.
 pub fn play_or_pause() {

@@ -1,5 +1,6 @@
 // The first screen, where a person picks a rival.
 import ../game { Rival }
+import ../save
 import ../session
 import ../words
 
@@ -29,7 +30,7 @@ pub view Lobby() {
         </button>
       }
     </div>
-    if session.saved_game is some(saved) {
+    if save.saved_game is some(saved) {
       <button class="primary" on.click={session.resume(saved)}>
         if saved.latest().is_over() {
           "Replay your last bout"

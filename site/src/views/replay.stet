@@ -1,8 +1,7 @@
 // The result of a finished bout, and the controls of its replay.
-import browser
 import icons { Icon }
 import widgets/toasts
-import ../codes { code_of }
+import ../address
 import ../hands { side_on }
 import ../reviewing
 import ../session { Tempo }
@@ -48,7 +47,7 @@ pub view Replay() {
 }
 
 fn copy_link() {
-  link = "{window.location.origin}{window.location.pathname}?bout={code_of(session.game)}"
+  link = address.link_to(session.game)
   if await Clipboard.write(link) {
     toasts.show("Copied a link to this replay.", kind: :success)
   } else {
