@@ -31,21 +31,21 @@ view Page() {
     </header>
     <Arena/>
     <div class="table" tabindex="-1">
-      if session.mode == :lobby {
+      if session.phase == :lobby {
         <Lobby/>
       } else {
         <Commentary/>
         <Board/>
         if session.tried_entry is some(entry) {
           <TryDesk entry={entry}/>
-        } else if session.is_contested {
+        } else if session.phase == :duel {
           <Turn/>
         } else {
           <Replay/>
         }
       }
     </div>
-    if session.mode != :lobby { <Legend/> }
+    if session.phase != :lobby { <Legend/> }
     if reviewing.is_open and session.finished is some(finished) { <Review game={finished}/> }
     if @shows_help { <Help on.close={@shows_help = false}/> }
     <toasts.ToastList/>
@@ -63,11 +63,11 @@ view Commentary() {
 
 view Arena() {
   <div class="arena">
-    if session.mode != :lobby { <Score/> }
+    if session.phase != :lobby { <Score/> }
     <Stage>
-      if session.mode != :lobby and session.bout.is_over() {
+      if session.phase != :lobby and session.bout.is_over() {
         <p class="banner" role="alert"><Outcome/></p>
-      } else if session.mode == :replay {
+      } else if session.phase == :replay {
         <p class="stamp">"Replay"</p>
       }
     </Stage>
@@ -75,7 +75,7 @@ view Arena() {
 }
 
 view Tools() {
-  if session.mode != :lobby {
+  if session.phase != :lobby {
     <Tool label="Hint" disabled={not session.awaits_person} on.click={aiming.show_hint()}>
       <Icon name={icons.lightbulb}/>
     </Tool>

@@ -19,7 +19,7 @@ var listener = shortcuts.Listener()
 
 pub fn press(event: KeyEvent) {
   // Once a bout is over, the arrow keys belong to the replay's slider.
-  if not session.is_contested { return }
+  if not session.phase.is_in_play { return }
   action_pressed = @listener.press(event, all) else return
   match action_pressed {
     :next_slot => aiming.step_slot(1)

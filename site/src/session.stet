@@ -18,7 +18,28 @@ const applause_time = 2500ms
 // A duel's finish has to be over before the applause is.
 const longest_finish = 2s
 
-pub type Mode = lobby | duel | replay
+// What the page is doing. The applause is the wait between a duel's last drop and its replay.
+// A phase that's in play takes the game's keys.
+pub table Phase | is_in_play: Bool {
+  lobby | false
+  duel | true
+  applause | false
+  replay | false
+  open_try | true
+  stopped_try | true
+}
+
+// What a person last asked for. The bout on show settles the rest of the phase.
+type Request = lobby | play | replay
+
+table phase_of(request: Request, is_try: Bool, has_ended: Bool) -> Phase {
+  :lobby | _ | _ => :lobby
+  :replay | _ | _ => :replay
+  :play | false | false => :duel
+  :play | false | true => :applause
+  :play | true | false => :open_try
+  :play | true | true => :stopped_try
+}
 
 pub table Tempo | label: Str    | beat_seconds: F64 {
   slow          | "Slow motion" | 0.8
@@ -26,7 +47,7 @@ pub table Tempo | label: Str    | beat_seconds: F64 {
   showtime      | "Showtime"    | 0.22
 }
 
-pub var mode = Mode.lobby
+var request = Request.lobby
 pub var tempo = Tempo.steady
 var is_paused = false
 
@@ -47,23 +68,20 @@ pub live beat = min(@clock_beat, @game.bouts.size)
 pub live has_caught_up = @beat == @game.bouts.size
 live has_played_out = @clock_beat == @last_beat
 
-pub live is_contested = @tried_entry is not none or (@mode == :duel and not @bout.is_over())
+pub live phase =
+  phase_of(@request, @tried_entry is not none, @bout.is_over() or @current.has_stopped_by(@bout))
 
-pub live has_try_stopped = @current.has_stopped_by(@bout)
-
-pub live finished: Game? = if @mode != :lobby and @current.real_game().latest().is_over() {
+pub live finished: Game? = if @phase != :lobby and @current.real_game().latest().is_over() {
   @current.real_game()
 } else {
   none
 }
 
 pub live is_running = not @has_played_out and not @is_paused
-pub live is_replaying = @mode == :replay and @is_running
+pub live is_replaying = @phase == :replay and @is_running
 
-pub live awaits_person = @has_caught_up
-  and not @bout.is_over()
-  and not @has_try_stopped
-  and not @game.is_computer(@bout.mover())
+live awaits_move = @has_caught_up and @phase is :duel | :open_try
+pub live awaits_person = @awaits_move and not @game.is_computer(@bout.mover())
 
 pub live can_take_back = @current.can_take_back()
 
@@ -71,7 +89,7 @@ fn new_seed() -> u32 { u32(Random.below(1_000_000)) }
 
 pub fn start(rival: Rival) {
   set_game(Game(rival, new_seed()))
-  show(:duel, 1)
+  show(:play, 1)
   address.leave_link()
 }
 
@@ -96,14 +114,14 @@ task open_first_screen {
 }
 
 pub fn resume(take earlier: Game) {
-  show(:duel, earlier.bouts.size)
+  show(:play, earlier.bouts.size)
   set_game(earlier)
 }
 
 fn set_game(take new_game: Game) { @current = Contest.new_duel(new_game) }
 
-fn show(new_mode: Mode, new_beat: Int) {
-  @mode = new_mode
+fn show(new_request: Request, new_beat: Int) {
+  @request = new_request
   @clock = F64(new_beat)
   @is_paused = false
 }
@@ -122,14 +140,14 @@ pub fn take_back() {
   earlier = @current.code_to_save()
   @current.take_back()
   save.update(earlier, @current)
-  show(:duel, @game.bouts.size)
+  show(:play, @game.bouts.size)
 }
 
 pub fn hint() -> Hint? { @current.hint() }
 
 pub fn start_try(entry: Entry) {
   @current = Contest.new_try(@current.real_game(), entry)
-  show(:duel, entry.beat_to_show())
+  show(:play, entry.beat_to_show())
 }
 
 pub fn leave_try() {
@@ -142,7 +160,7 @@ pub fn play_on() { set_game(@game) }
 
 // A duel's finish can't be paused, and Play goes straight to its replay.
 pub fn play_or_pause() {
-  if @mode == :duel or @has_played_out { show(:replay, 1) } else { @is_paused = not @is_paused }
+  if @phase == :applause or @has_played_out { show(:replay, 1) } else { @is_paused = not @is_paused }
 }
 
 pub fn seek(new_beat: Int) {
@@ -151,13 +169,13 @@ pub fn seek(new_beat: Int) {
 }
 
 pub fn is_paused_on(wanted: Int) -> Bool {
-  @mode == :replay and @is_paused and @clock == F64(wanted)
+  @phase == :replay and @is_paused and @clock == F64(wanted)
 }
 
 pub fn set_tempo(choice: Tempo) { @tempo = choice }
 
 fn beat_seconds() -> F64 {
-  if @mode != :duel { return @tempo.beat_seconds }
+  if @phase is :lobby | :replay { return @tempo.beat_seconds }
   if not @has_caught_up { return duel_beat_seconds }
   min(duel_beat_seconds, F64(longest_finish.ms()) / 1000.0 / F64(@last_beat - @beat))
 }
@@ -177,7 +195,7 @@ task run_clock {
 }
 
 task answer {
-  run while @mode == :duel and @has_caught_up and @game.is_computer(@bout.mover())
+  run while @awaits_move and not @awaits_person
 
   await sleep(if @game.fallen_on(@beat).is_empty() { thinking_time } else { sulking_time })
   play_for_computer()
@@ -185,21 +203,21 @@ task answer {
 
 // The clock falls behind when frames are slow or the tab is hidden, and the replay won't wait.
 task end_finish_on_time {
-  run while @mode == :duel and not @is_contested
+  run while @phase == :applause
 
   await sleep(longest_finish)
   @clock = F64(@last_beat)
 }
 
 task replay_when_over {
-  run while @mode == :duel and not @is_contested
+  run while @phase == :applause
 
   await sleep(applause_time)
   show(:replay, 1)
 }
 
 task loop_exhibition {
-  run while @mode == :lobby and @has_played_out
+  run while @phase == :lobby and @has_played_out
 
   await sleep(1s)
   @clock = 1.0

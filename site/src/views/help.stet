@@ -76,7 +76,7 @@ view Rule(title: Str, children: view()) {
 
 pub view Legend() {
   <ul class="legend" aria-label="Key to the timeline">
-    if session.is_contested {
+    if session.phase.is_in_play {
       <li><i class="open"></i>"open slot"</li>
       <li><i class="attack"></i>"double books the rival"</li>
       <li><i class="drops_self"></i>"risky for you"</li>
@@ -86,7 +86,7 @@ pub view Legend() {
       if reviewing.lesson?.slip is not none { <li><Sign mark={:saving}/>"saving move"</li> }
     }
     <li><i class="trouble"></i>"drop coming"</li>
-    if session.is_contested { <li><i class="pickable"></i>"club you can pick"</li> }
+    if session.phase.is_in_play { <li><i class="pickable"></i>"club you can pick"</li> }
     <li><KickUpMark color={colors.cream}/>"next to be kicked up"</li>
   </ul>
 }

@@ -14,7 +14,7 @@ pub view TryDesk(entry: Entry) {
       </p>
       <button class="small" on.click={reviewing.come_back()}>"Back to the review"</button>
     </div>
-    if session.has_try_stopped { <Ending entry={entry}/> } else { <Turn/> }
+    if session.phase == :stopped_try { <Ending entry={entry}/> } else { <Turn/> }
   </div>
 }
 
