@@ -1,5 +1,6 @@
 // The move that a person is putting together: first a club, and then where it lands.
 import ./bout { Move }
+import ./clock
 import ./clubs { Club }
 import ./codes { move_code }
 import ./outlook
@@ -11,19 +12,15 @@ var focused_move: Move? = none
 pub var hint: Move? = none
 pub var is_hopeless = false
 
-pub live moves = if session.awaits_person {
-  outlook.legal_moves(session.bout)
-} else {
-  List<Move>()
-}
+pub live moves = if session.awaits_person { outlook.legal_moves(clock.bout) } else { List<Move>() }
 
 // The clubs to throw come before the clubs to steal.
 pub live usable_clubs = clubs.all
   .filter(candidate => @moves.any(move => move.club() == candidate))
-  .sorted_by(candidate => not session.bout.is_in_movers_hand(candidate))
+  .sorted_by(candidate => not clock.bout.is_in_movers_hand(candidate))
 
 // Until the person chooses, the club is the one that most needs throwing.
-pub live club = if @chosen_club is none { outlook.most_urgent(session.bout) } else { @chosen_club }
+pub live club = if @chosen_club is none { outlook.most_urgent(clock.bout) } else { @chosen_club }
 
 pub live slots = @moves.filter(move => move != :wait and move.club() == @club).sorted_by(move_code)
 
@@ -94,7 +91,7 @@ fn neighbor<T: Copy + Equal>(items: [T], current: T?, step: Int) -> T? {
 }
 
 task start_afresh {
-  restart on session.bout, session.awaits_person
+  restart on clock.bout, session.awaits_person
 
   choose(none)
 }

@@ -1,14 +1,16 @@
 import icons { Icon }
 import widgets/toasts
-import ./codes { game_from }
-import ./views/board { Board }
 import ./aiming
+import ./clock
+import ./codes { game_from }
 import ./commands
 import ./commentary
 import ./game { Game }
+import ./replaying
 import ./reviewing
 import ./session
 import ./sound
+import ./views/board { Board }
 import ./views/help { Help, Legend }
 import ./views/lobby { Lobby }
 import ./views/replay { Outcome, Replay }
@@ -54,10 +56,10 @@ view Page() {
 
 view Commentary() {
   // Until its last drop, a running replay goes by too fast to be read aloud.
-  is_quiet = session.is_replaying and not session.has_caught_up
+  is_quiet = replaying.is_running and not clock.has_caught_up
 
   <p class="commentary" aria-live={if is_quiet { "off" } else { "polite" }}>
-    {commentary.report(session.game, session.beat)}
+    {commentary.report(session.game, clock.beat)}
   </p>
 }
 
@@ -65,7 +67,7 @@ view Arena() {
   <div class="arena">
     if session.phase != :lobby { <Score/> }
     <Stage>
-      if session.phase != :lobby and session.bout.is_over() {
+      if session.phase != :lobby and clock.bout.is_over() {
         <p class="banner" role="alert"><Outcome/></p>
       } else if session.phase == :replay {
         <p class="stamp">"Replay"</p>

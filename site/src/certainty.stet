@@ -1,10 +1,10 @@
 // What it means to be sure of a goal, and the proofs that the search's shortcuts keep to that.
 import ./bout { Bout, Move }
 import ./clubs { Club, is_missed, miss_count }
-import ./next_beat_win
 import ./forecast
 import ./goal { Goal }
 import ./hands { Side }
+import ./next_beat_win
 import ./outlook { drops_risked }
 import ./promises { a_legal_move_can_be_made, is_countable }
 import ./rescue { high_throw }

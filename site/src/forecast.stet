@@ -2,8 +2,8 @@
 // and so that the computer accepts no drop that it could avoid.
 import ./bout { Bout, Move }
 import ./clubs { is_missed, miss_count }
-import ./next_beat_win { wins_at_once }
 import ./game { Game }
+import ./next_beat_win { wins_at_once }
 import ./outlook { drops_risked }
 import ./promises { is_countable }
 

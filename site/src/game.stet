@@ -1,8 +1,8 @@
 // A bout with all its history, which can be wound back and replayed.
 import ./bout { Bout, Move }
 import ./clubs { Club }
-import ./next_beat_win { misses_no_win }
 import ./hands { Side }
+import ./next_beat_win { misses_no_win }
 import ./opponent { Foresight }
 import ./outlook
 import ./promises { leads_to }

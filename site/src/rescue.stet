@@ -2,8 +2,8 @@
 import ./bout { Bout, Move }
 import ./certainty { can_be_sure, saves }
 import ./clubs { Club }
-import ./next_beat_win { misses_no_win }
 import ./goal { Goal }
+import ./next_beat_win { misses_no_win }
 import ./outlook
 
 // For each beat, the move that last settled it. That often settles it again, so it's tried first.

@@ -1,5 +1,6 @@
 // The review of the finished bout on the page.
 import worker
+import ./replaying
 import ./review { Entry }
 import ./session
 
@@ -10,7 +11,8 @@ pub var is_open = false
 var shown: Entry? = none
 
 // The entry that Show me was pressed for, while the replay is paused on its beat.
-pub live lesson: Entry? = if @shown is some(entry) and session.is_paused_on(entry.beat_to_show()) {
+pub live lesson: Entry? = if @shown is some(entry)
+    and replaying.is_paused_on(entry.beat_to_show()) {
   entry
 } else {
   none
@@ -27,7 +29,7 @@ pub fn close() {
 // The focus goes to the line that explains it, so that a screen reader reads that out.
 pub fn show(entry: Entry) {
   @is_open = false
-  session.seek(entry.beat_to_show())
+  replaying.seek(entry.beat_to_show())
   @shown = entry
   Window.focus("replay-line")
 }

@@ -1,5 +1,6 @@
 // The band. Each height has its own note, so a replay plays the bout as a tune.
 import browser
+import ./clock
 import ./rack
 import ./session
 
@@ -17,10 +18,10 @@ pub fn toggle() {
 }
 
 task accompany_moves {
-  run while @is_on and session.is_running
-  restart on session.beat
+  run while @is_on and clock.is_running
+  restart on clock.beat
 
-  match session.game.moves.get(session.beat - 1) {
+  match session.game.moves.get(clock.beat - 1) {
     some(:throw(_, height, _)) => play_note(scale[height - rack.lowest])
     some(:steal(_, _)) => for step, note in scale[4..] {
       play_note(2.0 * note, delay: 0.04 * F64(step))
@@ -31,9 +32,9 @@ task accompany_moves {
 
 task accompany_drops {
   run while @is_on
-  restart on session.beat
+  restart on clock.beat
 
-  if session.game.fallen_on(session.beat).is_empty() { return }
+  if session.game.fallen_on(clock.beat).is_empty() { return }
   for step, note in [146.83, 138.59, 130.81, 98.0] { play_note(note, delay: 0.09 * F64(step)) }
 }
 

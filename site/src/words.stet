@@ -17,8 +17,8 @@ pub table color(club: Club) -> Str {
 }
 
 pub table title(rival: Rival) -> Str {
-  :pip => "Pip"
-  :marlo => "Marlo"
+  :pip    => "Pip"
+  :marlo  => "Marlo"
   :vesper => "Vesper"
   :friend => "a friend"
 }

@@ -2,8 +2,8 @@
 import browser
 import ../bout { Bout, Move }
 import ../clubs { Club, Flight }
-import ../finish
 import ../colors
+import ../finish
 import ../game { Game }
 import ../hands { Arm, Hand, Side, side_on }
 import ../ink { Sheet }

@@ -5,6 +5,7 @@ import ../aiming
 import ../board/grid
 import ../board/timeline
 import ../bout { Move }
+import ../clock
 import ../clubs { Club }
 import ../commentary
 import ../ink
@@ -23,7 +24,7 @@ pub view Board() {
   task measure { await page.watch_rect("#board", rect => @size = rect) }
 
   task paint {
-    restart on session.clock,
+    restart on clock.time,
       session.game,
       aiming.usable_clubs,
       aiming.preview,
@@ -33,11 +34,11 @@ pub view Board() {
     if @size is none { return }
     canvas = document.element("canvas#board")
     sheet = ink.fresh_sheet(canvas) else return
-    timeline.draw(sheet, session.game, session.clock, aiming.usable_clubs)
-    if aiming.preview is some(move) { timeline.draw_preview(sheet, session.bout, move) }
+    timeline.draw(sheet, session.game, clock.time, aiming.usable_clubs)
+    if aiming.preview is some(move) { timeline.draw_preview(sheet, clock.bout, move) }
     if reviewing.lesson?.slip is some(slip) {
-      timeline.draw_preview(sheet, session.bout, session.game.moves[slip.beat - 1])
-      timeline.draw_preview(sheet, session.bout, slip.saving, is_solid: true)
+      timeline.draw_preview(sheet, clock.bout, session.game.moves[slip.beat - 1])
+      timeline.draw_preview(sheet, clock.bout, slip.saving, is_solid: true)
     }
   }
 
@@ -47,7 +48,7 @@ pub view Board() {
     if reviewing.lesson?.slip is some(slip) { <SlipFrames slip={slip}/> }
     <ul class="sr-only">
       for club in clubs.all {
-        <li>{commentary.whereabouts(session.game.rival, session.bout, club)}</li>
+        <li>{commentary.whereabouts(session.game.rival, clock.bout, club)}</li>
       }
     </ul>
     for move in aiming.slots key move { <Slot move={move}/> }
@@ -64,8 +65,8 @@ const far_corners = "M-999-999h0M999 999h0"
 
 // This is a shortcut for the pointer. The keyboard has the buttons below the board.
 view Pickable(club: Club, board: page.Rect) {
-  token = grid.token(session.bout.places, club, session.beat) else return
-  (center, width) = grid.halo(session.bout.places, club, session.beat) else return
+  token = grid.token(clock.bout.places, club, clock.beat) else return
+  (center, width) = grid.halo(clock.bout.places, club, clock.beat) else return
   (angle, scale) = timeline.token_angle_and_scale(board.width)
 
   // A mouse is at the top left corner of the pixel that it points at.
@@ -92,13 +93,13 @@ view Pickable(club: Club, board: page.Rect) {
 }
 
 view Slot(move: Move) {
-  (_, flight) = session.bout.flight_of(move) else return
-  center = grid.cell(flight.to, F64(flight.lands_on() - session.beat))
+  (_, flight) = clock.bout.flight_of(move) else return
+  center = grid.cell(flight.to, F64(flight.lands_on() - clock.beat))
 
   <MoveButton
     move={move}
-    class="plain slot {outlook.verdict(session.bout, move).name}"
-    aria-label={words.order(session.game.rival, session.bout, move)}
+    class="plain slot {outlook.verdict(clock.bout, move).name}"
+    aria-label={words.order(session.game.rival, clock.bout, move)}
     style.left="{100.0 * (center.x - grid.column_width / 2.0)}%"
     style.top="{100.0 * (center.y - grid.lane_height / 2.0)}%"
     style.width="{100.0 * grid.column_width}%"

@@ -1,5 +1,6 @@
 // The board's words and kick-up marks. They lie over its canvas, where a test can read them.
 import ../board/grid
+import ../clock
 import ../clubs
 import ../colors
 import ../hands { Arm, Hand, Side }
@@ -31,8 +32,7 @@ view Lane(hand: Hand, is_narrow: Bool) {
     } else {
       "{words.whose(session.game.rival, hand.side)} {hand.arm.name}"
     }
-    if clubs.next_kick_up(session.bout.places, hand.side) is some((club, filled))
-        and filled == hand {
+    if clubs.next_kick_up(clock.bout.places, hand.side) is some((club, filled)) and filled == hand {
       <KickUpMark color={colors.of_club(club)}/>
     }
   </Label>

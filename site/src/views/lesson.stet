@@ -1,6 +1,7 @@
 // What Show me has to say, on the board and in the line under it.
 import ../board/grid
 import ../bout { Move }
+import ../clock
 import ../review { Entry, Slip }
 import ../session
 import ../words
@@ -17,7 +18,7 @@ pub view Sign(mark: Mark) {
 
 pub view Lesson(entry: Entry) {
   if entry.slip is some(slip) {
-    saving = words.deed(session.game.rival, session.bout, slip.saving)
+    saving = words.deed(session.game.rival, clock.bout, slip.saving)
 
     <span class="sentence"><Sign mark={:slip}/>" {words.slip_line(session.game, entry)}"</span>
     " "
@@ -37,7 +38,7 @@ pub view SlipFrames(slip: Slip) {
 
 // A wait has no slot, so its frame goes round both of the juggler's empty hands.
 view Frame(mark: Mark, move: Move) {
-  bout = session.bout
+  bout = clock.bout
   (center, lanes) = match bout.flight_of(move) {
     some((_, flight)) => (grid.cell(flight.to, F64(flight.lands_on() - bout.beat)), 1.0)
     none => (grid.between_hands(bout.mover()), 2.0)

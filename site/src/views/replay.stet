@@ -2,9 +2,11 @@
 import icons { Icon }
 import widgets/toasts
 import ../address
+import ../clock
 import ../hands { side_on }
+import ../replaying { Tempo }
 import ../reviewing
-import ../session { Tempo }
+import ../session
 import ../words
 import ./lesson { Lesson }
 import ./marks { Marks }
@@ -17,10 +19,10 @@ pub view Replay() {
     <div class="transport">
       <button
         class="icon"
-        aria-label={if session.is_replaying { "Pause" } else { "Play" }}
-        on.click={session.play_or_pause()}
+        aria-label={if replaying.is_running { "Pause" } else { "Play" }}
+        on.click={replaying.play_or_pause()}
       >
-        <Icon name={if session.is_replaying { icons.pause } else { icons.play }}/>
+        <Icon name={if replaying.is_running { icons.pause } else { icons.play }}/>
       </button>
       <div class="track">
         <input
@@ -28,12 +30,12 @@ pub view Replay() {
           aria-label="Beat"
           min="1"
           max={session.game.bouts.size}
-          value={session.beat}
-          on.input={session.seek(value)}
+          value={clock.beat}
+          on.input={replaying.seek(value)}
         />
         if reviewing.entries is some(entries) { <Marks entries={entries}/> }
       </div>
-      <select aria-label="Tempo" value={session.tempo} on.change={session.set_tempo(value)}>
+      <select aria-label="Tempo" value={replaying.tempo} on.change={replaying.set_tempo(value)}>
         for tempo in Tempo.all { <option value={tempo.name}>{tempo.label}</option> }
       </select>
     </div>
@@ -66,7 +68,7 @@ pub view Outcome() {
 view Notation() {
   <ol class="notation" aria-label="The bout in siteswap, where S is a steal">
     for index, move in session.game.moves key index {
-      <li class={side_on(index + 1).name} class.current={index + 1 == session.beat}>
+      <li class={side_on(index + 1).name} class.current={index + 1 == clock.beat}>
         match move {
           :throw(_, height, _) => "{height}"
           :steal(_, _) => "S"

@@ -1,7 +1,7 @@
 // The list of a finished bout's drops, and of where each was decided.
 import widgets/dialog
-import ../game { Game }
 import ../contest
+import ../game { Game }
 import ../review { Entry }
 import ../reviewing
 import ../words

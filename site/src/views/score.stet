@@ -1,5 +1,6 @@
 // Each juggler's drops and heights.
 import ../bout { drops_to_lose }
+import ../clock
 import ../hands { Side }
 import ../session
 import ../words
@@ -12,14 +13,12 @@ pub view Score() {
 }
 
 view Corner(side: Side) {
-  juggler = session.bout.juggler(side)
+  juggler = clock.bout.juggler(side)
   drops = juggler.drops.with_noun("drop", "drops")
 
   <section
     class="corner {side.name}"
-    class.moving={
-      session.has_caught_up and not session.bout.is_over() and session.bout.mover() == side
-    }
+    class.moving={clock.has_caught_up and not clock.bout.is_over() and clock.bout.mover() == side}
   >
     <div class="billing">
       <h2>{words.name(session.game.rival, side)}</h2>

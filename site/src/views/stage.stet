@@ -2,6 +2,7 @@
 import browser
 import page
 import ../aiming
+import ../clock
 import ../ink
 import ../session
 import ../stage/scene
@@ -12,12 +13,12 @@ pub view Stage(children: view()) {
   task measure { await page.watch_rect("#stage", rect => @size = rect) }
 
   task paint {
-    restart on session.clock, session.game, aiming.preview, @size
+    restart on clock.time, session.game, aiming.preview, @size
 
     if @size is none { return }
     canvas = document.element("canvas#stage")
     sheet = ink.fresh_sheet(canvas) else return
-    scene.draw(sheet, session.game, session.clock, aiming.preview)
+    scene.draw(sheet, session.game, clock.time, aiming.preview)
   }
 
   <div class="stage">

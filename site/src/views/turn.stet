@@ -1,5 +1,6 @@
 // What a person can do on their beat, and what it would lead to.
 import ../aiming
+import ../clock
 import ../colors
 import ../outlook
 import ../session
@@ -22,7 +23,7 @@ pub view Turn() {
       for club in aiming.usable_clubs {
         <button aria-pressed={aiming.club == club} on.click={aiming.choose(club)}>
           <i class="swatch" style.background-color={colors.of_club(club)}></i>
-          if session.bout.is_in_movers_hand(club) {
+          if clock.bout.is_in_movers_hand(club) {
             "Throw {words.color(club)}"
           } else {
             "Steal {words.color(club)}"
@@ -34,7 +35,7 @@ pub view Turn() {
 }
 
 view Prompt() {
-  (rival, bout) = (session.game.rival, session.bout)
+  (rival, bout) = (session.game.rival, clock.bout)
 
   if aiming.preview is some(move) {
     if aiming.hint == move { <strong>"Hint: "</strong> }
