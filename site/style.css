@@ -1,15 +1,49 @@
+/* Tailwind is here only for @custom-variant, which names a condition for every sheet. The build
+   turns each use into a plain @media rule. The rest of Tailwind would restyle the page, so this
+   takes just its theme, and @theme empties that. */
+@import "tailwindcss/theme";
 @import "stet/look";
 
+@theme { --*: initial }
 @palette { color: #a06bff }
 
-/* colors.stet repeats the colors of the two sides and of danger, for the canvases. */
+@custom-variant narrow (@media (max-width: 56rem));
+@custom-variant sideways (@media (orientation: landscape) and (max-height: 34rem));
+
+/* These two are kinds of sideways window. */
+@custom-variant smallest {
+  @variant sideways { @media (max-height: 23rem), (max-width: 41rem) { @slot; } }
+}
+
+@custom-variant lowest {
+  @variant sideways { @media (max-height: 21.5rem) { @slot; } }
+}
+
+@custom-variant small {
+  @variant narrow { @slot; }
+  @variant sideways { @slot; }
+}
+
+@custom-variant small-or-squarish {
+  @variant small { @slot; }
+  @media (max-width: 74rem) and (max-aspect-ratio: 5 / 4) { @slot; }
+}
+
 :root {
+  /* colors.stet has these too, for the canvases, and colors.tests checks that they agree. */
   --gold: #ffc247;
   --teal: #45dcc8;
-  --alarm: #ff5d5d;
+  --danger: #ff5d5d;
+  --trouble: #a3203a;
   --cream: #fdf3df;
   --night: #170d24;
+
+  --good: #a4e84f;
+  --risky: #ff9d4d;
+  --faint: #fdf3dfb0;
+  --divider: #ffffff18;
   --panel: #221433;
+  --strip: #120a1c;
   --font-size: 15px;
   --font-heading: "Iowan Old Style", Georgia, "Liberation Serif", serif;
 }
@@ -54,7 +88,7 @@ canvas { position: absolute; inset: 0; width: 100%; height: 100% }
   align-content: center;
   height: 2rem;
   padding-inline: 0.5rem;
-  background: #120a1c;
+  background: var(--strip);
   line-height: 1.2;
   text-align: center;
 }
@@ -75,8 +109,8 @@ canvas { position: absolute; inset: 0; width: 100%; height: 100% }
 }
 
 .slot:hover, .slot:focus-visible { background: #ffffff1c }
-.attack, .slot.attack { --mark: #a4e84f }
-:is(.crowds_self, .drops_self), .slot:is(.crowds_self, .drops_self) { --mark: #ff9d4d }
+.attack, .slot.attack { --mark: var(--good) }
+:is(.crowds_self, .drops_self), .slot:is(.crowds_self, .drops_self) { --mark: var(--risky) }
 .slot:is(.crowds_self, .drops_self)::before { border-style: dashed }
 
 .slot b {
@@ -92,7 +126,7 @@ canvas { position: absolute; inset: 0; width: 100%; height: 100% }
   line-height: 1.35;
 }
 
-.halo { translate: -50% -50%; max-width: 4rem; height: 17%; border: 2px dotted #fdf3dfb0; border-radius: 2rem }
+.halo { translate: -50% -50%; max-width: 4rem; height: 17%; border: 2px dotted var(--faint); border-radius: 2rem }
 .hinted { box-shadow: 0 0 14px 4px var(--gold) }
 .club:hover .halo { background: #ffffff1c }
 .halo.picked { border: 2px solid white; box-shadow: 0 0 12px #ffffff90 }
@@ -117,7 +151,7 @@ canvas { position: absolute; inset: 0; width: 100%; height: 100% }
   gap: 0.5rem 1rem;
   min-height: 4.25rem;
   padding: 0.5rem 1rem;
-  border-top: 1px solid #ffffff18;
+  border-top: 1px solid var(--divider);
 }
 
 /* The height is fixed, so that a longer prompt can't move the board from under the pointer. */
@@ -132,12 +166,12 @@ canvas { position: absolute; inset: 0; width: 100%; height: 100% }
 .desk .choices [aria-pressed="true"] { border-color: var(--cream); background: #ffffff24 }
 
 /* Clubs fly all over the picture, so words go below it. Either caption takes the same room. */
-.caption { background: #120a1c; line-height: 1.2; text-align: center }
+.caption { background: var(--strip); line-height: 1.2; text-align: center }
 .caption p { align-content: center; width: fit-content; min-height: 2.4em; margin-inline: auto }
 .banner strong { margin-inline-end: 0.2em; color: var(--side); font: bold 1.8em / 1 var(--font-heading) }
 .stamp { font-weight: bold; letter-spacing: 0.2em; text-transform: uppercase }
 
-@media (max-width: 56rem) {
+@variant narrow {
   main { padding-inline: 0.4rem }
   main > header { gap: 0 }
   main > header button { padding-inline: 0.55rem }
@@ -152,7 +186,7 @@ canvas { position: absolute; inset: 0; width: 100%; height: 100% }
 }
 
 /* A phone held sideways has the ring beside the board, which takes whatever height is left. */
-@media (orientation: landscape) and (max-height: 34rem) {
+@variant sideways {
   main:has(.board) {
     display: grid;
     grid-template: auto auto minmax(6.5rem, 1fr) auto auto / minmax(18rem, 3fr) minmax(0, 5fr);
@@ -183,14 +217,12 @@ canvas { position: absolute; inset: 0; width: 100%; height: 100% }
 }
 
 /* A narrower one has room for a second line over the buttons. */
-@media (orientation: landscape) and (max-height: 34rem) and (max-width: 48rem) {
-  .turn { height: 5.75rem }
+@variant sideways {
+  @media (max-width: 48rem) { .turn { height: 5.75rem } }
 }
 
 /* The smallest phones get lower controls than a touch screen otherwise has. */
-@media
-  (orientation: landscape) and (max-height: 23rem),
-  (orientation: landscape) and (max-height: 34rem) and (max-width: 41rem) {
+@variant smallest {
   main:has(.board) > header { min-height: 2.125rem }
   main:has(.board) :is(header, .desk) :is(button, select, input) { min-height: 0; height: 2rem; padding-block: 0 }
   .desk { padding-block: 0.125rem; column-gap: 0.5rem }
@@ -199,12 +231,12 @@ canvas { position: absolute; inset: 0; width: 100%; height: 100% }
 }
 
 /* The lowest have no room for a replay's row of heights, or for a try's key. */
-@media (orientation: landscape) and (max-height: 21.5rem) {
+@variant lowest {
   main .desk .notation, main:has(.try) .legend { display: none }
 }
 
 /* A small picture can spare only a line. */
-@media (max-width: 56rem), (orientation: landscape) and (max-height: 34rem) {
+@variant small {
   .caption { font-size: 0.8rem }
   .caption p { min-height: 1.7em }
   .banner strong { font-size: 1.3em }

@@ -1,4 +1,4 @@
-// The colors that the canvases share. style.css repeats those of the two sides and of danger.
+// The colors that the canvases share. style.css repeats those that colors.tests lists.
 import ./clubs { Club }
 import ./hands { Side }
 

@@ -17,7 +17,7 @@ h3 { margin: 0 0 0.2rem; color: var(--gold); font-size: 1.25rem }
   gap: 0.1rem 1.1rem;
   margin: 0.5rem 0 0;
   padding: 0;
-  color: #fdf3dfb0;
+  color: var(--faint);
   font-size: 0.78rem;
 }
 
@@ -31,10 +31,10 @@ h3 { margin: 0 0 0.2rem; color: var(--gold); font-size: 1.25rem }
 }
 
 .legend .drops_self { border-style: dashed }
-.legend .trouble { border: none; background: #a3203a }
+.legend .trouble { border: none; background: var(--trouble) }
 .legend .pickable { border-style: dotted; border-radius: 1rem }
 
-@media (orientation: landscape) and (max-height: 34rem) {
+@variant sideways {
   .legend { grid-column: 1 / -1; column-gap: 1vw; margin-top: 0.2rem; font-size: min(0.78rem, 1.65vw) }
 }
 

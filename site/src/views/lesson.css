@@ -1,6 +1,6 @@
-.drop { --mark: var(--alarm) }
-.slip { --mark: #ff9d4d }
-.saving { --mark: #a4e84f }
+.drop { --mark: var(--danger) }
+.slip { --mark: var(--risky) }
+.saving { --mark: var(--good) }
 .sign { color: var(--mark); font-weight: bold }
 .sentence { display: inline-block }
 
@@ -25,7 +25,7 @@
 .frame.saving b { right: 0; bottom: 0 }
 
 /* Sideways, a low lane still has to hold both, and a wait's label mustn't reach the lane's name. */
-@media (orientation: landscape) and (max-height: 34rem) {
+@variant sideways {
   .frame b { font-size: min(clamp(0.7rem, 1.2vw, 0.95rem), 8.5cqh) }
   .frame.saving.waiting b { right: auto; left: -4px }
 }

@@ -26,12 +26,12 @@
 
 .notation .current { background: var(--side); color: var(--night) }
 
-@media (max-width: 56rem) {
+@variant narrow {
   #replay-line { font-size: 0.85rem }
 }
 
 /* On a phone held sideways, a long bout mustn't push the ring out of the window. */
-@media (orientation: landscape) and (max-height: 34rem) {
+@variant sideways {
   #replay-line { flex-basis: 100%; min-height: 0 }
   .transport { flex-basis: 15rem; min-width: 0; gap: 0.5rem }
   .notation { max-height: 2lh; overflow-y: auto }

@@ -22,7 +22,7 @@
 .corner.moving { border-color: var(--side) }
 .billing { display: flex; justify-content: space-between; align-items: center }
 h2 { color: var(--side); font-size: 1.3rem }
-small { color: #fdf3dfb0; font-size: 0.75rem; white-space: nowrap }
+small { color: var(--faint); font-size: 0.75rem; white-space: nowrap }
 
 .drops { display: flex; gap: 0.2rem }
 
@@ -37,7 +37,7 @@ small { color: #fdf3dfb0; font-size: 0.75rem; white-space: nowrap }
   font: bold 0.7rem sans-serif;
 }
 
-.drops .dropped { background: var(--alarm); color: var(--night) }
+.drops .dropped { background: var(--danger); color: var(--night) }
 
 .heights { display: flex; flex-wrap: wrap; gap: 0.25rem; margin: 0; padding: 0; list-style: none }
 
@@ -62,10 +62,7 @@ small { color: #fdf3dfb0; font-size: 0.75rem; white-space: nowrap }
 }
 
 /* Where the corners would cover the jugglers or their clubs, they go above the ring. */
-@media
-  (max-width: 56rem),
-  (max-width: 74rem) and (max-aspect-ratio: 5 / 4),
-  (orientation: landscape) and (max-height: 34rem) {
+@variant small-or-squarish {
   .score {
     position: static;
     display: grid;
@@ -81,7 +78,7 @@ small { color: #fdf3dfb0; font-size: 0.75rem; white-space: nowrap }
 }
 
 /* On a phone held sideways, the corners share the ring's narrow column. */
-@media (orientation: landscape) and (max-height: 34rem) {
+@variant sideways {
   .score { gap: 0.2rem; padding: 0.2rem }
   .corner { gap: 0.1rem; padding: 0.2rem 0.3rem }
   h2 { font-size: 1rem }

@@ -3,9 +3,9 @@
 .goal p { flex: 1; outline: none }
 .goal strong { color: var(--side) }
 .goal button { flex: none }
-.met { --mark: #a4e84f }
-.missed { --mark: var(--alarm) }
+.met { --mark: var(--good) }
+.missed { --mark: var(--danger) }
 
-@media (max-width: 56rem), (orientation: landscape) and (max-height: 34rem) {
+@variant small {
   .goal { padding-block: 0.15rem; font-size: 0.85rem; line-height: 1.2 }
 }
