@@ -11,9 +11,10 @@ import ./reviewing
 import ./session
 import ./sound
 import ./views/board { Board }
-import ./views/help { Help, Legend }
+import ./views/help { Help }
+import ./views/legend { Legend }
 import ./views/lobby { Lobby }
-import ./views/replay { Outcome, Replay }
+import ./views/replay { Replay }
 import ./views/review { Review }
 import ./views/score { Score }
 import ./views/stage { Stage }
@@ -66,13 +67,7 @@ view Commentary() {
 view Arena() {
   <div class="arena">
     if session.phase != :lobby { <Score/> }
-    <Stage>
-      if session.phase != :lobby and clock.bout.is_over() {
-        <p class="banner" role="alert"><Outcome/></p>
-      } else if session.phase == :replay {
-        <p class="stamp">"Replay"</p>
-      }
-    </Stage>
+    <Stage/>
   </div>
 }
 

@@ -1,6 +1,4 @@
-.help { width: min(50rem, 94vw); max-width: none; background: var(--panel); color: var(--cream) }
-.top { display: flex; justify-content: space-between; align-items: center; margin-bottom: 0.5rem }
-h2 { font-size: 1.7rem }
+.help { width: min(50rem, 94vw) }
 h3 { margin: 0 0 0.2rem; color: var(--gold); font-size: 1.25rem }
 
 .rules {
@@ -8,42 +6,4 @@ h3 { margin: 0 0 0.2rem; color: var(--gold); font-size: 1.25rem }
   grid-template-columns: repeat(auto-fit, minmax(16rem, 1fr));
   gap: 1rem 2rem;
   margin-block: 1rem;
-}
-
-.legend {
-  display: flex;
-  flex-wrap: wrap;
-  justify-content: center;
-  gap: 0.1rem 1.1rem;
-  margin: 0.5rem 0 0;
-  padding: 0;
-  color: var(--faint);
-  font-size: 0.78rem;
-}
-
-.legend li { display: flex; align-items: center; gap: 0.35rem; margin: 0 }
-
-.legend i {
-  width: 1.1rem;
-  height: 0.8rem;
-  border: 2px solid var(--mark, var(--cream));
-  border-radius: 3px;
-}
-
-.legend .drops_self { border-style: dashed }
-.legend .trouble { border: none; background: var(--trouble) }
-.legend .pickable { border-style: dotted; border-radius: 1rem }
-
-@variant sideways {
-  .legend { grid-column: 1 / -1; column-gap: 1vw; margin-top: 0.2rem; font-size: min(0.78rem, 1.65vw) }
-}
-
-@media (forced-colors: active) {
-  .legend i, .legend :global(.kick-up) {
-    forced-color-adjust: none;
-    background: var(--panel);
-    box-shadow: 0 0 0 2px var(--panel);
-  }
-
-  .legend .attack { border: 4px double var(--mark) }
 }

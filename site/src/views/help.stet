@@ -1,12 +1,7 @@
 // The rules, as a player reads them.
 import widgets/dialog
 import widgets/shortcuts
-import ../colors
 import ../commands
-import ../reviewing
-import ../session
-import ./labels { KickUpMark }
-import ./lesson { Sign }
 
 pub view Help(on.close) {
   <dialog.Dialog class="help" aria-label="How to play" on.close={on.close()}>
@@ -72,21 +67,4 @@ pub view Help(on.close) {
 
 view Rule(title: Str, children: view()) {
   <div><h3>{title}</h3><p>children()</p></div>
-}
-
-pub view Legend() {
-  <ul class="legend" aria-label="Key to the timeline">
-    if session.phase.is_in_play {
-      <li><i class="open"></i>"open slot"</li>
-      <li><i class="attack"></i>"double books the rival"</li>
-      <li><i class="drops_self"></i>"risky for you"</li>
-    } else {
-      <li><Sign mark={:drop}/>"drop"</li>
-      <li><Sign mark={:slip}/>"slip"</li>
-      if reviewing.lesson?.slip is not none { <li><Sign mark={:saving}/>"saving move"</li> }
-    }
-    <li><i class="trouble"></i>"drop coming"</li>
-    if session.phase.is_in_play { <li><i class="pickable"></i>"club you can pick"</li> }
-    <li><KickUpMark color={colors.cream}/>"next to be kicked up"</li>
-  </ul>
 }

@@ -37,6 +37,15 @@
   .notation { max-height: 2lh; overflow-y: auto }
 }
 
+@variant smallest {
+  .row button { padding-inline: 0.6rem; font-size: 0.85rem }
+}
+
+/* The lowest windows have no room for the row of heights. */
+@variant lowest {
+  .notation { display: none }
+}
+
 @media (forced-colors: active) {
   .notation .current { forced-color-adjust: none; background: Highlight; color: HighlightText }
 }

@@ -1,6 +1,4 @@
-.review { width: min(46rem, 94vw); max-width: none; background: var(--panel); color: var(--cream) }
-.top { display: flex; justify-content: space-between; align-items: center; margin-bottom: 0.5rem }
-h2 { font-size: 1.7rem }
+.review { width: min(46rem, 94vw) }
 h3 { margin: 0; color: var(--side); font-size: 1.15rem }
 small { color: var(--faint) }
 ol { margin: 0; padding: 0; list-style: none }

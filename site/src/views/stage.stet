@@ -6,8 +6,9 @@ import ../clock
 import ../ink
 import ../session
 import ../stage/scene
+import ./replay { Outcome }
 
-pub view Stage(children: view()) {
+pub view Stage() {
   var size: page.Rect? = none
 
   task measure { await page.watch_rect("#stage", rect => @size = rect) }
@@ -25,6 +26,16 @@ pub view Stage(children: view()) {
     <div class="picture">
       <canvas id="stage" role="img" aria-label="Two jugglers passing clubs in a ring"></canvas>
     </div>
-    <div class="caption">children()</div>
+    <Caption/>
+  </div>
+}
+
+view Caption() {
+  <div class="caption">
+    if session.phase != :lobby and clock.bout.is_over() {
+      <p class="banner" role="alert"><Outcome/></p>
+    } else if session.phase == :replay {
+      <p class="stamp">"Replay"</p>
+    }
   </div>
 }

@@ -4,7 +4,7 @@ import ../review { Entry }
 import ../reviewing
 import ../session
 import ../words
-import ./turn { Turn }
+import ./turn { Choices, Turn, TurnDesk }
 
 pub view TryDesk(entry: Entry) {
   <div class="try">
@@ -22,18 +22,18 @@ pub view TryDesk(entry: Entry) {
 view Ending(entry: Entry) {
   is_met = entry.goal.standing(clock.bout) == :met
 
-  <div class="desk turn">
+  <TurnDesk>
     <p class="prompt" role="alert">
       <strong class={if is_met { "met" } else { "missed" }}>
         if is_met { "Goal met!" } else { "Goal missed." }
       </strong>
       " The try stopped on beat {clock.beat}."
     </p>
-    <div class="row choices">
+    <Choices>
       <button class.primary={not is_met} on.click={reviewing.try_again(entry)}>"Try again"</button>
       if not clock.bout.is_over() {
         <button class.primary={is_met} on.click={session.play_on()}>"Play on"</button>
       }
-    </div>
-  </div>
+    </Choices>
+  </TurnDesk>
 }

@@ -8,14 +8,14 @@ import ../words
 import ./move_button { MoveButton }
 
 pub view Turn() {
-  <div class="desk turn">
+  <TurnDesk>
     <p class="prompt">
       <strong role="status">
         if aiming.is_hopeless { "Nothing saves any more. " }
       </strong>
       <Prompt/>
     </p>
-    <div class="row choices">
+    <Choices>
       // This row may scroll. The wait comes first, since the clubs can be picked on the board too.
       if aiming.moves.has(:wait) {
         <MoveButton move={:wait}>"Wait a beat"</MoveButton>
@@ -30,8 +30,17 @@ pub view Turn() {
           }
         </button>
       }
-    </div>
-  </div>
+    </Choices>
+  </TurnDesk>
+}
+
+// A stopped try shows its ending in these two as well, so that the board stays put.
+pub view TurnDesk(children: view()) {
+  <div class="desk turn">children()</div>
+}
+
+pub view Choices(children: view()) {
+  <div class="row choices">children()</div>
 }
 
 view Prompt() {
