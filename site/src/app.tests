@@ -9,6 +9,18 @@ const pink = "#ff7ac3"
 const white = "#f5f0ff"
 const violet = "#b38bff"
 
+test "README.md's first move goes as it says" {
+  tab = open_bout("pip-7")
+  expect prompt(tab) == "It’s your beat. Pick a numbered slot for orange to land in."
+  tab.click("Throw pink")
+  make_move(tab, "Throw a 9 to Pip’s left hand")
+  expect tab.texts(css(".commentary")) == ["You passed pink at height 9."]
+  wait(2s)
+  tab.hover(css("h1"))
+  expect tab.texts(css(".commentary")) == ["Pip passed green at height 7."]
+  expect prompt(tab).starts_with("It’s your beat.")
+}
+
 test "the jugglers stand in the ring in their own colors" {
   tab = open_bout("pip-7")
   expect stage_color(tab, -190.0, -103.0) == "#ffc247"

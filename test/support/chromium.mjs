@@ -1,5 +1,5 @@
 // Drives the built site in Chromium, for what test_tabs can't do: read every pixel, measure a line
-// of text, tap with a finger's width and force colors.
+// of text, tap with a finger's width, force colors, hear notes and refuse the clipboard.
 import { spawn } from "node:child_process";
 import { once } from "node:events";
 import fs from "node:fs";
