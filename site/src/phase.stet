@@ -11,10 +11,10 @@ pub table Phase | is_in_play: Bool {
   stopped_try   | true
 }
 
-// Which screen the page was last sent to. The bout on show settles the rest of the phase.
-pub type Screen = lobby | play | replay
+// Where the page was last sent. The bout on show settles the rest of the phase.
+pub type Mode = lobby | play | replay
 
-pub table phase_of(screen: Screen, is_try: Bool, has_ended: Bool) -> Phase {
+pub table phase_of(mode: Mode, is_try: Bool, has_ended: Bool) -> Phase {
   :lobby  | _     | _     => :lobby
   :replay | _     | _     => :replay
   :play   | false | false => :duel

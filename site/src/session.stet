@@ -7,14 +7,14 @@ import ./codes { game_from }
 import ./contest { Contest, Hint }
 import ./game { Game, Rival }
 import ./lobby_show
-import ./phase { Screen, phase_of }
+import ./phase { Mode, phase_of }
 import ./review { Entry }
 import ./save
 
 const thinking_time = 450ms
 const sulking_time = 1200ms
 
-var screen = Screen.lobby
+var mode = Mode.lobby
 var current = Contest.new_duel(lobby_show.recording)
 
 pub live game = @current.game
@@ -22,10 +22,10 @@ pub live tried_entry = @current.as_try?.entry
 pub live can_take_back = @current.can_take_back()
 
 live has_ended = clock.bout.is_over() or @current.has_stopped_by(clock.bout)
-pub live phase = phase_of(@screen, @tried_entry is not none, @has_ended)
+pub live phase = phase_of(@mode, @tried_entry is not none, @has_ended)
 
 // The game to review. During a try, it's the one that the try came from.
-pub live finished: Game? = if @screen != :lobby and @current.real_game().latest().is_over() {
+pub live finished: Game? = if @mode != :lobby and @current.real_game().latest().is_over() {
   @current.real_game()
 } else {
   none
@@ -34,8 +34,8 @@ pub live finished: Game? = if @screen != :lobby and @current.real_game().latest(
 live awaits_move = clock.has_caught_up and @phase is :duel | :open_try
 pub live awaits_person = @awaits_move and not @game.is_computer(clock.bout.mover())
 
-fn show(new_screen: Screen, beat: Int) {
-  @screen = new_screen
+fn show(new_mode: Mode, beat: Int) {
+  @mode = new_mode
   clock.run_from(beat)
 }
 
